@@ -1,0 +1,165 @@
+// Two hikers who have come face to face, on neighboring spots.
+//
+// A meeting is played in rounds. In each, both step to the side that they've guessed. If the sides
+// match they pass, and if not they bump and step back, which is a fumble.
+import ./hiker { Hiker, Spot }
+import ./notebook { Entry, Roll, Side, is_recorded_once }
+
+// Times are in milliseconds, and distances in hundredths of a stride.
+pub const round_time = 1000
+pub const sidestep_time = 300
+pub const most_fumbles = 3
+
+// How far the clock moves in one step.
+pub type Tick = Int where 1 <= it <= 100
+
+// Each hiker has a die of their own.
+pub data Dice { first: Roll, second: Roll }
+
+pub data Party { hiker: Hiker, spot: Spot, side: Side }
+
+// `clock` is the time since this round began.
+pub type Meeting {
+  pub readonly first: Party,
+  pub readonly second: Party,
+  pub readonly began: Int,
+  pub readonly fumbles: Int = 0,
+  pub readonly clock: Int = 0,
+  pub readonly yielder: Int? = none,
+}
+  claim 0 <= @clock <= round_time
+  claim if @clock == round_time { @first.side == @second.side }
+  // After three fumbles one of the two yields, and that always gets them past.
+  claim 0 <= @fumbles <= 3
+  claim if @fumbles < 3 { @yielder is none }
+  claim if @fumbles == 3 { @yielder == @first.hiker.id or @yielder == @second.hiker.id }
+  claim if @fumbles == 3 { @first.side == @second.side }
+
+pub fn Meeting.new(first: (Hiker, Spot), second: (Hiker, Spot), now: Int, dice: Dice) -> Meeting {
+  claim result.first.side == first.0.notebook.guess(dice.first, false)
+  claim result.second.side == second.0.notebook.guess(dice.second, false)
+
+  Meeting {
+    first: Party { hiker: first.0, spot: first.1, side: first.0.notebook.guess(dice.first, false) },
+    second: Party {
+      hiker: second.0,
+      spot: second.1,
+      side: second.0.notebook.guess(dice.second, false),
+    },
+    began: now,
+  }
+}
+
+pub fn Meeting.is_passing(self) -> Bool { @first.side == @second.side }
+
+pub fn Meeting.is_over(self) -> Bool { @clock == round_time }
+
+pub fn Meeting.age(self) -> Int { @fumbles * round_time + @clock }
+
+pub fn Meeting.holds(self, spot: Int) -> Bool { spot == @first.spot or spot == @second.spot }
+
+pub fn Meeting.advance(edit self, tick: Tick, dice: Dice) {
+  claim @is_over() or @age() == old @age() + tick
+
+  // Nobody changes sides in the middle of a round, when they can see what the other has chosen.
+  claim if @fumbles == old @fumbles {
+    @first.side == old @first.side and @second.side == old @second.side
+  }
+
+  claim if old @fumbles < @fumbles < 3 {
+    @first.side == @first.hiker.notebook.guess(dice.first, true)
+      and @second.side == @second.hiker.notebook.guess(dice.second, true)
+  }
+
+  if @is_passing() or @clock + tick < round_time {
+    @clock = min(@clock + tick, round_time)
+    return
+  }
+
+  @clock += tick - round_time
+  @fumbles += 1
+  if @fumbles < most_fumbles {
+    @first.side = @first.hiker.notebook.guess(dice.first, true)
+    @second.side = @second.hiker.notebook.guess(dice.second, true)
+  } else if (stubbornness(@first.hiker), dice.first) < (stubbornness(@second.hiker), dice.second) {
+    @yielder = @first.hiker.id
+    give_way(edit @first, edit @second)
+  } else {
+    @yielder = @second.hiker.id
+    give_way(edit @second, edit @first)
+  }
+}
+
+// Whoever is less sure of their habit gives way. A guide only gives way to another guide.
+fn stubbornness(hiker: Hiker) -> Int {
+  if hiker.role is :guide(_) { return notebook.memory_span + 1 }
+  (hiker.notebook.count(:left) - hiker.notebook.count(:right)).abs()
+}
+
+fn give_way(edit yielder: Party, edit insister: Party) {
+  insister.side = insister.hiker.notebook.habit() else insister.side
+  yielder.side = insister.side
+}
+
+// Gives back the two hikers, with the meeting written in both of their notebooks. This uses the
+// meeting up, so it can't be written down again.
+pub fn Meeting.finish(take self) -> (Hiker, Hiker) {
+  proved require @is_over()
+  claim is_recorded_once(@first.hiker.notebook, result.0.notebook, Entry {
+    other: @second.hiker.id,
+    side: @first.side,
+    fumbles: @fumbles,
+    yielder: @yielder,
+  })
+
+  claim is_recorded_once(@second.hiker.notebook, result.1.notebook, Entry {
+    other: @first.hiker.id,
+    side: @second.side,
+    fumbles: @fumbles,
+    yielder: @yielder,
+  })
+
+  entry = Entry { other: none, side: @first.side, fumbles: @fumbles, yielder: @yielder }
+  var first = @first.hiker, second = @second.hiker
+  first.notebook.record(Entry { ..entry, other: second.id })
+  second.notebook.record(Entry { ..entry, other: first.id })
+  (first, second)
+}
+
+// ## Where they stand
+
+// `along` runs from 0 at the first hiker's spot to 100 at the second's. `across` is measured from
+// the middle of the walkway, toward the first hiker's right.
+pub data Stance { along: Int, across: Int }
+
+pub fn Meeting.stances(self) -> (Stance, Stance) {
+  // A hiker is 60 wide, so the two never overlap, and neither steps off the walkway.
+  spec gap_along = result.0.along - result.1.along
+  spec gap_across = result.0.across - result.1.across
+  claim gap_along * gap_along + gap_across * gap_across >= 60 * 60
+  claim every stance in [result.0, result.1] {
+    0 <= stance.along <= 100 and -33 <= stance.across <= 33
+  }
+
+  // They can't get past each other unless they have taken the same side.
+  claim if @first.side != @second.side { result.0.along < result.1.along }
+
+  (forward, aside) = footwork(@clock, @is_passing())
+  (
+    Stance { along: forward, across: if @first.side == :right { aside } else { -aside } },
+    Stance { along: 100 - forward, across: if @second.side == :right { -aside } else { aside } },
+  )
+}
+
+const lane = 33
+
+// How far each hiker has gone forward and to their side, at this time in a round.
+fn footwork(clock: Int, is_passing: Bool) -> (Int, Int) {
+  if clock < sidestep_time { return (0, lane * clock / sidestep_time) }
+  percent = 100 * (clock - sidestep_time) / (round_time - sidestep_time)
+  aside = min(lane, lane * (100 - percent) / 40)
+
+  // In a fumble they walk into each other, and recoil.
+  forward = if is_passing { percent } else { max(0, 20 - (percent - 20).abs()) }
+  (forward, aside)
+}
