@@ -27,6 +27,7 @@ pub type Meeting {
   pub readonly clock: Int = 0,
   pub readonly yielder: Int? = none,
 }
+  claim @first.spot != @second.spot
   claim 0 <= @clock <= round_time
   claim if @clock == round_time { @first.side == @second.side }
   // After three fumbles one of the two yields, and that always gets them past.
@@ -36,6 +37,7 @@ pub type Meeting {
   claim if @fumbles == 3 { @first.side == @second.side }
 
 pub fn Meeting.new(first: (Hiker, Spot), second: (Hiker, Spot), now: Int, dice: Dice) -> Meeting {
+  proved require first.1 != second.1
   claim result.first.side == first.0.notebook.guess(dice.first, false)
   claim result.second.side == second.0.notebook.guess(dice.second, false)
 

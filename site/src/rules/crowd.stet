@@ -1,0 +1,127 @@
+// Everyone who is on the walkways. Other modules say where each hiker would like to go, but only
+// these methods move them, so the claims here hold whatever the map is and whoever steers.
+import random { Rng }
+import ./hiker { Hiker, Role, Spot }
+import ./meeting { Dice, Meeting, Tick }
+import ./notebook { Notebook }
+import ./walker { Walker }
+
+// `entries_taken_home` counts what was recorded by hikers who have since left.
+pub type Crowd {
+  pub readonly walkers: List<Walker> = [],
+  pub readonly meetings: List<Meeting> = [],
+  pub readonly now: Int = 0,
+  pub readonly meetings_finished: Int = 0,
+  arrivals: Int = 0,
+  departures: Int = 0,
+  entries_taken_home: Int = 0,
+}
+  // No spot is ever held twice.
+  claim every spot: Int { holders(@walkers, @meetings, spot) <= 1 }
+  // The head count only changes when somebody arrives or departs.
+  claim @walkers.size + 2 * @meetings.size == @arrivals - @departures
+  // There are exactly two entries for each meeting that has finished.
+  claim entries(@walkers, @meetings) + @entries_taken_home == 2 * @meetings_finished
+  // No meeting has been going on for more than four seconds.
+  claim every meeting in @meetings { @now - meeting.began == meeting.age() <= 4000 }
+
+spec fn holders(walkers: [Walker], meetings: [Meeting], spot: Int) -> Int {
+  walkers.count(walker => walker.holds(spot)) + meetings.count(meeting => meeting.holds(spot))
+}
+
+spec fn entries(walkers: [Walker], meetings: [Meeting]) -> Int {
+  walkers.sum(walker => walker.hiker.notebook.total) + meetings.sum(
+    meeting => meeting.first.hiker.notebook.total + meeting.second.hiker.notebook.total
+  )
+}
+
+pub fn Crowd.new() -> Crowd { Crowd {} }
+
+pub fn Crowd.hikers(self) -> List<Hiker> {
+  @walkers.map(walker => walker.hiker)
+    + @meetings.flat_map(meeting => [meeting.first.hiker, meeting.second.hiker])
+}
+
+pub fn Crowd.is_free(self, spot: Spot) -> Bool {
+  claim result == (holders(@walkers, @meetings, spot) == 0)
+
+  not @walkers.any(walker => walker.holds(spot))
+    and not @meetings.any(meeting => meeting.holds(spot))
+}
+
+// Returns false if there's no room for a new hiker on that spot.
+pub fn Crowd.arrive(edit self, role: Role, notebook: Notebook, spot: Spot) -> Bool {
+  require notebook.total == 0
+  claim result == (old self).is_free(spot)
+
+  if not @is_free(spot) { return false }
+  hiker = Hiker { id: @arrivals, role, notebook }
+  @walkers.push(Walker { hiker, from: spot, at: spot, toward: spot, gait: :arriving })
+  @arrivals += 1
+  true
+}
+
+pub fn Crowd.depart(edit self, index: Size) {
+  @entries_taken_home += @walkers.swap_remove(index).hiker.notebook.total
+  @departures += 1
+}
+
+pub fn Crowd.steer(edit self, index: Size, toward: Spot) {
+  require @walkers[index].gait == :choosing
+
+  edit walker = @walkers[index]
+  (walker.toward, walker.gait, walker.clock) = (toward, :waiting, 0)
+}
+
+// Everyone who is waiting takes a step if there's room, or meets whoever is coming the other way.
+pub fn Crowd.set_off(edit self, edit rng: Rng) {
+  var index = 0
+  while index < @walkers.size {
+    if @walkers[index].gait == :waiting { @try_to_move(index, edit rng) }
+    index += 1
+  }
+}
+
+fn Crowd.try_to_move(edit self, index: Size, edit rng: Rng) {
+  if @is_free(@walkers[index].toward) {
+    edit walker = @walkers[index]
+    (walker.gait, walker.clock) = (:stepping, 0)
+  } else if @walkers[..index].find_where(other => other.faces(@walkers[index])) is some(earlier) {
+    second = @walkers.swap_remove(index)
+    first = @walkers.swap_remove(earlier)
+    @meetings.push(
+      Meeting((first.hiker, first.at), (second.hiker, second.at), @now, roll(edit rng))
+    )
+  }
+}
+
+// Lets time pass. Those who finish a step or a meeting are then choosing where to go.
+pub fn Crowd.advance(edit self, tick: Tick, edit rng: Rng) {
+  claim @now == old @now + tick
+
+  @now += tick
+  for edit walker in @walkers { walker.advance(tick) }
+  for index in reverse 0..@meetings.size {
+    @meetings[index].advance(tick, roll(edit rng))
+    if not @meetings[index].is_over() { continue }
+
+    (first, second) = part(@meetings.swap_remove(index))
+    @walkers.push(first)
+    @walkers.push(second)
+    @meetings_finished += 1
+  }
+}
+
+// The two walk on from each other's spots.
+fn part(take meeting: Meeting) -> (Walker, Walker) {
+  proved require meeting.is_over()
+
+  (here, there) = (meeting.first.spot, meeting.second.spot)
+  (first, second) = meeting.finish()
+  (
+    Walker { hiker: first, from: here, at: there, toward: there, gait: :choosing },
+    Walker { hiker: second, from: there, at: here, toward: here, gait: :choosing },
+  )
+}
+
+fn roll(edit rng: Rng) -> Dice { Dice { first: rng.below(100), second: rng.below(100) } }

@@ -1,0 +1,39 @@
+// A hiker who isn't in a meeting.
+import ./hiker { Hiker, Spot }
+import ./meeting { Tick }
+
+pub const stride_time = 450
+pub const arrival_time = 700
+
+// Someone who has waited this long thinks again about where to go, so no jam lasts for good.
+const patience = 6000
+
+// A `choosing` walker needs to be told where to go next, and a `waiting` one needs room to go
+// there.
+pub type Gait = arriving | choosing | waiting | stepping
+
+// `clock` is the time spent in this gait. `from` is the spot before `at`, which is how a walker
+// avoids turning back.
+pub data Walker { hiker: Hiker, from: Spot, at: Spot, toward: Spot, gait: Gait, clock: Int = 0 }
+
+// A step takes up the spots at both of its ends.
+pub fn Walker.holds(self, spot: Int) -> Bool {
+  spot == @at or (@gait == :stepping and spot == @toward)
+}
+
+pub fn Walker.advance(edit self, tick: Tick) {
+  // A walker only ever moves onto a spot that was already theirs.
+  claim (old self).holds(@at)
+
+  @clock += tick
+  match @gait {
+    :arriving if @clock >= arrival_time => @gait = :choosing
+    :stepping if @clock >= stride_time => (@from, @at, @gait) = (@at, @toward, :choosing)
+    :waiting if @clock >= patience => (@from, @gait) = (@toward, :choosing)
+    else => return
+  }
+}
+
+pub fn Walker.faces(self, other: Walker) -> Bool {
+  @gait == :waiting and other.gait == :waiting and @toward == other.at and other.toward == @at
+}
