@@ -1,0 +1,49 @@
+// Everything that changes as time passes. None of it is on the GPU, so it outlasts the loss of one.
+import random { Rng }
+import ../land/trails
+import ../land/valley { Valley }
+import ../rules/crowd { Crowd }
+import ../rules/meeting { Tick }
+import ../rules/notebook { Notebook }
+import ./census { Census }
+import ./routes
+
+const spots_per_local = 5
+const longest_tick = 50
+
+pub type World { pub readonly crowd: Crowd, rng: Rng }
+
+pub fn World.new(seed: Int) -> World {
+  var crowd = Crowd(), rng = random.new(seed)
+  for valley in Valley.all {
+    spots = trails.spots_in(valley)
+    for spot in rng.sample(spots, spots.size / spots_per_local) {
+      _ = crowd.arrive(:local(Int(valley)), Notebook.blank(), spot)
+    }
+  }
+
+  World { crowd, rng }
+}
+
+// Has a census for each valley.
+pub fn World.censuses(self) -> List<Census> {
+  hikers = @crowd.hikers()
+  Valley.all.map(valley => Census.of(valley, hikers))
+}
+
+pub fn World.run(edit self, milliseconds: Int) {
+  for done in 0..milliseconds by longest_tick { @step(min(longest_tick, milliseconds - done)) }
+}
+
+fn World.step(edit self, tick: Tick) {
+  @crowd.advance(tick, edit @rng)
+  for index in reverse 0..@crowd.walkers.size {
+    if @crowd.walkers[index].gait == :choosing { @direct(index) }
+  }
+
+  @crowd.set_off(edit @rng)
+}
+
+fn World.direct(edit self, index: Size) {
+  @crowd.steer(index, routes.wander(@crowd.walkers[index], edit @rng))
+}
