@@ -1,0 +1,50 @@
+// Draws the world, from back to front.
+import browser
+import gpu
+import graphics { Frame }
+import shading { Camera2d }
+import ../life/poses
+import ../life/world { World }
+import ./clouds
+import ./figures
+import ./light { noon }
+import ./strokes { Stroke }
+import ./walkways { Plank }
+
+// The parts of the picture that never change, which stay on the GPU.
+pub type Scene { supports: gpu.Buffer<Stroke>, planks: gpu.Buffer<Plank> }
+
+pub fn Scene.new() -> Scene {
+  Scene {
+    supports: gpu.Buffer.of(walkways.supports()),
+    planks: gpu.Buffer.of(walkways.valley_planks()),
+  }
+}
+
+pub fn Scene.draw(self, canvas: HTMLCanvasElement, world: World, camera: Camera2d) {
+  var frame = Frame.new(canvas)
+  seconds = F32(world.crowd.now) / 1000
+  light = noon
+  blur = camera.size.y / F32(frame.height)
+
+  // Clouds are soft, so they can be drawn with fewer pixels than the screen has.
+  shrink = frame.height.ceil_div(600)
+  sky = frame.render_to_texture(
+    frame.width.ceil_div(shrink),
+    frame.height.ceil_div(shrink),
+    shading.transparent,
+    (edit pass) => {
+      pass.camera = camera
+      pass.fill(pixel => clouds.color_at(pixel.position_2d(), seconds, light))
+    },
+  )
+
+  hikers = gpu.Buffer.of(figures.strokes_for(poses.of_crowd(world.crowd)))
+  frame.render_to_screen(light.trough, (edit pass) => {
+    pass.camera = camera
+    pass.fill(pixel => pixel.sample(sky, pixel.uv).rgb())
+    strokes.draw(edit pass, @supports, light.sun, blur)
+    walkways.draw(edit pass, @planks, light.sun, blur)
+    strokes.draw(edit pass, hikers, light.sun, blur)
+  })
+}
