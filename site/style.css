@@ -3,8 +3,8 @@
 
 :root {
   /* draw/light.stet has the same colors. */
-  --left: #f5562e;
-  --right: #1f7cf0;
+  --left: #e8431f;
+  --right: #1767e0;
   --ink: #2b2238;
   --paper: #fff8ea;
   --font-size: 14px;

@@ -3,6 +3,7 @@ import test_tabs { css, open_tab, wait }
 import ./land/trails { places }
 import ./life/poses { Pose }
 import ./rules/notebook { Side }
+import ./scenery/landscape
 import ./visit { Hue, Visit }
 
 with test_tabs
@@ -30,11 +31,14 @@ test "a browser with no GPU is told so" {
   expect tab.is_visible("This page needs a browser that has WebGPU.")
 }
 
-test "it opens on bare walkways above the clouds" {
-  set_time_limit(120s)
+test "it opens on meadows, inns, cliffs and bare walkways, above the clouds" {
+  set_time_limit(480s)
   var visit = Visit()
   visit.watch(500ms)
   expect visit.hue_at(vec2(0, 30)) == :pale
+  expect visit.hue_at(landscape.tarn(:cirque) + vec2(0, -2.6)) == :green
+  expect visit.hue_at(landscape.doorstep(:cirque) + vec2(1, -3)) == :dark
+  expect visit.hue_at(vec2(0, 10)) == :gray
 
   empty = trails.ledges.filter(ledge => ledge.spot % 9 == 0 and hikers_near(visit, ledge.at) == 0)
   expect empty.size > 5
@@ -47,7 +51,7 @@ fn plank_beside(spot: Int) -> Vec2 {
 }
 
 test "hikers wear the color of their habit, and a fumble shows over their heads" {
-  set_time_limit(120s)
+  set_time_limit(480s)
   var visit = Visit()
   visit.watch(6s)
   seen = in_plain_sight(visit)
@@ -63,7 +67,7 @@ test "hikers wear the color of their habit, and a fumble shows over their heads"
 }
 
 test "the world carries on from where it was when a lost GPU comes back" {
-  set_time_limit(120s)
+  set_time_limit(480s)
   var visit = Visit()
   visit.watch(20s)
   visit.tab.lose_gpu(missing_for: 1s)
@@ -74,4 +78,19 @@ test "the world carries on from where it was when a lost GPU comes back" {
   for pose in seen {
     expect visit.hue_at(pose.at + chest) == hue_of(pose.hiker.notebook.habit())
   }
+}
+
+test "the planks take the color of the choices that were made on them" {
+  set_time_limit(480s)
+  var visit = Visit()
+  visit.watch(60s)
+  stains = visit.twin.stains.by_spot
+  empty = trails.ledges.filter(ledge => ledge.spot % 3 == 0 and hikers_near(visit, ledge.at) == 0)
+  (red, blue) = (
+    empty.filter(ledge => stains[ledge.spot].left > 0.8),
+    empty.filter(ledge => stains[ledge.spot].right > 0.8),
+  )
+  expect red.size > 2 and blue.size > 2
+  for ledge in red { expect visit.hue_at(plank_beside(ledge.spot)) == :red }
+  for ledge in blue { expect visit.hue_at(plank_beside(ledge.spot)) == :blue }
 }

@@ -14,8 +14,8 @@ pub fn Visit.new(width: Int = 1120, height: Int = 760) -> Visit {
   tab.add_gpu()
   tab.resize(width, height)
   tab.set_frame_rate(4)
-  tab.visit("/?seed=1")
   tab.set_gpu_drawing(false)
+  tab.visit("/?seed=1")
   Visit { tab, twin: World(1), viewport: Viewport { window: vec2(F32(width), F32(height)) } }
 }
 

@@ -3,8 +3,8 @@ import shading { Rgb, srgb }
 import ../rules/notebook { Side }
 
 // style.css has the same two, as --left and --right.
-pub const left_color = srgb(0xf5562e)
-pub const right_color = srgb(0x1f7cf0)
+pub const left_color = srgb(0xe8431f)
+pub const right_color = srgb(0x1767e0)
 
 pub const ink = srgb(0x2b2238)
 pub const paper = srgb(0xfff8ea)

@@ -1,21 +1,24 @@
 // Draws the world, from back to front.
 import browser
 import gpu
-import graphics { Frame }
+import graphics { Frame, Mesh }
 import shading { Camera2d }
 import ../life/poses
 import ../life/world { World }
+import ../scenery/landscape
 import ./clouds
+import ./facets { Corner }
 import ./figures
 import ./light { noon }
 import ./strokes { Stroke }
 import ./walkways { Plank }
 
 // The parts of the picture that never change, which stay on the GPU.
-pub type Scene { supports: gpu.Buffer<Stroke>, planks: gpu.Buffer<Plank> }
+pub type Scene { mountains: Mesh<Corner>, supports: gpu.Buffer<Stroke>, planks: gpu.Buffer<Plank> }
 
 pub fn Scene.new() -> Scene {
   Scene {
+    mountains: facets.mesh_of(landscape.corners()),
     supports: gpu.Buffer.of(walkways.supports()),
     planks: gpu.Buffer.of(walkways.valley_planks()),
   }
@@ -39,12 +42,20 @@ pub fn Scene.draw(self, canvas: HTMLCanvasElement, world: World, camera: Camera2
     },
   )
 
+  // Only the mountains need the GPU to smooth their edges, so they get a pass of their own.
+  land = frame.render_to_texture(frame.width, frame.height, shading.transparent, (edit pass) => {
+    pass.camera = camera
+    pass.fill(pixel => pixel.sample(sky, pixel.uv).rgb())
+    facets.draw(edit pass, @mountains, sky, light.sun)
+  }, format: :rgba8)
+
+  stains = gpu.Buffer.of(world.stains.by_spot)
   hikers = gpu.Buffer.of(figures.strokes_for(poses.of_crowd(world.crowd)))
   frame.render_to_screen(light.trough, (edit pass) => {
     pass.camera = camera
-    pass.fill(pixel => pixel.sample(sky, pixel.uv).rgb())
+    pass.fill(pixel => pixel.sample(land, pixel.uv).rgb())
     strokes.draw(edit pass, @supports, light.sun, blur)
-    walkways.draw(edit pass, @planks, light.sun, blur)
+    walkways.draw(edit pass, @planks, stains, light.sun, blur)
     strokes.draw(edit pass, hikers, light.sun, blur)
   })
 }

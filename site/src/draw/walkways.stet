@@ -1,16 +1,20 @@
 // The planks that hikers walk on, and the timbers that hold them up.
 import gpu
-import graphics { Fragment, RenderPass }
-import shading { Quad, Rgba, Vec2, noise, random, smoothstep, srgb, vec2 }
+import graphics { RenderPass }
+import shading { Quad, Rgb, Rgba, Vec2, mix, noise, random, smoothstep, srgb, vec2 }
 import ../land/trails { places }
+import ../life/stains { Stain }
 import ../rules/hiker { Spot }
-import ./light { ink }
 import ./strokes { Stroke, line }
 
 pub const half_width: F32 = 0.8
 pub const timber = srgb(0x5d4336)
 const bare_wood = srgb(0xdcc39a)
 const planks_per_stride = 2
+
+// Paint is paler than the hikers' jackets, so that they stand out against it.
+const left_paint = srgb(0xff9c6e)
+const right_paint = srgb(0x72b6fc)
 
 // A plank lies `share` of the way from one spot to another. `along` is the walkway's direction.
 pub data Plank { from: u32, to: u32, share: F32, center: Vec2, along: Vec2, seed: F32 }
@@ -73,7 +77,13 @@ pub fn supports() -> List<Stroke> {
   )
 }
 
-pub fn draw(edit pass: RenderPass, planks: gpu.Buffer<Plank>, tint: shading.Rgb, blur: F32) {
+pub fn draw(
+  edit pass: RenderPass,
+  planks: gpu.Buffer<Plank>,
+  stains: gpu.Buffer<Stain>,
+  tint: Rgb,
+  blur: F32,
+) {
   pass.draw_quads(
     planks,
     :alpha,
@@ -82,14 +92,33 @@ pub fn draw(edit pass: RenderPass, planks: gpu.Buffer<Plank>, tint: shading.Rgb,
       across: plank.along * (0.25 + blur),
       down: plank.along.perpendicular() * (half_width + blur),
     },
-    (pixel, plank) => plank.color_at(pixel.position_2d(), blur) * tint.opaque(),
+    (pixel, plank) => {
+      (from, to) = (stains.items()[plank.from], stains.items()[plank.to])
+      stain = Stain {
+        left: mix(from.left, to.left, plank.share),
+        right: mix(from.right, to.right, plank.share),
+      }
+
+      plank.color_at(pixel.position_2d(), stain, blur) * tint.opaque()
+    },
   )
 }
 
-fn Plank.color_at(self, at: Vec2, blur: F32) -> Rgba {
+fn Plank.color_at(self, at: Vec2, stain: Stain, blur: F32) -> Rgba {
   local = vec2((at - @center).dot(@along), (at - @center).cross(@along))
-  outside = max(local.x.abs() - 0.24, local.y.abs() - half_width)
+  outside = max(local.x.abs() - 0.235, local.y.abs() - half_width)
   grain = noise(local * vec2(9, 2.2) + @seed * 90)
-  color = bare_wood * (0.78 + 0.2 * @seed + 0.14 * grain)
+  color = painted(stain, local * vec2(2.4, 2) + @seed * 70) * (0.78 + 0.2 * @seed + 0.14 * grain)
   color.with_alpha(smoothstep(0.7 * blur, -0.5 * blur, outside))
+}
+
+// The two colors would mix to mud, so they lie in blotches. One fills the hollows of a noisy
+// pattern and the other its humps, and the wood that's left between them is only tinged.
+fn painted(stain: Stain, at: Vec2) -> Rgb {
+  level = 0.06 + 0.88 * smoothstep(0.05, 0.95, noise(at))
+  tinge = if stain.left > stain.right { left_paint } else { right_paint }
+  bare_wood
+    .mix(tinge, (stain.left - stain.right).abs() * 0.9)
+    .mix(left_paint, smoothstep(-0.05, 0.05, stain.left - level))
+    .mix(right_paint, smoothstep(-0.05, 0.05, stain.right - (1 - level)))
 }

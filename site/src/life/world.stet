@@ -3,15 +3,16 @@ import random { Rng }
 import ../land/trails
 import ../land/valley { Valley }
 import ../rules/crowd { Crowd }
-import ../rules/meeting { Tick }
+import ../rules/meeting { Tick, sidestep_time }
 import ../rules/notebook { Notebook }
 import ./census { Census }
 import ./routes
+import ./stains { Stains }
 
 const spots_per_local = 5
 const longest_tick = 50
 
-pub type World { pub readonly crowd: Crowd, rng: Rng }
+pub type World { pub readonly crowd: Crowd, pub readonly stains: Stains = Stains(), rng: Rng }
 
 pub fn World.new(seed: Int) -> World {
   var crowd = Crowd(), rng = random.new(seed)
@@ -42,8 +43,22 @@ fn World.step(edit self, tick: Tick) {
   }
 
   @crowd.set_off(edit @rng)
+  @stain_planks(tick)
+}
+
+// A choice leaves its mark at the moment when the hiker's sidestep lands.
+fn World.stain_planks(edit self, tick: Tick) {
+  @stains.weather(tick)
+  for meeting in @crowd.meetings {
+    if not (meeting.clock - tick < sidestep_time <= meeting.clock) { continue }
+    for party in [meeting.first, meeting.second] {
+      @stains.choose(party.hiker.id, party.side, party.spot)
+    }
+  }
 }
 
 fn World.direct(edit self, index: Size) {
-  @crowd.steer(index, routes.wander(@crowd.walkers[index], edit @rng))
+  walker = @crowd.walkers[index]
+  @stains.tread(walker.hiker.id, walker.at)
+  @crowd.steer(index, routes.wander(walker, edit @rng))
 }
