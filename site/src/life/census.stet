@@ -1,15 +1,17 @@
 // Counting habits, to tell what a valley's custom is.
+import ../land/trails { places }
 import ../land/valley { Valley }
-import ../rules/hiker { Hiker }
+import ../rules/crowd { Crowd }
 import ../rules/notebook { Side }
 
 pub data Census { left: Int = 0, right: Int = 0, unsure: Int = 0 }
 
-// Counts the people who live in a valley, wherever they are just now.
-pub fn Census.of(valley: Valley, hikers: [Hiker]) -> Census {
-  var census = Census {}
-  for hiker in hikers {
-    if hiker.role != :local(Int(valley)) { continue }
+// Counts the locals who are in each valley just now.
+pub fn of_each_valley(crowd: Crowd) -> List<Census> {
+  var censuses = List.filled(Valley.all.size, Census {})
+  for (hiker, spot) in crowd.whereabouts() {
+    (:local, :valley(valley)) = (hiker.role, places[spot].ground) else continue
+    edit census = censuses[Int(valley)]
     match hiker.notebook.habit() {
       some(:left) => census.left += 1
       some(:right) => census.right += 1
@@ -17,17 +19,18 @@ pub fn Census.of(valley: Valley, hikers: [Hiker]) -> Census {
     }
   }
 
-  census
+  censuses
 }
 
 pub fn Census.total(self) -> Int { @left + @right + @unsure }
 
 // A habit is a custom once four in five share it.
 pub fn Census.custom(self) -> Side? {
-  if 5 * max(@left, @right) < 4 * @total() { return none }
+  if @total() == 0 or 5 * max(@left, @right) < 4 * @total() { return none }
   if @left > @right { :left } else { :right }
 }
 
 expect Census { left: 8, right: 1, unsure: 1 }.custom() == some(:left)
 expect Census { left: 2, right: 8 }.custom() == some(:right)
 expect Census { left: 7, unsure: 3 }.custom() is none
+expect Census {}.custom() is none

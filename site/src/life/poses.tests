@@ -7,7 +7,7 @@ test "on the screen, someone who walks east and keeps left is above the middle o
   east = west + 1
   expect places[east].at.x > places[west].at.x + 0.9
 
-  walker = Hiker { id: 0, role: :local(0), notebook: Notebook.from_home(:left) }
+  walker = Hiker { id: 0, role: :local, notebook: Notebook.from_home(:left) }
   var meeting =
     Meeting((walker, west), (Hiker { ..walker, id: 1 }, east), 0, Dice { first: 0, second: 0 })
   for _ in 0..3 { meeting.advance(100, Dice { first: 0, second: 0 }) }
@@ -19,7 +19,8 @@ test "on the screen, someone who walks east and keeps left is above the middle o
 // The rules are proved on a straight walkway. This covers the map's bends and junctions.
 test "on the real map, no two hikers ever touch, and nobody jumps" {
   var world = World(4), last_seen = Map<Int, Vec2>()
-  for _ in 0..2400 {
+  for crossing in 0..trails.crossings.size { world.toggle_bridge(crossing) }
+  for _ in 0..6000 {
     world.run(50)
     everyone = of_crowd(world.crowd)
     for index, pose in everyone {

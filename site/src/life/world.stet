@@ -1,8 +1,10 @@
 // Everything that changes as time passes. None of it is on the GPU, so it outlasts the loss of one.
 import random { Rng }
-import ../land/trails
+import ../land/trails { places }
 import ../land/valley { Valley }
+import ../rules/bridge { Bridge }
 import ../rules/crowd { Crowd }
+import ../rules/hiker { Spot }
 import ../rules/meeting { Tick, sidestep_time }
 import ../rules/notebook { Notebook }
 import ./census { Census }
@@ -12,24 +14,30 @@ import ./stains { Stains }
 const spots_per_local = 5
 const longest_tick = 50
 
-pub type World { pub readonly crowd: Crowd, pub readonly stains: Stains = Stains(), rng: Rng }
+// `bridges` has one for each of the map's crossings.
+pub type World {
+  pub readonly crowd: Crowd,
+  pub readonly bridges: List<Bridge> = List.filled(trails.crossings.size, Bridge()),
+  pub readonly stains: Stains = Stains(),
+  rng: Rng,
+}
 
 pub fn World.new(seed: Int) -> World {
   var crowd = Crowd(), rng = random.new(seed)
   for valley in Valley.all {
     spots = trails.spots_in(valley)
     for spot in rng.sample(spots, spots.size / spots_per_local) {
-      _ = crowd.arrive(:local(Int(valley)), Notebook.blank(), spot)
+      _ = crowd.arrive(:local, Notebook.blank(), spot)
     }
   }
 
   World { crowd, rng }
 }
 
-// Has a census for each valley.
-pub fn World.censuses(self) -> List<Census> {
-  hikers = @crowd.hikers()
-  Valley.all.map(valley => Census.of(valley, hikers))
+pub fn World.censuses(self) -> List<Census> { census.of_each_valley(@crowd) }
+
+pub fn World.toggle_bridge(edit self, crossing: Size) {
+  @bridges[crossing].is_wanted = not @bridges[crossing].is_wanted
 }
 
 pub fn World.run(edit self, milliseconds: Int) {
@@ -44,7 +52,20 @@ fn World.step(edit self, tick: Tick) {
 
   @crowd.set_off(edit @rng)
   @stain_planks(tick)
+  for crossing, edit bridge in @bridges {
+    bridge.advance(tick, bridge.work_done > 0 and is_in_use(crossing, @crowd))
+  }
 }
+
+// Someone who is only waiting to step onto a bridge counts too, since they won't choose again.
+fn is_in_use(crossing: Size, crowd: Crowd) -> Bool {
+  crowd.walkers.any(walker => is_on(crossing, walker.at) or is_on(crossing, walker.toward))
+    or crowd.meetings.any(
+      pair => is_on(crossing, pair.first.spot) or is_on(crossing, pair.second.spot)
+    )
+}
+
+fn is_on(crossing: Size, spot: Spot) -> Bool { places[spot].ground == :bridge(crossing) }
 
 // A choice leaves its mark at the moment when the hiker's sidestep lands.
 fn World.stain_planks(edit self, tick: Tick) {
@@ -60,5 +81,5 @@ fn World.stain_planks(edit self, tick: Tick) {
 fn World.direct(edit self, index: Size) {
   walker = @crowd.walkers[index]
   @stains.tread(walker.hiker.id, walker.at)
-  @crowd.steer(index, routes.wander(walker, edit @rng))
+  @crowd.steer(index, routes.wander(walker, @bridges, edit @rng))
 }

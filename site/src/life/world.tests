@@ -1,3 +1,5 @@
+import ../rules/notebook { Side }
+
 test "at first nobody has a habit" {
   expect World(1).censuses().all(census => census.unsure == census.total() > 10)
 }
@@ -7,4 +9,73 @@ test "left alone, every valley settles on a custom, and they don't all agree" {
   world.run(180_000)
   customs = world.censuses().filter_map(census => census.custom())
   expect customs.size == 7 and customs.has(:left) and customs.has(:right)
+}
+
+fn head_counts(world: World) -> List<Int> { world.censuses().map(census => census.total()) }
+
+test "nobody leaves their valley until there's a bridge, and then only by that bridge" {
+  var world = World(1)
+  at_first = head_counts(world)
+  world.run(60_000)
+  expect head_counts(world) == at_first
+
+  world.toggle_bridge(0)
+  world.run(60_000)
+  expect head_counts(world) != at_first
+  for valley in Valley.all {
+    is_joined = valley == trails.crossings[0].from or valley == trails.crossings[0].to
+    expect is_joined or head_counts(world)[Int(valley)] == at_first[Int(valley)]
+  }
+}
+
+fn customs_across(crossing: Size, world: World) -> (Side?, Side?) {
+  (censuses, ends) = (world.censuses(), trails.crossings[crossing])
+  (censuses[Int(ends.from)].custom(), censuses[Int(ends.to)].custom())
+}
+
+// Any one border is a matter of luck, so this counts over many worlds.
+test "a border between two customs usually holds for a while, and in the end gives way" {
+  set_time_limit(120s)
+  var borders = 0, held = 0, fell = 0
+  for seed in 0..24 {
+    var world = World(seed)
+    world.run(120_000)
+    (some(one), some(other)) = customs_across(0, world) else continue
+    if one == other { continue }
+
+    borders += 1
+    world.toggle_bridge(0)
+    world.run(60_000)
+    if customs_across(0, world).0 != other and customs_across(0, world).1 != one { held += 1 }
+    world.run(600_000)
+    if customs_across(0, world) is (some(here), some(there)) and here == there { fell += 1 }
+  }
+
+  expect borders >= 6 and 4 * held >= 3 * borders and 2 * fell > borders
+}
+
+test "a bridge that's closed empties, and then comes down" {
+  var world = World(1)
+  world.toggle_bridge(0)
+  while not is_in_use(0, world.crowd) { world.run(500) }
+  world.toggle_bridge(0)
+  world.run(1000)
+  expect world.bridges[0].work_done == bridge.building_time
+  world.run(60_000)
+  expect world.bridges[0].work_done == 0
+}
+
+test "however bridges come and go, nobody stands on thin air" (changes: [(u8, u8); 30], seed: u8) {
+  set_time_limit(120s)
+  var world = World(seed)
+  for (crossing, pause) in changes {
+    world.toggle_bridge(crossing % 4)
+    for _ in 0..pause % 64 {
+      world.run(50)
+      for (_, spot) in world.crowd.whereabouts() {
+        :bridge(underfoot) = places[spot].ground else continue
+        expect world.bridges[underfoot].work_done == bridge.building_time
+      }
+    }
+  }
 }

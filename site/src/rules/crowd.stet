@@ -37,10 +37,13 @@ spec fn entries(walkers: [Walker], meetings: [Meeting]) -> Int {
 
 pub fn Crowd.new() -> Crowd { Crowd {} }
 
-pub fn Crowd.hikers(self) -> List<Hiker> {
-  @walkers.map(walker => walker.hiker)
-    + @meetings.flat_map(meeting => [meeting.first.hiker, meeting.second.hiker])
+pub fn Crowd.whereabouts(self) -> List<(Hiker, Spot)> {
+  parties = @meetings.flat_map(meeting => [meeting.first, meeting.second])
+  @walkers.map(walker => (walker.hiker, walker.at))
+    + parties.map(party => (party.hiker, party.spot))
 }
+
+pub fn Crowd.hikers(self) -> List<Hiker> { @whereabouts().map(((hiker, _)) => hiker) }
 
 pub fn Crowd.is_free(self, spot: Spot) -> Bool {
   claim result == (holders(@walkers, @meetings, spot) == 0)

@@ -18,7 +18,7 @@ fn walk_loop(edit crowd: Crowd, milliseconds: Int, seed: Int = 1) {
 
 fn crowd_of(hikers: [(Spot, Side)]) -> Crowd {
   var crowd = Crowd()
-  for (spot, side) in hikers { _ = crowd.arrive(:local(0), Notebook.from_home(side), spot) }
+  for (spot, side) in hikers { _ = crowd.arrive(:local, Notebook.from_home(side), spot) }
   crowd
 }
 
@@ -53,7 +53,7 @@ test "even on a loop with no free spot, everyone keeps getting past" (sides: [Si
 
 test "someone who has waited too long chooses again, and avoids the way that was blocked" {
   var walker = Walker {
-    hiker: Hiker { id: 0, role: :local(0) },
+    hiker: Hiker { id: 0, role: :local },
     from: 1,
     at: 2,
     toward: 3,

@@ -4,7 +4,7 @@ import ./notebook { Notebook }
 // With these dice, even a flustered hiker sticks to a firm habit.
 const steady = Dice { first: 50, second: 49 }
 
-fn raised_on(side: Side, id: Int, role: Role = :local(0)) -> Hiker {
+fn raised_on(side: Side, id: Int, role: Role = :local) -> Hiker {
   Hiker { id, role, notebook: Notebook.from_home(side) }
 }
 
