@@ -15,3 +15,12 @@ html, body { height: 100%; overflow: hidden; }
 main { position: fixed; inset: 0; color: var(--ink); background: #cfd8e8; }
 canvas { position: absolute; width: 100%; height: 100%; }
 .no-gpu { position: absolute; top: 45%; left: 50%; translate: -50%; }
+
+/* Things that are pinned to the map */
+.pin { position: absolute; translate: -50% -50%; }
+.bridge-button {
+  display: grid; place-items: center; width: 24px; height: 24px; border-radius: 50%; cursor: pointer;
+  background: var(--paper); box-shadow: 0 1px 4px #2b223866; transition: scale 0.15s, opacity 0.15s;
+}
+.bridge-button.built { opacity: 0.55; scale: 0.75; }
+.bridge-button:is(:hover, :focus-visible) { opacity: 1; scale: 1.25; }

@@ -2,8 +2,11 @@
 import browser
 import gpu
 import graphics
+import widgets/tooltips { Tooltips }
 import ./draw/scene { Scene }
+import ./land/trails
 import ./page/game
+import ./page/markers { BridgeButton }
 
 // A hidden tab gets no frames, so a longer gap than this isn't made up for.
 const longest_frame = 250
@@ -45,6 +48,8 @@ view Page() {
       aria-label="Seven mountain valleys above the clouds, where hikers meet on narrow walkways."
       on.mount={@screen = element}
     ></canvas>
+    for index in 0..trails.crossings.size { <BridgeButton index={index}/> }
+    <Tooltips/>
     if @has_gpu == false {
       <p class="alert no-gpu">"This page needs a browser that has WebGPU."</p>
     }

@@ -94,3 +94,20 @@ test "the planks take the color of the choices that were made on them" {
   for ledge in red { expect visit.hue_at(plank_beside(ledge.spot)) == :red }
   for ledge in blue { expect visit.hue_at(plank_beside(ledge.spot)) == :blue }
 }
+
+test "a bridge appears when it's built, and goes when it's closed" {
+  set_time_limit(480s)
+  var visit = Visit()
+  deck = plank_beside(trails.crossings[0].spots[4])
+  visit.tab.click("Build the bridge from Grand Cirque to Cowbell Alp")
+  visit.twin.toggle_bridge(0)
+  visit.watch(2s)
+  expect visit.hue_at(deck) == :wood
+
+  visit.tab.click("Close the bridge from Grand Cirque to Cowbell Alp")
+  visit.twin.toggle_bridge(0)
+  expect visit.tab.is_visible("Reopen the bridge from Grand Cirque to Cowbell Alp")
+  visit.watch(15s)
+  expect visit.hue_at(deck) is :gray | :pale
+  expect visit.tab.is_visible("Build the bridge from Grand Cirque to Cowbell Alp")
+}

@@ -10,6 +10,7 @@ import ./clouds
 import ./facets { Corner }
 import ./figures
 import ./light { noon }
+import ./spans { Spans }
 import ./strokes { Stroke }
 import ./walkways { Plank }
 
@@ -50,12 +51,16 @@ pub fn Scene.draw(self, canvas: HTMLCanvasElement, world: World, camera: Camera2
   }, format: :rgba8)
 
   stains = gpu.Buffer.of(world.stains.by_spot)
+  bridges = Spans.of(world.bridges)
   hikers = gpu.Buffer.of(figures.strokes_for(poses.of_crowd(world.crowd)))
   frame.render_to_screen(light.trough, (edit pass) => {
     pass.camera = camera
     pass.fill(pixel => pixel.sample(land, pixel.uv).rgb())
     strokes.draw(edit pass, @supports, light.sun, blur)
+    strokes.draw(edit pass, gpu.Buffer.of(bridges.under), light.sun, blur)
+    walkways.draw(edit pass, gpu.Buffer.of(bridges.planks), stains, light.sun, blur)
     walkways.draw(edit pass, @planks, stains, light.sun, blur)
+    strokes.draw(edit pass, gpu.Buffer.of(bridges.over), light.sun, blur)
     strokes.draw(edit pass, hikers, light.sun, blur)
   })
 }

@@ -8,10 +8,12 @@ import ../rules/walker { Walker }
 // The spots that a walker could go on to. Nobody turns back except at a dead end.
 fn ways_on(walker: Walker, bridges: [Bridge]) -> List<Spot> {
   here = places[walker.at]
-  ways = here.neighbors.filter(spot => spot != walker.from and match places[spot].ground {
-    :valley(_) => true
-    :bridge(crossing) => bridges[crossing].is_open() or here.ground is :bridge(_)
-  })
+  ways = here.neighbors.filter(
+    spot => spot != walker.from and match places[spot].ground {
+      :valley(_) => true
+      :bridge(crossing) => bridges[crossing].is_open() or here.ground is :bridge(_)
+    }
+  )
 
   if ways.is_empty() { [walker.from] } else { ways }
 }

@@ -21,3 +21,5 @@ pub fn pass_time(milliseconds: Int) {
   @world.run(milliseconds)
   @viewport.window = window_size()
 }
+
+pub fn toggle_bridge(crossing: Size) { @world.toggle_bridge(crossing) }
