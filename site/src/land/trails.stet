@@ -17,11 +17,13 @@ pub data Ledge { valley: Valley, spot: Spot, at: Vec2, outward: Vec2 }
 // A place for a bridge. `spots` runs from one ledge to the other, and includes both.
 pub data Crossing { from: Valley, to: Valley, spots: List<Spot> }
 
-// `inns` has the spot at the door of each valley's inn.
+// `inns` has the spot at the door of each valley's inn, and `landings` the stretch of its rim where
+// tourists are set down.
 pub data Trails {
   places: List<Place> = [],
   ledges: List<Ledge> = [],
   inns: List<Spot> = [],
+  landings: List<List<Spot>> = [],
   crossings: List<Crossing> = [],
 }
 
@@ -29,12 +31,29 @@ const surveyed = survey()
 pub const places = surveyed.places
 pub const ledges = surveyed.ledges
 pub const inns = surveyed.inns
+pub const landings = surveyed.landings
 pub const crossings = surveyed.crossings
+pub const strides_to_inn = count_strides_to_inn()
 
 pub fn spots_in(valley: Valley) -> List<Spot> {
   List
     .filled_by(places.size, spot => Spot(spot))
     .filter(spot => places[spot].ground == :valley(valley))
+}
+
+// How far each spot is from the nearest inn, for someone who steps onto no more bridges.
+fn count_strides_to_inn() -> List<Int> {
+  var strides = List.filled(places.size, places.size), queue = Deque<(Spot, Int)>()
+  for inn in inns { queue.push_back((inn, 0)) }
+  while queue.pop_front() is some((spot, count)) {
+    if strides[spot] <= count { continue }
+    strides[spot] = count
+    for next in places[spot].neighbors {
+      if places[spot].ground is :valley(_) or places[next].ground is :bridge(_) { queue.push_back((next, count + 1)) }
+    }
+  }
+
+  strides
 }
 
 fn survey() -> Trails {
@@ -43,6 +62,7 @@ fn survey() -> Trails {
     trails.add_rim(valley)
     trails.add_shortcut(valley)
     trails.add_inn(valley)
+    trails.add_landing(valley)
   }
 
   trails.add_crossings()
@@ -79,6 +99,11 @@ fn Trails.add_inn(edit self, valley: Valley) {
   spots = @add_spots(List.filled_by(3, k => gate.at - gate.outward * F32(k + 1)), :valley(valley))
   @join([gate.spot] + spots)
   @inns.push(spots[2])
+}
+
+fn Trails.add_landing(edit self, valley: Valley) {
+  south = @ledge_near(valley.rim(pi / 2)).spot
+  @landings.push(List.filled_by(11, k => Spot(south - 5 + k)))
 }
 
 // Neighboring valleys all get one crossing, and then a second if there's still room.

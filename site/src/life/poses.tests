@@ -1,3 +1,4 @@
+import ../land/valley { Valley }
 import ../rules/meeting { Dice }
 import ../rules/notebook { Notebook }
 import ./world { World }
@@ -18,9 +19,11 @@ test "on the screen, someone who walks east and keeps left is above the middle o
 
 // The rules are proved on a straight walkway. This covers the map's bends and junctions.
 test "on the real map, no two hikers ever touch, and nobody jumps" {
+  set_time_limit(120s)
   var world = World(4), last_seen = Map<Int, Vec2>()
   for crossing in 0..trails.crossings.size { world.toggle_bridge(crossing) }
   for _ in 0..6000 {
+    for valley in Valley.all { world.send_tour(valley, :left) }
     world.run(50)
     everyone = of_crowd(world.crowd)
     for index, pose in everyone {

@@ -34,6 +34,8 @@ pub fn Stains.tread(edit self, hiker: Int, spot: Spot) {
   if wetness > 0.1 { @wet_boots[hiker] = Boots { side, wetness: wetness * 0.65 } }
 }
 
+pub fn Stains.wipe_boots(edit self, hiker: Int) { _ = @wet_boots.swap_remove(hiker) }
+
 pub fn Stains.weather(edit self, milliseconds: Int) {
   for edit stain in @by_spot { stain.fade(F32(milliseconds) / weathering_time) }
 }

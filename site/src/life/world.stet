@@ -6,12 +6,15 @@ import ../rules/bridge { Bridge }
 import ../rules/crowd { Crowd }
 import ../rules/hiker { Spot }
 import ../rules/meeting { Tick, sidestep_time }
-import ../rules/notebook { Notebook }
+import ../rules/notebook { Notebook, Side }
 import ./census { Census }
 import ./routes
 import ./stains { Stains }
+import ./tour { Tour }
+import ../rules/walker { Walker }
 
 const spots_per_local = 5
+const most_tours_in_a_valley = 2
 const longest_tick = 50
 
 // `bridges` has one for each of the map's crossings.
@@ -19,6 +22,8 @@ pub type World {
   pub readonly crowd: Crowd,
   pub readonly bridges: List<Bridge> = List.filled(trails.crossings.size, Bridge()),
   pub readonly stains: Stains = Stains(),
+  pub readonly tours: List<Tour> = [],
+  tours_sent: Int = 0,
   rng: Rng,
 }
 
@@ -40,12 +45,25 @@ pub fn World.toggle_bridge(edit self, crossing: Size) {
   @bridges[crossing].is_wanted = not @bridges[crossing].is_wanted
 }
 
+pub fn World.has_room_for_tour(self, valley: Valley) -> Bool {
+  @tours.count(tour => tour.valley == valley) < most_tours_in_a_valley
+    and @tours.all(tour => tour.valley != valley or tour.stage == :sightseeing)
+}
+
+pub fn World.send_tour(edit self, valley: Valley, side: Side) {
+  if not @has_room_for_tour(valley) { return }
+  @tours.push(Tour(@tours_sent, valley, side))
+  @tours_sent += 1
+}
+
 pub fn World.run(edit self, milliseconds: Int) {
   for done in 0..milliseconds by longest_tick { @step(min(longest_tick, milliseconds - done)) }
 }
 
 fn World.step(edit self, tick: Tick) {
   @crowd.advance(tick, edit @rng)
+  for edit tour in @tours { tour.advance(tick, edit @crowd) }
+  @tours.retain(tour => not tour.is_over())
   for index in reverse 0..@crowd.walkers.size {
     if @crowd.walkers[index].gait == :choosing { @direct(index) }
   }
@@ -81,5 +99,28 @@ fn World.stain_planks(edit self, tick: Tick) {
 fn World.direct(edit self, index: Size) {
   walker = @crowd.walkers[index]
   @stains.tread(walker.hiker.id, walker.at)
-  @crowd.steer(index, routes.wander(walker, @bridges, edit @rng))
+  if @next_spot(walker) is some(spot) {
+    @crowd.steer(index, spot)
+  } else {
+    @stains.wipe_boots(walker.hiker.id)
+    @crowd.depart(index)
+  }
+}
+
+// Returns none for a visitor who has reached an inn at the end of their tour.
+fn World.next_spot(edit self, walker: Walker) -> Spot? {
+  (:guide(id) | :tourist(id)) =
+    walker.hiker.role else return routes.wander(walker, @bridges, edit @rng)
+  index = @tours.find_where(tour => tour.id == id) else {
+    return if trails.inns.has(walker.at) { none } else { routes.toward_inn(walker.at) }
+  }
+
+  has_just_landed = walker.from == walker.at
+  if walker.hiker.role is :tourist(_) or has_just_landed {
+    return routes.follow(@tours[index], walker, @bridges, edit @rng)
+  }
+
+  spot = routes.wander(walker, @bridges, edit @rng)
+  @tours[index].lead(walker.from, walker.at, spot)
+  spot
 }

@@ -60,6 +60,6 @@ test "someone who has waited too long chooses again, and avoids the way that was
     gait: :waiting,
   }
 
-  for _ in 0..60 { walker.advance(100) }
+  for _ in 0..250 { walker.advance(100) }
   expect walker.gait == :choosing and walker.at == 2 and walker.from == 3
 }

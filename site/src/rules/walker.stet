@@ -6,7 +6,8 @@ pub const stride_time = 450
 pub const arrival_time = 700
 
 // Someone who has waited this long thinks again about where to go, so no jam lasts for good.
-const patience = 6000
+// It's longer than a tour group takes to get past someone, or the back of the group would stray.
+const patience = 25_000
 
 // A `choosing` walker needs to be told where to go next, and a `waiting` one needs room to go
 // there.

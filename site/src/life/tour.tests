@@ -1,0 +1,95 @@
+import ../rules/hiker { Role }
+import ./world { World }
+
+fn visitors(world: World) -> List<Spot> {
+  world.crowd.whereabouts().filter(((hiker, _)) => hiker.role != :local).map(((_, spot)) => spot)
+}
+
+test "a group of ten lands, with one guide and the habit of its home" {
+  side = each(Side.left, Side.right)
+  var crowd = Crowd(), tour = Tour(0, :echo, side), landed = List<Role>()
+  while tour.stage != :sightseeing {
+    tour.advance(100, edit crowd)
+    walker = crowd.walkers.first() else continue
+    expect walker.hiker.notebook.count(side) == 5
+    expect trails.places[walker.at].ground == :valley(:echo)
+    landed.push(walker.hiker.role)
+    crowd.depart(0)
+  }
+
+  expect landed == [Role.guide(0)] + List.filled(9, Role.tourist(0))
+}
+
+test "a valley takes one balloon at a time, and two groups at most" {
+  var world = World(1)
+  world.send_tour(:echo, :left)
+  world.send_tour(:echo, :right)
+  expect world.tours.size == 1 and world.has_room_for_tour(:ibex)
+
+  world.run(30_000)
+  world.send_tour(:echo, :right)
+  world.run(35_000)
+  expect visitors(world).size == 20 and not world.has_room_for_tour(:echo)
+}
+
+test "after a crush of tours, every visitor finds an inn and every local is still there" {
+  var world = World(each(1, 2, 3))
+  locals = world.crowd.hikers().size
+  for crossing in 0..trails.crossings.size { world.toggle_bridge(crossing) }
+  for second in 0..120 {
+    for valley in Valley.all { world.send_tour(valley, Side.all[second % 2]) }
+    world.run(1000)
+  }
+
+  expect visitors(world).size > 80
+  for crossing in 0..trails.crossings.size { world.toggle_bridge(crossing) }
+  world.run(240_000)
+  expect world.crowd.hikers().map(hiker => hiker.id).sorted()
+    == List.filled_by(locals, id => Int(id))
+}
+
+// How many of 20 settled valleys are turned around by this many groups of the other persuasion.
+fn conversions(groups: Int) -> Int {
+  var count = 0
+  for seed in 0..20 {
+    var world = World(seed)
+    world.run(150_000)
+    valley = Valley.all[seed % 7]
+    foreign: Side = if world.censuses()[Int(valley)].custom() == some(:left) {
+      :right
+    } else {
+      :left
+    }
+
+    for _ in 0..groups {
+      while not world.has_room_for_tour(valley) { world.run(1000) }
+      world.send_tour(valley, foreign)
+    }
+
+    world.run(180_000)
+    if world.censuses()[Int(valley)].custom() == foreign { count += 1 }
+  }
+
+  count
+}
+
+test "a custom never turns by itself, sometimes turns for one group, and usually does for two" {
+  set_time_limit(480s)
+  expect conversions(0) == 0
+  expect 3 <= conversions(1) <= 12
+  expect conversions(2) >= 13
+}
+
+test "beyond the landing, tourists only go where their guide has been" {
+  var world = World(each(1, 2, 3)), guided = Set.of(trails.landings[Int(Valley.cirque)])
+  for crossing in 0..trails.crossings.size { world.toggle_bridge(crossing) }
+  world.send_tour(:cirque, :left)
+  for _ in 0..400 {
+    world.run(100)
+    for (hiker, spot) in world.crowd.whereabouts() {
+      if hiker.role is :guide(_) { guided.add(spot) }
+    }
+
+    expect visitors(world).all(spot => guided.has(spot))
+  }
+}
