@@ -11,6 +11,9 @@
   --font-heading: "Iowan Old Style", Palatino, Georgia, serif;
 }
 
+.side-left { --side: var(--left); }
+.side-right { --side: var(--right); }
+
 html, body { height: 100%; overflow: hidden; }
 main { position: fixed; inset: 0; color: var(--ink); background: #cfd8e8; }
 canvas { position: absolute; width: 100%; height: 100%; }
@@ -24,3 +27,13 @@ canvas { position: absolute; width: 100%; height: 100%; }
 }
 .bridge-button.built { opacity: 0.55; scale: 0.75; }
 .bridge-button:is(:hover, :focus-visible) { opacity: 1; scale: 1.25; }
+.signpost {
+  display: flex; align-items: center; gap: 5px; padding: 2px; border-radius: 1rem; white-space: nowrap;
+  font: 600 12px var(--font-heading); background: #fff8eae6; box-shadow: 0 1px 4px #2b223866;
+}
+.tour-button {
+  width: 22px; height: 22px; border-radius: 50%; cursor: pointer; text-align: center;
+  font: 700 12px var(--font-sans); color: white; background: var(--side); transition: scale 0.15s;
+}
+.tour-button:enabled:is(:hover, :focus-visible) { scale: 1.25; }
+.tour-button:disabled { opacity: 0.3; cursor: default; }

@@ -5,8 +5,9 @@ import graphics
 import widgets/tooltips { Tooltips }
 import ./draw/scene { Scene }
 import ./land/trails
+import ./land/valley { Valley }
 import ./page/game
-import ./page/markers { BridgeButton }
+import ./page/markers { BridgeButton, Signpost }
 
 // A hidden tab gets no frames, so a longer gap than this isn't made up for.
 const longest_frame = 250
@@ -49,6 +50,7 @@ view Page() {
       on.mount={@screen = element}
     ></canvas>
     for index in 0..trails.crossings.size { <BridgeButton index={index}/> }
+    for valley in Valley.all { <Signpost valley={valley}/> }
     <Tooltips/>
     if @has_gpu == false {
       <p class="alert no-gpu">"This page needs a browser that has WebGPU."</p>

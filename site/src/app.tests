@@ -1,6 +1,7 @@
 import shading { Vec2, vec2 }
 import test_tabs { css, open_tab, wait }
 import ./land/trails { places }
+import ./land/valley { Valley }
 import ./life/poses { Pose }
 import ./rules/notebook { Side }
 import ./scenery/landscape
@@ -110,4 +111,23 @@ test "a bridge appears when it's built, and goes when it's closed" {
   visit.watch(15s)
   expect visit.hue_at(deck) is :gray | :pale
   expect visit.tab.is_visible("Build the bridge from Grand Cirque to Cowbell Alp")
+}
+
+test "a tour comes in a balloon of its color, and lands behind a guide with a flag" {
+  set_time_limit(480s)
+  var visit = Visit()
+  for (valley, side) in [(Valley.marmot, Side.left), (Valley.juniper, Side.right)] {
+    visit.tab.click("Send a tour that keeps {side.name} to {valley.title}")
+    visit.twin.send_tour(valley, side)
+    expect visit.tab.is_disabled("Send a tour that keeps left to {valley.title}")
+  }
+
+  expect not visit.tab.is_disabled("Send a tour that keeps left to Grand Cirque")
+  visit.watch(6500ms)
+  for tour in visit.twin.tours {
+    expect visit.hue_at(places[tour.landing()[5]].at + vec2(0, -11)) == hue_of(tour.side)
+    guide = poses.of_crowd(visit.twin.crowd).first_where(pose => pose.hiker.role == :guide(tour.id))
+      else panic("the guide hasn't landed")
+    expect visit.hue_at(guide.at + vec2(0, -2.8)) == hue_of(tour.side)
+  }
 }

@@ -6,7 +6,8 @@ import ./light { color_of, ink, paper }
 import ./strokes { Stroke, dot, line }
 
 const skins = [srgb(0xf6d2b0), srgb(0xe0ab80), srgb(0xb37a52), srgb(0x85563a)]
-const hats = [srgb(0xf0d690), srgb(0x55704a), srgb(0x6b5646), srgb(0xe9e4d8), srgb(0x4a4658)]
+const hats = [srgb(0xc9a86a), srgb(0x55704a), srgb(0x6b5646), srgb(0x96908a), srgb(0x4a4658)]
+const tour_hat = srgb(0xffffff)
 const packs = [srgb(0x8a6a42), srgb(0x5c6b45), srgb(0xc9b48a)]
 
 // Those who are farther north are drawn first, so that nearer ones stand in front of them.
@@ -18,6 +19,10 @@ pub fn strokes_for(poses: [Pose]) -> List<Stroke> {
     add_legs(edit strokes, pose, hips)
     add_body(edit strokes, pose, hips)
     add_head(edit strokes, pose, hips + up(0.78) + lean(pose) * 1.7)
+    if pose.hiker.role is :guide(_) { add_flag(edit strokes, pose, hips) }
+    if pose.hiker.role is :tourist(_) and pose.doing == :arriving {
+      add_parasol(edit strokes, pose, hips)
+    }
   }
 
   for pose in poses {
@@ -71,7 +76,7 @@ fn add_body(edit strokes: List<Stroke>, pose: Pose, hips: Vec2) {
 }
 
 fn add_head(edit strokes: List<Stroke>, pose: Pose, head: Vec2) {
-  felt = hats[pose.hiker.id % hats.size]
+  felt = if pose.hiker.role == :local { hats[pose.hiker.id % hats.size] } else { tour_hat }
   doffed: F32 = if pose.doing == :yielding { arc(pose) } else { 0 }
   hat = head + up(0.16 + 0.6 * doffed) + vec2(pose.facing.x * 0.3 * doffed, 0)
   brim = vec2(0.27, pose.facing.x * 0.15 * doffed)
@@ -82,6 +87,30 @@ fn add_head(edit strokes: List<Stroke>, pose: Pose, head: Vec2) {
   strokes.push(dot(head, 0.21, skins[pose.hiker.id % skins.size]).outlined())
   strokes.push(line(hat + vec2(-0.04, -0.09), hat + vec2(0.04, -0.09), 0.13, felt).outlined())
   strokes.push(line(hat - brim, hat + brim, 0.04, felt).outlined())
+}
+
+fn add_flag(edit strokes: List<Stroke>, pose: Pose, hips: Vec2) {
+  ahead: F32 = if pose.facing.x < 0 { -1 } else { 1 }
+  hand = hips + vec2(0.42 * ahead, -0.2)
+  top = hand + up(2.3)
+  tip = top + vec2(-0.95 * ahead, 0.3 + 0.1 * sin(pose.progress * tau))
+  strokes.push(line(hand, top, 0.045, ink))
+  strokes.push(
+    line(top + vec2(-0.25 * ahead, 0.25), tip, 0.25, color_of(pose.hiker.notebook.habit()))
+      .outlined()
+  )
+}
+
+fn add_parasol(edit strokes: List<Stroke>, pose: Pose, hips: Vec2) {
+  top = hips + up(1.8)
+  spread = vec2(0.7, 0) * min(1, 3 * arc(pose))
+  strokes.push(line(hips + up(1), top, 0.035, ink))
+  strokes.push(
+    line(top - spread * 0.5 + up(0.14), top + spread * 0.5 + up(0.14), 0.2, paper).outlined()
+  )
+  strokes.push(
+    line(top - spread, top + spread, 0.1, color_of(pose.hiker.notebook.habit())).outlined()
+  )
 }
 
 // An exclamation mark, which pops up over each hiker in a fumble.

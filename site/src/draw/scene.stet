@@ -6,6 +6,7 @@ import shading { Camera2d }
 import ../life/poses
 import ../life/world { World }
 import ../scenery/landscape
+import ./balloons { Balloon }
 import ./clouds
 import ./facets { Corner }
 import ./figures
@@ -52,7 +53,11 @@ pub fn Scene.draw(self, canvas: HTMLCanvasElement, world: World, camera: Camera2
 
   stains = gpu.Buffer.of(world.stains.by_spot)
   bridges = Spans.of(world.bridges)
-  hikers = gpu.Buffer.of(figures.strokes_for(poses.of_crowd(world.crowd)))
+  flights = world.tours.map(tour => Balloon.of(tour, seconds))
+  everyone = poses.of_crowd(world.crowd)
+    .map(pose => balloons.in_midair(pose, world.tours, seconds) else pose)
+  hikers =
+    gpu.Buffer.of(figures.strokes_for(everyone) + flights.flat_map(balloon => balloon.rigging()))
   frame.render_to_screen(light.trough, (edit pass) => {
     pass.camera = camera
     pass.fill(pixel => pixel.sample(land, pixel.uv).rgb())
@@ -62,5 +67,6 @@ pub fn Scene.draw(self, canvas: HTMLCanvasElement, world: World, camera: Camera2
     walkways.draw(edit pass, @planks, stains, light.sun, blur)
     strokes.draw(edit pass, gpu.Buffer.of(bridges.over), light.sun, blur)
     strokes.draw(edit pass, hikers, light.sun, blur)
+    balloons.draw_envelopes(edit pass, flights, light.sun, blur)
   })
 }

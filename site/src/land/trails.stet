@@ -49,7 +49,9 @@ fn count_strides_to_inn() -> List<Int> {
     if strides[spot] <= count { continue }
     strides[spot] = count
     for next in places[spot].neighbors {
-      if places[spot].ground is :valley(_) or places[next].ground is :bridge(_) { queue.push_back((next, count + 1)) }
+      if places[spot].ground is :valley(_) or places[next].ground is :bridge(_) {
+        queue.push_back((next, count + 1))
+      }
     }
   }
 

@@ -26,10 +26,14 @@ pub fn wander(walker: Walker, bridges: [Bridge], edit rng: Rng) -> Spot {
 
 // A tourist goes the way that the guide went, unless that bridge has closed since.
 pub fn follow(tour: Tour, walker: Walker, bridges: [Bridge], edit rng: Rng) -> Spot {
-  if tour.guides_way(walker.from, walker.at) is some(way) and ways_on(walker, bridges).has(way) { return way }
+  if tour.guides_way(walker.from, walker.at) is some(way) and ways_on(walker, bridges).has(way) {
+    return way
+  }
+
   wander(walker, bridges, edit rng)
 }
 
 pub fn toward_inn(at: Spot) -> Spot {
-  places[at].neighbors.min_by(spot => trails.strides_to_inn[spot]) else panic("every spot has a neighbor")
+  places[at].neighbors.min_by(spot => trails.strides_to_inn[spot])
+    else panic("every spot has a neighbor")
 }

@@ -1,6 +1,8 @@
 // The page's state, and all that the viewer can do to it.
 import shading { vec2 }
+import ../land/valley { Valley }
 import ../life/world { World }
+import ../rules/notebook { Side }
 import ./viewport { Viewport }
 
 pub var world = World(seed())
@@ -23,3 +25,5 @@ pub fn pass_time(milliseconds: Int) {
 }
 
 pub fn toggle_bridge(crossing: Size) { @world.toggle_bridge(crossing) }
+
+pub fn send_tour(valley: Valley, side: Side) { @world.send_tour(valley, side) }

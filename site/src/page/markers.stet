@@ -1,7 +1,10 @@
 // The controls that are pinned to places on the map.
 import icons { Icon }
-import shading { Vec2 }
+import math { pi }
+import shading { Vec2, vec2 }
 import ../land/trails { crossings, places }
+import ../land/valley { Valley }
+import ../rules/notebook { Side }
 import ./game
 
 view Pin(at: Vec2, children: view()) {
@@ -46,4 +49,32 @@ fn button_place(index: Size, is_standing: Bool) -> Vec2 {
   middle = places[spots[spots.size / 2]].at
   aside = (places[spots[spots.size / 2 + 1]].at - middle).perpendicular() * 2.1
   if not is_standing { middle } else if aside.y > 0 { middle + aside } else { middle - aside }
+}
+
+// A valley's name, between the buttons that send it a tour.
+pub view Signpost(valley: Valley) {
+  // A bridge runs across the middle of Echo Corrie's peak, so its sign is off to the side.
+  offset = vec2(if valley == :echo { 4.5 } else { 0 }, -4.8)
+
+  <Pin at={valley.rim(-pi / 2) + offset}>
+    <div class="signpost">
+      <TourButton valley={valley} side={:left}/>
+      <span>{valley.title}</span>
+      <TourButton valley={valley} side={:right}/>
+    </div>
+  </Pin>
+}
+
+view TourButton(valley: Valley, side: Side) {
+  label = "Send a tour that keeps {side.name} to {valley.title}"
+
+  <button
+    class="plain tour-button side-{side.name}"
+    aria-label={label}
+    data-tip={label}
+    disabled={not game.world.has_room_for_tour(valley)}
+    on.click={game.send_tour(valley, side)}
+  >
+    if side == :left { "L" } else { "R" }
+  </button>
 }

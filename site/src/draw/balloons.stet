@@ -1,0 +1,84 @@
+// The balloons that bring tour groups, striped in the color of their passengers' habit.
+import gpu
+import graphics { RenderPass }
+import shading { Quad, Rgb, Rgba, Vec2, rgb, saturate, sin, smoothstep, sqrt, srgb, vec2 }
+import ../land/trails { places }
+import ../life/poses { Pose }
+import ../life/tour { Tour, flight_time }
+import ./light { color_of, ink, paper }
+import ./strokes { Stroke, dot, line }
+
+const radius: F32 = 3
+const envelope_offset = vec2(0, -6.2)
+
+// `basket` is where the floor of the basket is.
+pub data Balloon { basket: Vec2, color: Rgb, passengers: u8 }
+
+pub fn Balloon.of(tour: Tour, seconds: F32) -> Balloon {
+  time = F32(tour.clock) / flight_time
+  flight = match tour.stage {
+    :flying_in => vec2(-50, -75) * (1 - time).powi(3)
+    :unloading => Vec2.zero()
+    :sightseeing => vec2(5, -8) * time * time
+  }
+
+  landing = places[tour.landing()[tour.landing().size / 2]].at
+  bobbing = vec2(0, 0.25 * sin(seconds * 1.7))
+  Balloon {
+    basket: landing + vec2(0, -4.5) + flight + bobbing,
+    color: color_of(tour.side),
+    passengers: u8(tour.aboard),
+  }
+}
+
+// Moves a visitor who is still arriving to somewhere between the basket and the walkway.
+pub fn in_midair(pose: Pose, tours: [Tour], seconds: F32) -> Pose? {
+  if pose.doing != :arriving { return none }
+  (:guide(id) | :tourist(id)) = pose.hiker.role else return none
+  basket = Balloon.of(try tours.first_where(tour => tour.id == id), seconds).basket
+  Pose { ..pose, at: basket + (pose.at - basket) * vec2(sqrt(pose.progress), pose.progress) }
+}
+
+// The ropes, the basket, and the heads of those who are still in it.
+pub fn Balloon.rigging(self) -> List<Stroke> {
+  var strokes = List<Stroke>()
+  for x in [F32(-0.9), -0.3, 0.3, 0.9] {
+    strokes.push(line(@basket + vec2(x, -0.7), @basket + vec2(x * 0.8, -2.5), 0.035, ink))
+  }
+
+  for k in 0..(Int(@passengers) + 2) / 3 {
+    strokes.push(dot(@basket + vec2(F32(k) * 0.42 - 0.63, -1.05), 0.21, srgb(0xe0ab80)).outlined())
+  }
+
+  strokes.push(
+    line(@basket + vec2(-0.5, -0.4), @basket + vec2(0.5, -0.4), 0.45, srgb(0xb98a4e)).outlined()
+  )
+  strokes.push(
+    line(@basket + vec2(-0.95, -0.8), @basket + vec2(0.95, -0.8), 0.08, srgb(0x7a5636)).outlined()
+  )
+  strokes
+}
+
+pub fn draw_envelopes(edit pass: RenderPass, balloons: [Balloon], tint: Rgb, blur: F32) {
+  pass.draw_quads(
+    gpu.Buffer.of(balloons),
+    :alpha,
+    balloon => Quad.square(balloon.basket + envelope_offset, radius * 1.4),
+    (pixel, balloon) => {
+      at = (pixel.position_2d() - balloon.basket - envelope_offset) / radius
+      envelope_at(at, balloon.color, blur / radius) * tint.opaque()
+    },
+  )
+}
+
+// The envelope is a ball of radius 1, which tapers to a neck below.
+fn envelope_at(at: Vec2, color: Rgb, blur: F32) -> Rgba {
+  is_neck = at.y > 0.6
+  half_width = if is_neck { 1.25 - 0.75 * at.y } else { sqrt(max(1 - at.y * at.y, 0.001)) }
+  outside = if is_neck { max((at.x.abs() - half_width) * 0.8, at.y - 1.3) } else { at.length() - 1 }
+  across = (at.x / half_width).clamp(-1, 1)
+  stripe = smoothstep(-0.15, 0.15, (across * 9 + across.powi(3) * 5).cos())
+  sunshine = saturate(1.25 - (vec2(across, at.y) - vec2(-0.45, -0.4)).length() * 0.62)
+  cloth = paper.mix(color, stripe) * rgb(0.4, 0.4, 0.58).mix(rgb(1, 1, 1), sunshine)
+  cloth.with_alpha(smoothstep(blur, -blur, outside))
+}
