@@ -2,6 +2,8 @@
 import browser
 import gpu
 import graphics
+import extra/gestures
+import extra/zoomable/buttons
 import widgets/tooltips { Tooltips }
 import ./draw/scene { Scene }
 import ./land/trails
@@ -44,16 +46,34 @@ task play {
 
 view Page() {
   <main class="light">
+    if @has_gpu == false {
+      <p class="alert no-gpu">"This page needs a browser that has WebGPU."</p>
+    } else {
+      <Mountains/>
+    }
+    <Tooltips/>
+  </main>
+}
+
+view Mountains() {
+  var pointers = gestures.Pointers()
+
+  <div class="map" on.wheel.prevent={game.move_view(gestures.wheel(event, always_zooms: true))}>
     <canvas
       role="img"
       aria-label="Seven mountain valleys above the clouds, where hikers meet on narrow walkways."
       on.mount={@screen = element}
+      on.pointerdown={@pointers.press(event)}
+      on.pointermove={if @pointers.move(event) is some(motion) { game.move_view(motion) }}
+      on.pointerup={@pointers.lift(event)}
+      on.pointercancel={@pointers.cancel(event)}
     ></canvas>
-    for index in 0..trails.crossings.size { <BridgeButton index={index}/> }
     for valley in Valley.all { <Signpost valley={valley}/> }
-    <Tooltips/>
-    if @has_gpu == false {
-      <p class="alert no-gpu">"This page needs a browser that has WebGPU."</p>
-    }
-  </main>
+    for index in 0..trails.crossings.size { <BridgeButton index={index}/> }
+    <buttons.Buttons
+      can_zoom_in={game.viewport.can_zoom_in()}
+      can_zoom_out={game.viewport.can_zoom_out()}
+      on.zoom={game.magnify(value)}
+    />
+  </div>
 }

@@ -1,5 +1,6 @@
-import shading { Vec2, vec2 }
+import shading { Vec2, sign, vec2 }
 import test_tabs { css, open_tab, wait }
+import extra/gestures { Motion }
 import ./land/trails { places }
 import ./land/valley { Valley }
 import ./life/poses { Pose }
@@ -64,7 +65,10 @@ test "hikers wear the color of their habit, and a fumble shows over their heads"
   fumbling = poses.of_crowd(visit.twin.crowd)
     .filter(pose => pose.doing == :fumbling and pose.progress < 0.75)
   expect fumbling.size > 1
-  for pose in fumbling { expect visit.hue_at(pose.at + vec2(0.24, -2.25)) == :yellow }
+  for pose in fumbling {
+    // The two marks overlap, so this looks at the side that's away from the other hiker.
+    expect visit.hue_at(pose.at + vec2(-0.24 * sign(pose.facing.x), -2.25)) == :yellow
+  }
 }
 
 test "the world carries on from where it was when a lost GPU comes back" {
@@ -85,15 +89,23 @@ test "the planks take the color of the choices that were made on them" {
   set_time_limit(480s)
   var visit = Visit()
   visit.watch(60s)
-  stains = visit.twin.stains.by_spot
-  empty = trails.ledges.filter(ledge => ledge.spot % 3 == 0 and hikers_near(visit, ledge.at) == 0)
-  (red, blue) = (
-    empty.filter(ledge => stains[ledge.spot].left > 0.8),
-    empty.filter(ledge => stains[ledge.spot].right > 0.8),
-  )
-  expect red.size > 2 and blue.size > 2
-  for ledge in red { expect visit.hue_at(plank_beside(ledge.spot)) == :red }
-  for ledge in blue { expect visit.hue_at(plank_beside(ledge.spot)) == :blue }
+  empty = trails.ledges.filter(ledge => hikers_near(visit, ledge.at) == 0)
+  for side in Side.all {
+    painted = empty.filter(ledge => is_all_one_color(visit, ledge.spot, side))
+    expect painted.size > 2
+    for ledge in painted {
+      expect visit.hue_at(plank_beside(ledge.spot)) == hue_of(side)
+    }
+  }
+}
+
+// Where both sides have been chosen, the planks are blotched and a pixel could be of either color.
+fn is_all_one_color(visit: Visit, spot: Size, side: Side) -> Bool {
+  [spot, places[spot].neighbors[0]].all(end => {
+    stain = visit.twin.stains.by_spot[end]
+    (own, other) = if side == :left { (stain.left, stain.right) } else { (stain.right, stain.left) }
+    own > 0.8 and other < 0.05
+  })
 }
 
 test "a bridge appears when it's built, and goes when it's closed" {
@@ -130,4 +142,22 @@ test "a tour comes in a balloon of its color, and lands behind a guide with a fl
       else panic("the guide hasn't landed")
     expect visit.hue_at(guide.at + vec2(0, -2.8)) == hue_of(tour.side)
   }
+}
+
+test "zooming and dragging move the picture and the buttons on it together" {
+  set_time_limit(480s)
+  var visit = Visit()
+  visit.tab.click("Zoom in")
+  visit.tab.point_at(css("canvas"), 560, 380)
+  visit.tab.pointer_down()
+  visit.tab.point_at(css("canvas"), 660, 280)
+  visit.tab.pointer_up()
+  visit.viewport.magnify(2)
+  visit.viewport.follow(Motion { x: 660, y: 280, dx: 100, dy: -100 })
+  visit.watch(500ms)
+  expect visit.hue_at(landscape.doorstep(:cirque) + vec2(1, -3)) == :dark
+
+  button = visit.tab.bounding_box("Build the bridge from Grand Cirque to Cowbell Alp")
+  middle = vec2(F32(button.x + button.width / 2), F32(button.y + button.height / 2))
+  expect (visit.viewport.to_map(middle) - places[trails.crossings[0].spots[5]].at).length() < 0.1
 }

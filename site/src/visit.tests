@@ -15,8 +15,8 @@ pub fn Visit.new(width: Int = 1120, height: Int = 760) -> Visit {
   tab.resize(width, height)
   tab.set_frame_rate(4)
   tab.set_gpu_drawing(false)
-  tab.visit("/?seed=1")
-  Visit { tab, twin: World(1), viewport: Viewport { window: vec2(F32(width), F32(height)) } }
+  tab.visit("/?seed=4")
+  Visit { tab, twin: World(4), viewport: Viewport(vec2(F32(width), F32(height))) }
 }
 
 // Drawing is slow in a test, so only the last frame is drawn.

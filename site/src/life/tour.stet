@@ -3,7 +3,7 @@
 import ../land/trails
 import ../land/valley { Valley }
 import ../rules/crowd { Crowd }
-import ../rules/hiker { Spot }
+import ../rules/hiker { Role, Spot }
 import ../rules/meeting { Tick }
 import ../rules/notebook { Notebook, Side }
 
@@ -23,12 +23,12 @@ pub type Tour {
   pub readonly stage: Stage = :flying_in,
   pub readonly clock: Int = 0,
   pub readonly aboard: Int = group_size,
+  guides_spot: Spot? = none,
   turnings: Map<(Spot, Spot), Spot> = Map(),
 }
 
 pub fn Tour.new(id: Int, valley: Valley, side: Side) -> Tour {
-  // Wherever they come down on the landing, they all set off toward its far end, and the guide is
-  // put down there first.
+  // Wherever they come down on the landing, they all set off toward its far end.
   var tour = Tour { id, valley, side }
   for spot in tour.landing() {
     tour.lead(spot, spot, spot + 1)
@@ -46,18 +46,18 @@ pub fn Tour.advance(edit self, tick: Tick, edit crowd: Crowd) {
   @clock += tick
   if @stage == :flying_in and @clock >= flight_time { (@stage, @clock) = (:unloading, 0) }
   if @stage == :unloading and @clock >= (group_size - @aboard) * jump_interval {
-    if @set_one_down(edit crowd) { @aboard -= 1 }
+    @try_to_set_one_down(edit crowd)
     if @aboard == 0 { (@stage, @clock) = (:sightseeing, 0) }
   }
 }
 
-// Returns false if there's no room yet.
-fn Tour.set_one_down(self, edit crowd: Crowd) -> Bool {
-  (landing, memories) = (@landing(), Notebook.from_home(@side))
-  front = landing.size - 1
-  if @aboard == group_size { return crowd.arrive(:guide(@id), memories, landing[front]) }
-  spot = landing[..front].last_where(behind => crowd.is_free(behind)) else return false
-  crowd.arrive(:tourist(@id), memories, spot)
+// The guide goes first, as far forward as there's room, and nobody is put down ahead of that.
+fn Tour.try_to_set_one_down(edit self, edit crowd: Crowd) {
+  spot = @landing().last_where(spot => spot <= (@guides_spot else spot) and crowd.is_free(spot))
+    else return
+  role: Role = if @guides_spot is none { :guide(@id) } else { :tourist(@id) }
+  if crowd.arrive(role, Notebook.from_home(@side), spot) { @aboard -= 1 }
+  @guides_spot = @guides_spot else spot
 }
 
 pub fn Tour.lead(edit self, from: Spot, at: Spot, toward: Spot) { @turnings[(from, at)] = toward }

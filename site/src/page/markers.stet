@@ -9,8 +9,16 @@ import ./game
 
 view Pin(at: Vec2, children: view()) {
   live pixel = game.viewport.to_window(at)
+  live size = (game.viewport.scale() / 10).clamp(0.5, 1.15)
 
-  <div class="pin" style.left="{F64(@pixel.x)}px" style.top="{F64(@pixel.y)}px">children()</div>
+  <div
+    class="pin"
+    style.left="{F64(@pixel.x)}px"
+    style.top="{F64(@pixel.y)}px"
+    style.scale="{F64(@size)}"
+  >
+    children()
+  </div>
 }
 
 pub view BridgeButton(index: Size) {

@@ -1,15 +1,31 @@
 // Which part of the map the window shows.
 import shading { Camera2d, Vec2, vec2 }
+import extra/gestures { Motion }
 
 // The valleys and their peaks all fit in a rectangle of this size.
 const map_size = vec2(112, 76)
 const map_center = vec2(-2, -0.5)
 
-// `window` is in CSS pixels, and `center` is the place on the map that's in its middle.
-pub data Viewport { window: Vec2, center: Vec2 = map_center }
+// Scales are in pixels to a stride. A small window starts zoomed in, so that hikers can be made
+// out.
+const least_starting_scale: F32 = 8
+const greatest_scale: F32 = 64
 
-// How many pixels a stride takes up.
-pub fn Viewport.scale(self) -> F32 { min(@window.x / map_size.x, @window.y / map_size.y) }
+// `window` is in CSS pixels, and `center` is the place on the map that's in its middle. At a `zoom`
+// of 1, the whole map just fits.
+pub type Viewport { pub readonly window: Vec2, center: Vec2 = map_center, zoom: F32 = 1 }
+
+pub fn Viewport.new(window: Vec2) -> Viewport {
+  var viewport = Viewport { window }
+  viewport.magnify(least_starting_scale / viewport.scale())
+  viewport
+}
+
+pub fn Viewport.scale(self) -> F32 { min(@window.x / map_size.x, @window.y / map_size.y) * @zoom }
+
+pub fn Viewport.can_zoom_in(self) -> Bool { @scale() < greatest_scale - 0.1 }
+
+pub fn Viewport.can_zoom_out(self) -> Bool { @zoom > 1 }
 
 pub fn Viewport.to_window(self, place: Vec2) -> Vec2 { (place - @center) * @scale() + @window / 2 }
 
@@ -17,4 +33,29 @@ pub fn Viewport.to_map(self, pixel: Vec2) -> Vec2 { (pixel - @window / 2) / @sca
 
 pub fn Viewport.camera(self) -> Camera2d {
   Camera2d { top_left: @to_map(Vec2.zero()), size: @window / @scale() }
+}
+
+pub fn Viewport.resize(edit self, window: Vec2) { @window = window }
+
+// Keeps what was under a drag, a pinch or the wheel still under it.
+pub fn Viewport.follow(edit self, motion: Motion) {
+  pixel = vec2(F32(motion.x), F32(motion.y))
+  held = @to_map(pixel - vec2(F32(motion.dx), F32(motion.dy)))
+  @magnify(F32(motion.scale))
+  @look_at(@center + held - @to_map(pixel))
+}
+
+pub fn Viewport.magnify(edit self, factor: F32) {
+  @zoom = max(1, @zoom * min(factor, greatest_scale / @scale()))
+  @look_at(@center)
+}
+
+pub fn Viewport.drift_toward(edit self, place: Vec2, share: F32) {
+  @look_at(@center.mix(place, share))
+}
+
+// The farther out the view is, the less it may stray from the middle, so the map can't be lost.
+fn Viewport.look_at(edit self, place: Vec2) {
+  slack = map_size * 0.55 * (1 - 1 / @zoom)
+  @center = place.max(map_center - slack).min(map_center + slack)
 }

@@ -1,0 +1,22 @@
+test "what's under the wheel stays there, and a drag carries it along" {
+  var viewport = Viewport(vec2(1120, 760))
+  held = viewport.to_map(vec2(300, 200))
+  viewport.follow(Motion { x: 300, y: 200, scale: 3 })
+  expect viewport.scale() == 30 and (viewport.to_window(held) - vec2(300, 200)).length() < 0.01
+
+  viewport.follow(Motion { x: 340, y: 190, dx: 40, dy: -10 })
+  expect (viewport.to_window(held) - vec2(340, 190)).length() < 0.01
+}
+
+test "the map can't be lost, and zooming out brings all of it back" (moves: List<(i16, i16, u8)>) {
+  var viewport = Viewport(vec2(1120, 760))
+  for (dx, dy, scale) in moves {
+    viewport.follow(Motion { x: 0, y: 0, dx: F64(dx), dy: F64(dy), scale: F64(scale) / 16 })
+    expect 10 <= viewport.scale() < 64.1 and viewport.center.abs().max_abs_component() < 56
+  }
+
+  viewport.magnify(0)
+  expect viewport == Viewport(vec2(1120, 760))
+}
+
+test "a phone starts zoomed in" { expect (Viewport(vec2(390, 800)).scale() - 8).abs() < 0.01 }
