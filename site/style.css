@@ -38,3 +38,18 @@ canvas { position: absolute; width: 100%; height: 100%; touch-action: none; curs
 }
 .tour-button:enabled:is(:hover, :focus-visible) { scale: 1.25; }
 .tour-button:disabled { opacity: 0.3; cursor: default; }
+
+/* Panels */
+.panel {
+  position: absolute; width: 270px; padding: 10px 14px; border-radius: 12px;
+  background: #fff8eaeb; box-shadow: 0 2px 12px #2b223833;
+}
+.panel :where(h1, h2, p, ol, ul) { margin: 0; padding: 0; list-style: none; }
+.panel h2 { font: 700 1rem var(--font-heading); }
+.panel header { display: flex; justify-content: space-between; align-items: start; }
+
+.notebook { top: 12px; right: 12px; }
+.notebook ol { display: grid; gap: 3px; margin: 0.5rem 0; }
+.notebook li { display: flex; gap: 0.5rem; align-items: center; }
+.notebook .odds { font-style: italic; }
+.side-tag { width: 3.2em; border-radius: 1em; text-align: center; font-size: 12px; color: white; background: var(--side); }

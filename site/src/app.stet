@@ -10,6 +10,7 @@ import ./land/trails
 import ./land/valley { Valley }
 import ./page/game
 import ./page/markers { BridgeButton, Signpost }
+import ./page/notebook_card { NotebookCard }
 
 // A hidden tab gets no frames, so a longer gap than this isn't made up for.
 const longest_frame = 250
@@ -40,7 +41,7 @@ task play {
     game.pass_time((now - last_frame).to_int_clamped(0, longest_frame))
     last_frame = now
     graphics.resize_to_display(canvas)
-    scene.draw(canvas, game.world, game.viewport.camera())
+    scene.draw(canvas, game.world, game.viewport.camera(), game.followed?.hiker.id)
   }
 }
 
@@ -50,6 +51,9 @@ view Page() {
       <p class="alert no-gpu">"This page needs a browser that has WebGPU."</p>
     } else {
       <Mountains/>
+      if game.followed is some(pose) {
+        <NotebookCard hiker={pose.hiker} on.close={game.stop_following()}/>
+      }
     }
     <Tooltips/>
   </main>
@@ -65,7 +69,7 @@ view Mountains() {
       on.mount={@screen = element}
       on.pointerdown={@pointers.press(event)}
       on.pointermove={if @pointers.move(event) is some(motion) { game.move_view(motion) }}
-      on.pointerup={@pointers.lift(event)}
+      on.pointerup={if @pointers.lift(event) { game.tap(event.x, event.y) }}
       on.pointercancel={@pointers.cancel(event)}
     ></canvas>
     for valley in Valley.all { <Signpost valley={valley}/> }

@@ -7,6 +7,7 @@ import ./life/poses { Pose }
 import ./rules/notebook { Side }
 import ./scenery/landscape
 import ./visit { Hue, Visit }
+import ./page/words
 
 with test_tabs
 
@@ -157,7 +158,34 @@ test "zooming and dragging move the picture and the buttons on it together" {
   visit.watch(500ms)
   expect visit.hue_at(landscape.doorstep(:cirque) + vec2(1, -3)) == :dark
 
-  button = visit.tab.bounding_box("Build the bridge from Grand Cirque to Cowbell Alp")
-  middle = vec2(F32(button.x + button.width / 2), F32(button.y + button.height / 2))
-  expect (visit.viewport.to_map(middle) - places[trails.crossings[0].spots[5]].at).length() < 0.1
+  expected = visit.viewport.to_window(vec2(30, 20))
+  visit.find_viewport()
+  expect (visit.viewport.to_window(vec2(30, 20)) - expected).length() < 1
+}
+
+test "tapping a hiker opens their notebook, and the view closes in on them" {
+  set_time_limit(480s)
+  var visit = Visit()
+  visit.skip(20s)
+  chosen = in_plain_sight(visit).min_by(pose => pose.at.length()) else panic("nobody is alone")
+  visit.click_at(chosen.at + chest)
+  entries = chosen.hiker.notebook.recent.reversed()
+  expect entries.size > 1
+  expect visit.tab.texts(css(".notebook h2")) == [words.name_of(chosen.hiker.id)]
+  expect visit.tab.is_visible("A local, with {chosen.hiker.notebook.total} meetings here")
+  expect visit.tab.texts(css(".notebook li b")) == entries.map(entry => "{entry.side.name}")
+  expect visit.tab.texts(css(".notebook li span"))
+    == entries.map(entry => words.describe_entry(entry, chosen.hiker.id))
+  expect visit.tab.is_visible(words.describe_odds(chosen.hiker.notebook))
+
+  visit.watch(2s)
+  visit.find_viewport()
+  now = poses.of_crowd(visit.twin.crowd).first_where(pose => pose.hiker.id == chosen.hiker.id)
+    else panic("locals never leave")
+  expect visit.viewport.scale() > 29
+    and (visit.viewport.to_map(vec2(560, 380)) - now.at).length() < 1.5
+  expect visit.hue_at(now.at + vec2(0, -2.95)) == :pale
+
+  visit.tab.click("Stop following")
+  expect visit.tab.count(css(".notebook")) == 0
 }

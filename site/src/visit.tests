@@ -2,6 +2,7 @@
 // same seed, which tells a test where everything ought to be.
 import shading { Vec2, vec2 }
 import test_tabs { BrowserTab, TestColor, css, open_blank_tab, wait }
+import ./land/trails { crossings, places }
 import ./life/world { World }
 import ./page/viewport { Viewport }
 
@@ -19,13 +20,35 @@ pub fn Visit.new(width: Int = 1120, height: Int = 760) -> Visit {
   Visit { tab, twin: World(4), viewport: Viewport(vec2(F32(width), F32(height))) }
 }
 
+pub fn Visit.skip(edit self, time: Duration) {
+  wait(time)
+  @twin.run(time.ms())
+}
+
 // Drawing is slow in a test, so only the last frame is drawn.
 pub fn Visit.watch(edit self, time: Duration) {
-  wait(time - frame_time)
+  @skip(time - frame_time)
   @tab.set_gpu_drawing(true)
-  wait(frame_time)
+  @skip(frame_time)
   @tab.set_gpu_drawing(false)
-  @twin.run(time.ms())
+}
+
+pub fn Visit.click_at(self, place: Vec2) {
+  pixel = @viewport.to_window(place)
+  @tab.point_at(css("canvas"), F64(pixel.x), F64(pixel.y))
+  @tab.pointer_down()
+  @tab.pointer_up()
+}
+
+// Works out what the window shows from where it has the buttons of the first and last crossings.
+pub fn Visit.find_viewport(edit self) {
+  pixels = @tab.bounding_boxes(css(".bridge-button"))
+    .map(box => vec2(F32(box.x + box.width / 2), F32(box.y + box.height / 2)))
+  middles = crossings.map(crossing => places[crossing.spots[crossing.spots.size / 2]].at)
+  last = crossings.size - 1
+  scale = (pixels[last] - pixels[0]).length() / (middles[last] - middles[0]).length()
+  @viewport.magnify(scale / @viewport.scale())
+  @viewport.drift_toward(middles[0] + (@viewport.window / 2 - pixels[0]) / scale, 1)
 }
 
 pub fn Visit.color_at(self, place: Vec2) -> TestColor {

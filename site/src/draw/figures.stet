@@ -11,7 +11,7 @@ const tour_hat = srgb(0xffffff)
 const packs = [srgb(0x8a6a42), srgb(0x5c6b45), srgb(0xc9b48a)]
 
 // Those who are farther north are drawn first, so that nearer ones stand in front of them.
-pub fn strokes_for(poses: [Pose]) -> List<Stroke> {
+pub fn strokes_for(poses: [Pose], followed: Int?) -> List<Stroke> {
   var strokes =
     poses.map(pose => line(pose.at - vec2(0.1, 0), pose.at + vec2(0.3, 0.04), 0.2, ink).faded(0.35))
   for pose in poses.sorted_by(pose => pose.at.y) {
@@ -27,6 +27,7 @@ pub fn strokes_for(poses: [Pose]) -> List<Stroke> {
 
   for pose in poses {
     if pose.doing == :fumbling { add_alarm(edit strokes, pose) }
+    if pose.hiker.id == followed { add_pointer(edit strokes, pose) }
   }
 
   strokes
@@ -120,4 +121,14 @@ fn add_alarm(edit strokes: List<Stroke>, pose: Pose) {
   strokes.push(dot(center, 0.4 * size, srgb(0xffd84a)).outlined())
   strokes.push(line(center + up(0.2 * size), center, 0.065 * size, ink))
   strokes.push(dot(center - up(0.21 * size), 0.07 * size, ink))
+}
+
+// An arrow, which hangs over the hiker who is being followed.
+fn add_pointer(edit strokes: List<Stroke>, pose: Pose) {
+  tip = pose.at + up(2.95)
+  for (radius, color) in [(F32(0.19), ink), (F32(0.13), paper)] {
+    for end in [vec2(-0.36, -0.4), vec2(0.36, -0.4)] {
+      strokes.push(line(tip, tip + end, radius, color))
+    }
+  }
 }

@@ -26,7 +26,7 @@ pub fn Scene.new() -> Scene {
   }
 }
 
-pub fn Scene.draw(self, canvas: HTMLCanvasElement, world: World, camera: Camera2d) {
+pub fn Scene.draw(self, canvas: HTMLCanvasElement, world: World, camera: Camera2d, followed: Int?) {
   var frame = Frame.new(canvas)
   seconds = F32(world.crowd.now) / 1000
   light = noon
@@ -56,8 +56,9 @@ pub fn Scene.draw(self, canvas: HTMLCanvasElement, world: World, camera: Camera2
   flights = world.tours.map(tour => Balloon.of(tour, seconds))
   everyone = poses.of_crowd(world.crowd)
     .map(pose => balloons.in_midair(pose, world.tours, seconds) else pose)
-  hikers =
-    gpu.Buffer.of(figures.strokes_for(everyone) + flights.flat_map(balloon => balloon.rigging()))
+  hikers = gpu.Buffer.of(
+    figures.strokes_for(everyone, followed) + flights.flat_map(balloon => balloon.rigging())
+  )
   frame.render_to_screen(light.trough, (edit pass) => {
     pass.camera = camera
     pass.fill(pixel => pixel.sample(land, pixel.uv).rgb())

@@ -1,13 +1,32 @@
 // The page's state, and all that the viewer can do to it.
-import shading { vec2 }
+import shading { Vec2, exp, vec2 }
 import extra/gestures { Motion }
 import ../land/valley { Valley }
+import ../life/poses { Pose }
 import ../life/world { World }
 import ../rules/notebook { Side }
 import ./viewport { Viewport }
 
+// Following a hiker zooms in until a stride is this many pixels long.
+const close_up_scale: F32 = 30
+
+// How far from a hiker a tap may land, in pixels.
+const tap_reach: F32 = 36
+
+// Moving the view by hand turns tracking off, but leaves the notebook open.
+type Tracking = off | closing_in | keeping_up
+
 pub var world = World(seed())
 pub var viewport = Viewport(window_size())
+var followed_id: Int? = none
+var tracking = Tracking.off
+
+pub live followed = pose_of(@world, @followed_id)
+
+fn pose_of(world: World, id: Int?) -> Pose? {
+  wanted = try id
+  poses.of_crowd(world.crowd).first_where(pose => pose.hiker.id == wanted)
+}
 
 // An address that ends in "?seed=7" always begins the same way.
 fn seed() -> Int {
@@ -15,7 +34,7 @@ fn seed() -> Int {
   given?.to_int() else Random.below(1_000_000)
 }
 
-fn window_size() -> shading.Vec2 {
+fn window_size() -> Vec2 {
   (width, height) = Window.size()
   vec2(F32(max(width, 1)), F32(max(height, 1)))
 }
@@ -23,12 +42,42 @@ fn window_size() -> shading.Vec2 {
 pub fn pass_time(milliseconds: Int) {
   @world.run(milliseconds)
   @viewport.resize(window_size())
+  if @tracking != :off and @followed is some(pose) { track(pose.at, F32(milliseconds) / 1000) }
+}
+
+fn track(place: Vec2, seconds: F32) {
+  if @viewport.scale() >= close_up_scale { @tracking = :keeping_up }
+  share = 1 - exp(-3 * seconds)
+
+  // This aims a little past its goal, or it would never get there.
+  if @tracking == :closing_in {
+    @viewport.magnify((1.05 * close_up_scale / @viewport.scale()).pow(share))
+  }
+
+  @viewport.drift_toward(place, share)
 }
 
 pub fn toggle_bridge(crossing: Size) { @world.toggle_bridge(crossing) }
 
 pub fn send_tour(valley: Valley, side: Side) { @world.send_tour(valley, side) }
 
-pub fn move_view(motion: Motion) { @viewport.follow(motion) }
+pub fn move_view(motion: Motion) {
+  @viewport.follow(motion)
+  @tracking = :off
+}
 
-pub fn magnify(factor: F64) { @viewport.magnify(F32(factor)) }
+pub fn magnify(factor: F64) {
+  @viewport.magnify(F32(factor))
+  if @tracking == :closing_in { @tracking = :keeping_up }
+}
+
+// Follows the hiker who is nearest to this point of the window, or nobody if none is near.
+pub fn tap(x: F64, y: F64) {
+  feet = @viewport.to_map(vec2(F32(x), F32(y))) + vec2(0, 0.8)
+  reach = max(1, tap_reach / @viewport.scale())
+  near = poses.of_crowd(@world.crowd).filter(pose => (pose.at - feet).length() < reach)
+  @followed_id = near.min_by(pose => (pose.at - feet).length())?.hiker.id
+  @tracking = :closing_in
+}
+
+pub fn stop_following() { @followed_id = none }

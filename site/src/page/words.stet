@@ -1,0 +1,42 @@
+// How the page puts hikers and their notebooks into words.
+import ../rules/hiker { Role }
+import ../rules/notebook { Entry, Notebook }
+
+const first_names = """
+  Ada Bruno Chiara Dawa Elke Farid Greta Hiro Ines Jonas Kaia Luca Mira Nils Oona Pema Quinn
+  Rosa Sami Tove Urs Vera Wen Ximena Yusuf Zofia Anouk Bao Cleo Dario Esme Femi Gil Hana Ivo
+  Juno Kofi
+  """
+
+// This repeats only after 962 ids, since there are 37 first names and 26 initials.
+pub fn name_of(id: Int) -> Text {
+  names = first_names.words().list()
+  "{names[id % names.size]} {Char(u8('A') + u8(id * 7 % 26))}."
+}
+
+pub table describe_role(role: Role) -> Str {
+  :local      => "A local"
+  :tourist(_) => "A tourist"
+  :guide(_)   => "A tour guide"
+}
+
+pub fn describe_entry(entry: Entry, owner: Int) -> Text {
+  other = entry.other else return "Passed someone back home"
+  if entry.yielder == owner { return "Gave way to {name_of(other)}" }
+  if entry.yielder == other { return "{name_of(other)} gave way" }
+  match entry.fumbles {
+    0 => "Passed {name_of(other)}"
+    1 => "Bumped {name_of(other)} once"
+    else => "Bumped {name_of(other)} twice"
+  }
+}
+
+pub fn describe_odds(notebook: Notebook) -> Text {
+  left = notebook.chance_of_left(false)
+  side = if left > 50 { "left" } else { "right" }
+  match max(left, 100 - left) {
+    50 => "Will toss a coin next time."
+    100 => "Will try {side} next time."
+    percent => "Is {percent}% likely to try {side} next time."
+  }
+}

@@ -1,0 +1,20 @@
+expect Set.of(List.filled_by(962, id => name_of(id))).size == 962
+
+test "an entry says who was met, and who gave way" {
+  met = Entry { other: 1, side: :left }
+  expect describe_entry(met, 0) == "Passed Bruno H."
+  expect describe_entry(Entry { ..met, other: none }, 0) == "Passed someone back home"
+  expect describe_entry(Entry { ..met, fumbles: 1 }, 0) == "Bumped Bruno H. once"
+  expect describe_entry(Entry { ..met, fumbles: 2 }, 0) == "Bumped Bruno H. twice"
+  expect describe_entry(Entry { ..met, fumbles: 3, yielder: 0 }, 0) == "Gave way to Bruno H."
+  expect describe_entry(Entry { ..met, fumbles: 3, yielder: 1 }, 0) == "Bruno H. gave way"
+}
+
+test "the odds are given for the likelier side" {
+  expect describe_odds(Notebook.blank()) == "Will toss a coin next time."
+  expect describe_odds(Notebook.from_home(:left)) == "Will try left next time."
+
+  var wavering = Notebook.from_home(:right)
+  wavering.record(Entry { other: 1, side: :left })
+  expect describe_odds(wavering) == "Is 95% likely to try right next time."
+}
