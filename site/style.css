@@ -41,11 +41,12 @@ canvas { position: absolute; width: 100%; height: 100%; touch-action: none; curs
 
 /* Panels */
 .panel {
-  position: absolute; width: 270px; padding: 10px 14px; border-radius: 12px;
+  position: absolute; width: 270px; padding: 10px 14px; border: 0; border-radius: 12px;
   background: #fff8eaeb; box-shadow: 0 2px 12px #2b223833;
 }
 .panel :where(h1, h2, p, ol, ul) { margin: 0; padding: 0; list-style: none; }
 .panel h2 { font: 700 1rem var(--font-heading); }
+.panel summary { display: flex; gap: 0.5rem; align-items: center; min-height: 0; padding: 0; }
 .panel header { display: flex; justify-content: space-between; align-items: start; }
 
 .notebook { top: 12px; right: 12px; }
@@ -53,3 +54,12 @@ canvas { position: absolute; width: 100%; height: 100%; touch-action: none; curs
 .notebook li { display: flex; gap: 0.5rem; align-items: center; }
 .notebook .odds { font-style: italic; }
 .side-tag { width: 3.2em; border-radius: 1em; text-align: center; font-size: 12px; color: white; background: var(--side); }
+
+.customs { bottom: 12px; left: 12px; }
+.customs ul { display: grid; gap: 3px; margin-top: 0.4rem; }
+.customs li { display: grid; grid-template-columns: 92px 1fr 46px; gap: 6px; align-items: center; font-size: 12px; white-space: nowrap; }
+.customs svg { width: 100%; height: 16px; border-radius: 3px; background: #2b22381a; }
+.customs polygon { fill: var(--side); }
+
+.toasts { --toasts-inset: auto 12px 56px auto; width: 270px; }
+.toast { background: var(--paper); }

@@ -4,10 +4,12 @@ import gpu
 import graphics
 import extra/gestures
 import extra/zoomable/buttons
+import widgets/toasts { ToastList }
 import widgets/tooltips { Tooltips }
 import ./draw/scene { Scene }
 import ./land/trails
 import ./land/valley { Valley }
+import ./page/customs_panel { CustomsPanel }
 import ./page/game
 import ./page/markers { BridgeButton, Signpost }
 import ./page/notebook_card { NotebookCard }
@@ -51,10 +53,12 @@ view Page() {
       <p class="alert no-gpu">"This page needs a browser that has WebGPU."</p>
     } else {
       <Mountains/>
+      <CustomsPanel record={game.history}/>
       if game.followed is some(pose) {
         <NotebookCard hiker={pose.hiker} on.close={game.stop_following()}/>
       }
     }
+    <ToastList/>
     <Tooltips/>
   </main>
 }

@@ -189,3 +189,16 @@ test "tapping a hiker opens their notebook, and the view closes in on them" {
   visit.tab.click("Stop following")
   expect visit.tab.count(css(".notebook")) == 0
 }
+
+test "the customs are listed, and announced as they form" {
+  set_time_limit(480s)
+  var visit = Visit()
+  expect visit.tab.texts(css(".customs li span")) == Valley.all.map(valley => "{valley.title}")
+  expect visit.tab.texts(css(".customs li b")) == List.filled(7, "unsure")
+  while visit.twin.censuses()[Int(Valley.echo)].custom() is none { visit.skip(3s) }
+  expect visit.tab.has_text(css(".toasts"), "Echo Corrie has settled on keeping right.")
+
+  visit.skip(Duration.from_ms(60_000 - visit.twin.crowd.now))
+  expect visit.tab.texts(css(".customs li b"))
+    == ["left", "right", "divided", "left", "right", "left", "right"]
+}

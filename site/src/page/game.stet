@@ -1,11 +1,14 @@
 // The page's state, and all that the viewer can do to it.
 import shading { Vec2, exp, vec2 }
 import extra/gestures { Motion }
+import widgets/toasts
 import ../land/valley { Valley }
+import ../life/chronicle { Chronicle }
 import ../life/poses { Pose }
 import ../life/world { World }
 import ../rules/notebook { Side }
 import ./viewport { Viewport }
+import ./words
 
 // Following a hiker zooms in until a stride is this many pixels long.
 const close_up_scale: F32 = 30
@@ -17,6 +20,7 @@ const tap_reach: F32 = 36
 type Tracking = off | closing_in | keeping_up
 
 pub var world = World(seed())
+pub var history = Chronicle()
 pub var viewport = Viewport(window_size())
 var followed_id: Int? = none
 var tracking = Tracking.off
@@ -40,9 +44,16 @@ fn window_size() -> Vec2 {
 }
 
 pub fn pass_time(milliseconds: Int) {
-  @world.run(milliseconds)
+  run_world(milliseconds)
   @viewport.resize(window_size())
   if @tracking != :off and @followed is some(pose) { track(pose.at, F32(milliseconds) / 1000) }
+}
+
+fn run_world(milliseconds: Int) {
+  before = @world.crowd.now
+  @world.run(milliseconds)
+  if before / chronicle.interval == @world.crowd.now / chronicle.interval { return }
+  for news in @history.record(@world.censuses()) { toasts.show(words.describe_news(news)) }
 }
 
 fn track(place: Vec2, seconds: F32) {

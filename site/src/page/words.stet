@@ -1,4 +1,6 @@
-// How the page puts hikers and their notebooks into words.
+// How the page puts hikers, customs and news into words.
+import ../life/census { Census }
+import ../life/chronicle { News }
 import ../rules/hiker { Role }
 import ../rules/notebook { Entry, Notebook }
 
@@ -38,5 +40,24 @@ pub fn describe_odds(notebook: Notebook) -> Text {
     50 => "Will toss a coin next time."
     100 => "Will try {side} next time."
     percent => "Is {percent}% likely to try {side} next time."
+  }
+}
+
+pub fn describe_custom(census: Census) -> Text {
+  if census.custom() is some(side) { return side.name }
+  if census.total() == 0 {
+    "empty"
+  } else if 2 * census.unsure > census.total() {
+    "unsure"
+  } else {
+    "divided"
+  }
+}
+
+pub fn describe_news(news: News) -> Text {
+  match news {
+    :settled(valley, side) => "{valley.title} has settled on keeping {side.name}."
+    :gave_way(valley, side) => "{valley.title} has given way, and now keeps {side.name}."
+    :all_agree(side) => "All seven valleys have come to keep {side.name}. Can you turn one back?"
   }
 }

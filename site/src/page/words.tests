@@ -18,3 +18,7 @@ test "the odds are given for the likelier side" {
   wavering.record(Entry { other: 1, side: :left })
   expect describe_odds(wavering) == "Is 95% likely to try right next time."
 }
+
+expect describe_custom(Census {}) == "empty"
+expect describe_custom(Census { left: 3, right: 2 }) == "divided"
+expect describe_news(:gave_way(:echo, :left)) == "Echo Corrie has given way, and now keeps left."

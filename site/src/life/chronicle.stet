@@ -1,0 +1,40 @@
+// The recent history of each valley's habits, and the news that comes of it.
+import ../land/valley { Valley }
+import ../rules/notebook { Side }
+import ./census { Census }
+
+pub const interval = 3000
+pub const length = 100
+
+pub type News = settled(Valley, Side) | gave_way(Valley, Side) | all_agree(Side)
+
+// `history` has a census for each interval, oldest first. `last_custom` outlasts a dispute, so a
+// custom that wavers and recovers makes no news.
+pub data Annals { history: List<Census> = [], last_custom: Side? = none }
+
+pub type Chronicle { pub readonly valleys: List<Annals> }
+
+pub fn Chronicle.new() -> Chronicle {
+  Chronicle { valleys: List.filled(Valley.all.size, Annals {}) }
+}
+
+pub fn Chronicle.record(edit self, censuses: [Census]) -> List<News> {
+  var news = List<News>()
+  for index, edit annals in @valleys {
+    if annals.history.size == length { _ = annals.history.remove(0) }
+    annals.history.push(censuses[index])
+
+    custom = censuses[index].custom() else continue
+    match replace(edit annals.last_custom, custom) {
+      none => news.push(:settled(Valley.all[index], custom))
+      some(earlier) => if earlier != custom { news.push(:gave_way(Valley.all[index], custom)) }
+    }
+  }
+
+  for side in Side.all {
+    is_everywhere = @valleys.all(annals => annals.last_custom == side)
+    if is_everywhere and not news.is_empty() { news.push(:all_agree(side)) }
+  }
+
+  news
+}

@@ -1,0 +1,29 @@
+const lefts = Census { left: 10 }
+const rights = Census { right: 10 }
+const divided = Census { left: 5, right: 5 }
+
+fn with_larch(larch: Census, others: Census) -> List<Census> { [larch] + List.filled(6, others) }
+
+test "a custom is news when it forms and when it turns, but not when it only wavers" {
+  var chronicle = Chronicle()
+  expect chronicle.record(with_larch(divided, divided)) == []
+  expect chronicle.record(with_larch(lefts, divided)) == [:settled(:larch, :left)]
+  expect chronicle.record(with_larch(divided, divided)) == []
+  expect chronicle.record(with_larch(lefts, divided)) == []
+  expect chronicle.record(with_larch(rights, divided)) == [:gave_way(:larch, :right)]
+}
+
+test "it's news, just once, when the last valley comes round" {
+  var chronicle = Chronicle()
+  expect chronicle.record(with_larch(lefts, rights)).size == 7
+  expect chronicle.record(with_larch(rights, rights))
+    == [:gave_way(:larch, :right), :all_agree(:right)]
+  expect chronicle.record(with_larch(rights, rights)) == []
+}
+
+test "the oldest history is forgotten" {
+  var chronicle = Chronicle()
+  _ = chronicle.record(with_larch(lefts, divided))
+  for _ in 0..100 { _ = chronicle.record(with_larch(rights, divided)) }
+  expect chronicle.valleys[0].history == List.filled(100, rights)
+}
