@@ -63,3 +63,20 @@ canvas { position: absolute; width: 100%; height: 100%; touch-action: none; curs
 
 .toasts { --toasts-inset: auto 12px 56px auto; width: 270px; }
 .toast { background: var(--paper); }
+
+.title { top: 12px; left: 12px; }
+.title details { margin: 0; padding: 0; border: 0; }
+.title h1 { font: 700 22px var(--font-heading); }
+.title p { margin-top: 0.3rem; font-size: 13px; line-height: 1.35; }
+.title b { color: var(--side); }
+.title footer { display: flex; justify-content: space-between; align-items: center; margin-top: 0.5rem; }
+
+/* A phone has room for only one panel at the top and one at the bottom. */
+@media (max-width: 640px) {
+  .title { width: calc(100% - 24px); }
+  .customs { width: calc(100% - 170px); }
+  .customs small { display: none; }
+  .customs[open], .notebook { inset: auto 12px 12px; width: auto; }
+  main:has(.notebook) .customs { display: none; }
+  .toast:not(:last-child) { display: none; }
+}

@@ -4,6 +4,7 @@ import gpu
 import graphics
 import extra/gestures
 import extra/zoomable/buttons
+import widgets/dialog { ConfirmDialog }
 import widgets/toasts { ToastList }
 import widgets/tooltips { Tooltips }
 import ./draw/scene { Scene }
@@ -13,6 +14,7 @@ import ./page/customs_panel { CustomsPanel }
 import ./page/game
 import ./page/markers { BridgeButton, Signpost }
 import ./page/notebook_card { NotebookCard }
+import ./page/title_panel { TitlePanel }
 
 // A hidden tab gets no frames, so a longer gap than this isn't made up for.
 const longest_frame = 250
@@ -53,11 +55,13 @@ view Page() {
       <p class="alert no-gpu">"This page needs a browser that has WebGPU."</p>
     } else {
       <Mountains/>
+      <TitlePanel/>
       <CustomsPanel record={game.history}/>
       if game.followed is some(pose) {
         <NotebookCard hiker={pose.hiker} on.close={game.stop_following()}/>
       }
     }
+    <ConfirmDialog/>
     <ToastList/>
     <Tooltips/>
   </main>
@@ -71,6 +75,8 @@ view Mountains() {
       role="img"
       aria-label="Seven mountain valleys above the clouds, where hikers meet on narrow walkways."
       on.mount={@screen = element}
+      tabindex="0"
+      on.keydown={move_by_key(event)}
       on.pointerdown={@pointers.press(event)}
       on.pointermove={if @pointers.move(event) is some(motion) { game.move_view(motion) }}
       on.pointerup={if @pointers.lift(event) { game.tap(event.x, event.y) }}
@@ -84,4 +90,9 @@ view Mountains() {
       on.zoom={game.magnify(value)}
     />
   </div>
+}
+
+fn move_by_key(event: KeyEvent) {
+  window = game.viewport.window.to_f64()
+  if gestures.key(event, window.x, window.y) is some(motion) { game.move_view(motion) }
 }

@@ -190,6 +190,10 @@ test "tapping a hiker opens their notebook, and the view closes in on them" {
   expect visit.tab.count(css(".notebook")) == 0
 }
 
+const customs_after_a_minute: List<Text> = [
+  "left", "right", "divided", "left", "right", "left", "right",
+]
+
 test "the customs are listed, and announced as they form" {
   set_time_limit(480s)
   var visit = Visit()
@@ -199,6 +203,25 @@ test "the customs are listed, and announced as they form" {
   expect visit.tab.has_text(css(".toasts"), "Echo Corrie has settled on keeping right.")
 
   visit.skip(Duration.from_ms(60_000 - visit.twin.crowd.now))
-  expect visit.tab.texts(css(".customs li b"))
-    == ["left", "right", "divided", "left", "right", "left", "right"]
+  expect visit.tab.texts(css(".customs li b")) == customs_after_a_minute
+}
+
+test "time can be paused and hurried, a tour comes unasked, and it can all start over" {
+  set_time_limit(480s)
+  tab = Visit().tab
+  tab.click("Pause")
+  wait(20s)
+  expect tab.texts(css(".customs li b")) == List.filled(7, "unsure")
+
+  tab.click("Hurry")
+  wait(12s)
+  expect tab.texts(css(".customs li b")) == customs_after_a_minute
+  expect tab.count(css(".tour-button:disabled")) == 0
+  wait(4s)
+  expect tab.count(css(".tour-button:disabled")) == 2
+
+  tab.click("Start over")
+  tab.click("Forget it all")
+  expect tab.texts(css(".customs li b")) == List.filled(7, "unsure")
+  expect tab.count(css(".tour-button:disabled")) == 0
 }

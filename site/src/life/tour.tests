@@ -93,3 +93,13 @@ test "beyond the landing, tourists only go where their guide has been" {
     expect visitors(world).all(spot => guided.has(spot))
   }
 }
+
+test "a surprise tour brings the rarer custom to a valley that lacks it" {
+  var world = World(each(0..6))
+  world.run(180_000)
+  world.send_surprise_tour()
+  [tour] = world.tours else panic("there should be one tour")
+  customs = world.censuses().map(census => census.custom())
+  expect customs.count(custom => custom == tour.side) <= 3
+    and customs[Int(tour.valley)] != tour.side
+}

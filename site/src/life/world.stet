@@ -56,6 +56,14 @@ pub fn World.send_tour(edit self, valley: Valley, side: Side) {
   @tours_sent += 1
 }
 
+// Sends the side that has fewer followers to one of the valleys that don't keep to it.
+pub fn World.send_surprise_tour(edit self) {
+  censuses = @censuses()
+  underdog: Side = if censuses.sum(count => count.left - count.right) < 0 { :left } else { :right }
+  elsewhere = Valley.all.filter(valley => censuses[Int(valley)].custom() != underdog)
+  if @rng.choice(elsewhere) is some(valley) { @send_tour(valley, underdog) }
+}
+
 pub fn World.run(edit self, milliseconds: Int) {
   for done in 0..milliseconds by longest_tick { @step(min(longest_tick, milliseconds - done)) }
 }

@@ -16,12 +16,23 @@ const close_up_scale: F32 = 30
 // How far from a hiker a tap may land, in pixels.
 const tap_reach: F32 = 36
 
+// If the viewer only watches for this long, a tour turns up by itself.
+const surprise_interval = 80_000
+
+pub table Pace | label: Str | speed: Int {
+  paused       | "Pause"    | 0
+  walking      | "Walk"     | 1
+  hurrying     | "Hurry"    | 5
+}
+
 // Moving the view by hand turns tracking off, but leaves the notebook open.
 type Tracking = off | closing_in | keeping_up
 
 pub var world = World(seed())
 pub var history = Chronicle()
 pub var viewport = Viewport(window_size())
+pub var pace = Pace.walking
+var next_surprise = surprise_interval
 var followed_id: Int? = none
 var tracking = Tracking.off
 
@@ -44,7 +55,7 @@ fn window_size() -> Vec2 {
 }
 
 pub fn pass_time(milliseconds: Int) {
-  run_world(milliseconds)
+  run_world(milliseconds * @pace.speed)
   @viewport.resize(window_size())
   if @tracking != :off and @followed is some(pose) { track(pose.at, F32(milliseconds) / 1000) }
 }
@@ -52,6 +63,11 @@ pub fn pass_time(milliseconds: Int) {
 fn run_world(milliseconds: Int) {
   before = @world.crowd.now
   @world.run(milliseconds)
+  if @world.crowd.now >= @next_surprise {
+    @world.send_surprise_tour()
+    put_off_surprise()
+  }
+
   if before / chronicle.interval == @world.crowd.now / chronicle.interval { return }
   for news in @history.record(@world.censuses()) { toasts.show(words.describe_news(news)) }
 }
@@ -68,9 +84,24 @@ fn track(place: Vec2, seconds: F32) {
   @viewport.drift_toward(place, share)
 }
 
-pub fn toggle_bridge(crossing: Size) { @world.toggle_bridge(crossing) }
+pub fn toggle_bridge(crossing: Size) {
+  @world.toggle_bridge(crossing)
+  put_off_surprise()
+}
 
-pub fn send_tour(valley: Valley, side: Side) { @world.send_tour(valley, side) }
+pub fn send_tour(valley: Valley, side: Side) {
+  @world.send_tour(valley, side)
+  put_off_surprise()
+}
+
+fn put_off_surprise() { @next_surprise = @world.crowd.now + surprise_interval }
+
+pub fn set_pace(chosen: Pace) { @pace = chosen }
+
+pub fn start_over() {
+  (@world, @history, @followed_id) = (World(seed()), Chronicle(), none)
+  put_off_surprise()
+}
 
 pub fn move_view(motion: Motion) {
   @viewport.follow(motion)

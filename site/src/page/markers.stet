@@ -61,16 +61,20 @@ fn button_place(index: Size, is_standing: Bool) -> Vec2 {
 
 // A valley's name, between the buttons that send it a tour.
 pub view Signpost(valley: Valley) {
-  // A bridge runs across the middle of Echo Corrie's peak, so its sign is off to the side.
-  offset = vec2(if valley == :echo { 4.5 } else { 0 }, -4.8)
-
-  <Pin at={valley.rim(-pi / 2) + offset}>
+  <Pin at={valley.rim(-pi / 2) + vec2(sign_shift(valley), -4.8)}>
     <div class="signpost">
       <TourButton valley={valley} side={:left}/>
       <span>{valley.title}</span>
       <TourButton valley={valley} side={:right}/>
     </div>
   </Pin>
+}
+
+// A sign hangs on its valley's peak, but two of them have to make way for a bridge.
+table sign_shift(valley: Valley) -> F32 {
+  :echo    => 4.5
+  :cowbell => -2
+  else     => 0
 }
 
 view TourButton(valley: Valley, side: Side) {
