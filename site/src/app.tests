@@ -225,3 +225,25 @@ test "time can be paused and hurried, a tour comes unasked, and it can all start
   expect tab.texts(css(".customs li b")) == List.filled(7, "unsure")
   expect tab.count(css(".tour-button:disabled")) == 0
 }
+
+test "at night the clouds are dark and the inns are lit, but habits can still be told apart" {
+  set_time_limit(480s)
+  var visit = Visit()
+  visit.tab.click("Hurry")
+  wait(34s)
+  visit.tab.click("Walk")
+  for _ in 0..2 {
+    visit.twin.run(80_000)
+    visit.twin.send_surprise_tour()
+  }
+
+  visit.twin.run(10_000)
+  visit.watch(15s)
+  expect visit.color_at(vec2(0, 30)).r < 100
+  expect visit.hue_at(landscape.doorstep(:cirque) + vec2(0, -2.15)) is :yellow | :wood
+  seen = in_plain_sight(visit)
+  expect Set.of(seen.map(pose => pose.hiker.notebook.habit())).size == 2
+  for pose in seen {
+    expect visit.hue_at(pose.at + chest) == hue_of(pose.hiker.notebook.habit())
+  }
+}

@@ -32,11 +32,12 @@ pub fn Balloon.of(tour: Tour, seconds: F32) -> Balloon {
 }
 
 // Moves a visitor who is still arriving to somewhere between the basket and the walkway.
-pub fn in_midair(pose: Pose, tours: [Tour], seconds: F32) -> Pose? {
-  if pose.doing != :arriving { return none }
-  (:guide(id) | :tourist(id)) = pose.hiker.role else return none
-  basket = Balloon.of(try tours.first_where(tour => tour.id == id), seconds).basket
-  Pose { ..pose, at: basket + (pose.at - basket) * vec2(sqrt(pose.progress), pose.progress) }
+pub fn lift_if_landing(edit pose: Pose, tours: [Tour], seconds: F32) {
+  if pose.doing != :arriving { return }
+  (:guide(id) | :tourist(id)) = pose.hiker.role else return
+  own_tour = tours.first_where(tour => tour.id == id) else return
+  basket = Balloon.of(own_tour, seconds).basket
+  pose.at = basket + (pose.at - basket) * vec2(sqrt(pose.progress), pose.progress)
 }
 
 // The ropes, the basket, and the heads of those who are still in it.

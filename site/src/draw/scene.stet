@@ -1,8 +1,8 @@
 // Draws the world, from back to front.
 import browser
 import gpu
-import graphics { Frame, Mesh }
-import shading { Camera2d }
+import graphics { Frame, Mesh, RenderPass, Texture }
+import shading { Camera2d, transparent }
 import ../life/poses
 import ../life/world { World }
 import ../scenery/landscape
@@ -10,64 +10,88 @@ import ./balloons { Balloon }
 import ./clouds
 import ./facets { Corner }
 import ./figures
-import ./light { noon }
+import ./lamps { Lamp }
+import ./light { Light }
 import ./spans { Spans }
 import ./strokes { Stroke }
 import ./walkways { Plank }
 
 // The parts of the picture that never change, which stay on the GPU.
-pub type Scene { mountains: Mesh<Corner>, supports: gpu.Buffer<Stroke>, planks: gpu.Buffer<Plank> }
+pub type Scene {
+  mountains: Mesh<Corner>,
+  timbers: gpu.Buffer<Stroke>,
+  planks: gpu.Buffer<Plank>,
+  lamp_posts: gpu.Buffer<Stroke>,
+  lamps: gpu.Buffer<Lamp>,
+}
+
+// What all the layers of one frame share. `blur` is the width of a pixel, in strides.
+data Shot { camera: Camera2d, seconds: F32, light: Light, blur: F32 }
 
 pub fn Scene.new() -> Scene {
   Scene {
     mountains: facets.mesh_of(landscape.corners()),
-    supports: gpu.Buffer.of(walkways.supports()),
+    timbers: gpu.Buffer.of(walkways.supports()),
     planks: gpu.Buffer.of(walkways.valley_planks()),
+    lamp_posts: gpu.Buffer.of(lamps.posts()),
+    lamps: gpu.Buffer.of(lamps.all()),
   }
 }
 
 pub fn Scene.draw(self, canvas: HTMLCanvasElement, world: World, camera: Camera2d, followed: Int?) {
   var frame = Frame.new(canvas)
   seconds = F32(world.crowd.now) / 1000
-  light = noon
-  blur = camera.size.y / F32(frame.height)
-
-  // Clouds are soft, so they can be drawn with fewer pixels than the screen has.
-  shrink = frame.height.ceil_div(600)
-  sky = frame.render_to_texture(
-    frame.width.ceil_div(shrink),
-    frame.height.ceil_div(shrink),
-    shading.transparent,
-    (edit pass) => {
-      pass.camera = camera
-      pass.fill(pixel => clouds.color_at(pixel.position_2d(), seconds, light))
-    },
-  )
-
-  // Only the mountains need the GPU to smooth their edges, so they get a pass of their own.
-  land = frame.render_to_texture(frame.width, frame.height, shading.transparent, (edit pass) => {
-    pass.camera = camera
-    pass.fill(pixel => pixel.sample(sky, pixel.uv).rgb())
-    facets.draw(edit pass, @mountains, sky, light.sun)
-  }, format: :rgba8)
-
-  stains = gpu.Buffer.of(world.stains.by_spot)
-  bridges = Spans.of(world.bridges)
-  flights = world.tours.map(tour => Balloon.of(tour, seconds))
-  everyone = poses.of_crowd(world.crowd)
-    .map(pose => balloons.in_midair(pose, world.tours, seconds) else pose)
-  hikers = gpu.Buffer.of(
-    figures.strokes_for(everyone, followed) + flights.flat_map(balloon => balloon.rigging())
-  )
-  frame.render_to_screen(light.trough, (edit pass) => {
+  shot = Shot { camera, seconds, light: Light.at(seconds), blur: camera.size.y / F32(frame.height) }
+  sky = draw_sky(edit frame, shot)
+  land = @draw_land(edit frame, sky, shot)
+  frame.render_to_screen(shot.light.trough, (edit pass) => {
     pass.camera = camera
     pass.fill(pixel => pixel.sample(land, pixel.uv).rgb())
-    strokes.draw(edit pass, @supports, light.sun, blur)
-    strokes.draw(edit pass, gpu.Buffer.of(bridges.under), light.sun, blur)
-    walkways.draw(edit pass, gpu.Buffer.of(bridges.planks), stains, light.sun, blur)
-    walkways.draw(edit pass, @planks, stains, light.sun, blur)
-    strokes.draw(edit pass, gpu.Buffer.of(bridges.over), light.sun, blur)
-    strokes.draw(edit pass, hikers, light.sun, blur)
-    balloons.draw_envelopes(edit pass, flights, light.sun, blur)
+    @draw_walkways(edit pass, world, shot)
+    lamps.draw_glow(edit pass, @lamps, shot.light.darkness, seconds)
+    draw_people(edit pass, world, followed, shot)
   })
+}
+
+// Clouds are soft, so they can be drawn with fewer pixels than the screen has.
+fn draw_sky(edit frame: Frame, shot: Shot) -> Texture {
+  shrink = frame.height.ceil_div(600)
+  (width, height) = (frame.width.ceil_div(shrink), frame.height.ceil_div(shrink))
+  frame.render_to_texture(width, height, transparent, (edit pass) => {
+    pass.camera = shot.camera
+    pass.fill(pixel => clouds.color_at(pixel.position_2d(), shot.seconds, shot.light))
+  })
+}
+
+// Only the mountains need the GPU to smooth their edges, so they get a pass of their own.
+fn Scene.draw_land(self, edit frame: Frame, sky: Texture, shot: Shot) -> Texture {
+  frame.render_to_texture(frame.width, frame.height, transparent, format: :rgba8, (edit pass) => {
+    pass.camera = shot.camera
+    pass.fill(pixel => pixel.sample(sky, pixel.uv).rgb())
+    facets.draw(edit pass, @mountains, sky, shot.light.land)
+  })
+}
+
+fn Scene.draw_walkways(self, edit pass: RenderPass, world: World, shot: Shot) {
+  (tint, blur) = (shot.light.people, shot.blur)
+  stains = gpu.Buffer.of(world.stains.by_spot)
+  bridges = Spans.of(world.bridges)
+  strokes.draw(edit pass, @timbers, tint, blur)
+  strokes.draw(edit pass, gpu.Buffer.of(bridges.under), tint, blur)
+  walkways.draw(edit pass, gpu.Buffer.of(bridges.planks), stains, tint, blur)
+  walkways.draw(edit pass, @planks, stains, tint, blur)
+  strokes.draw(edit pass, gpu.Buffer.of(bridges.over), tint, blur)
+  strokes.draw(edit pass, @lamp_posts, tint, blur)
+}
+
+fn draw_people(edit pass: RenderPass, world: World, followed: Int?, shot: Shot) {
+  var everyone = poses.of_crowd(world.crowd)
+  for edit pose in everyone {
+    balloons.lift_if_landing(edit pose, world.tours, shot.seconds)
+  }
+
+  flights = world.tours.map(tour => Balloon.of(tour, shot.seconds))
+  lines = figures.strokes_for(everyone, followed) + flights.flat_map(balloon => balloon.rigging())
+  strokes.draw(edit pass, gpu.Buffer.of(lines), shot.light.people, shot.blur)
+  balloons.draw_envelopes(edit pass, flights, shot.light.people, shot.blur)
 }
