@@ -42,7 +42,7 @@ canvas { position: absolute; width: 100%; height: 100%; touch-action: none; curs
 /* Panels */
 .panel {
   position: absolute; width: 270px; padding: 10px 14px; border: 0; border-radius: 12px;
-  background: #fff8eaeb; box-shadow: 0 2px 12px #2b223833;
+  background: var(--paper); box-shadow: 0 2px 12px #2b223833;
 }
 .panel :where(h1, h2, p, ol, ul) { margin: 0; padding: 0; list-style: none; }
 .panel h2 { font: 700 1rem var(--font-heading); }

@@ -40,8 +40,9 @@ test "it opens on meadows, inns, cliffs and bare walkways, above the clouds" {
   visit.watch(500ms)
   expect visit.hue_at(vec2(0, 30)) == :pale
   expect visit.hue_at(landscape.tarn(:cirque) + vec2(0, -2.6)) == :green
-  expect visit.hue_at(landscape.doorstep(:cirque) + vec2(1, -3)) == :dark
+  expect visit.hue_at(landscape.doorstep(:cirque) + vec2(1.65, -2.5)) == :dark
   expect visit.hue_at(vec2(0, 10)) == :gray
+  expect visit.color_at(landscape.brink(:juniper) + vec2(0, 3)).g > 200
 
   empty = trails.ledges.filter(ledge => ledge.spot % 9 == 0 and hikers_near(visit, ledge.at) == 0)
   expect empty.size > 5
@@ -156,7 +157,7 @@ test "zooming and dragging move the picture and the buttons on it together" {
   visit.viewport.magnify(2)
   visit.viewport.follow(Motion { x: 660, y: 280, dx: 100, dy: -100 })
   visit.watch(500ms)
-  expect visit.hue_at(landscape.doorstep(:cirque) + vec2(1, -3)) == :dark
+  expect visit.hue_at(landscape.doorstep(:cirque) + vec2(1.65, -2.5)) == :dark
 
   expected = visit.viewport.to_window(vec2(30, 20))
   visit.find_viewport()

@@ -86,6 +86,12 @@ fn add_head(edit strokes: List<Stroke>, pose: Pose, head: Vec2) {
   }
 
   strokes.push(dot(head, 0.21, skins[pose.hiker.id % skins.size]).outlined())
+  if pose.facing.y > -0.6 {
+    for eye in [F32(-0.07), 0.07] {
+      strokes.push(dot(head + vec2(eye + pose.facing.x * 0.08, 0.02), 0.03, ink))
+    }
+  }
+
   strokes.push(line(hat + vec2(-0.04, -0.09), hat + vec2(0.04, -0.09), 0.13, felt).outlined())
   strokes.push(line(hat - brim, hat + brim, 0.04, felt).outlined())
 }
@@ -94,12 +100,17 @@ fn add_flag(edit strokes: List<Stroke>, pose: Pose, hips: Vec2) {
   ahead: F32 = if pose.facing.x < 0 { -1 } else { 1 }
   hand = hips + vec2(0.42 * ahead, -0.2)
   top = hand + up(2.3)
-  tip = top + vec2(-0.95 * ahead, 0.3 + 0.1 * sin(pose.progress * tau))
-  strokes.push(line(hand, top, 0.045, ink))
-  strokes.push(
-    line(top + vec2(-0.25 * ahead, 0.25), tip, 0.25, color_of(pose.hiker.notebook.habit()))
-      .outlined()
-  )
+  tip = top + vec2(-1.2 * ahead, 0.3 + 0.1 * sin(pose.progress * tau))
+  cloth = color_of(pose.hiker.notebook.habit())
+
+  // The pennant is a fan of lines that meet at its tip, on a wider fan that makes its border.
+  for (radius, color) in [(F32(0.19), paper), (F32(0.12), cloth)] {
+    for k in 0..4 {
+      strokes.push(line(top - up(0.2 * F32(k)), tip, radius, color))
+    }
+  }
+
+  strokes.push(line(hand, top, 0.05, ink))
 }
 
 fn add_parasol(edit strokes: List<Stroke>, pose: Pose, hips: Vec2) {

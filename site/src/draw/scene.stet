@@ -6,6 +6,7 @@ import shading { Camera2d, transparent }
 import ../life/poses
 import ../life/world { World }
 import ../scenery/landscape
+import ./ambience
 import ./balloons { Balloon }
 import ./clouds
 import ./facets { Corner }
@@ -47,9 +48,11 @@ pub fn Scene.draw(self, canvas: HTMLCanvasElement, world: World, camera: Camera2
   frame.render_to_screen(shot.light.trough, (edit pass) => {
     pass.camera = camera
     pass.fill(pixel => pixel.sample(land, pixel.uv).rgb())
+    draw_in_daylight(edit pass, ambience.waterfalls(seconds) + ambience.smoke(seconds), shot)
     @draw_walkways(edit pass, world, shot)
     lamps.draw_glow(edit pass, @lamps, shot.light.darkness, seconds)
     draw_people(edit pass, world, followed, shot)
+    draw_in_daylight(edit pass, ambience.geese(seconds), shot)
   })
 }
 
@@ -94,4 +97,8 @@ fn draw_people(edit pass: RenderPass, world: World, followed: Int?, shot: Shot) 
   lines = figures.strokes_for(everyone, followed) + flights.flat_map(balloon => balloon.rigging())
   strokes.draw(edit pass, gpu.Buffer.of(lines), shot.light.people, shot.blur)
   balloons.draw_envelopes(edit pass, flights, shot.light.people, shot.blur)
+}
+
+fn draw_in_daylight(edit pass: RenderPass, lines: [Stroke], shot: Shot) {
+  strokes.draw(edit pass, gpu.Buffer.of(lines), shot.light.land, shot.blur)
 }

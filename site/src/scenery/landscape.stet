@@ -45,6 +45,9 @@ pub fn tarn(valley: Valley) -> Vec2 {
   valley.center().mix(valley.rim(pi / 2 + 1.05 * valley.inn_side()), 0.56)
 }
 
+// Where the stream from the tarn goes over the edge.
+pub fn brink(valley: Valley) -> Vec2 { valley.rim(pi / 2 + 0.72 * valley.inn_side()) }
+
 // Lesser summits, which only just break through the clouds.
 fn outliers(edit rng: Rng) -> List<Prop> {
   var found = List<Prop>()
@@ -111,6 +114,8 @@ fn meadow(valley: Valley, edit rng: Rng) -> List<Corner> {
   }
 
   ground += patch(tarn(valley), tarn_radius + 0.35, srgb(0xc5c39a), edit rng)
+  (source, mouth, bank) = (tarn(valley), brink(valley), vec2(0.5, 0))
+  ground += polygon([source - bank * 2, source + bank * 2, mouth + bank, mouth - bank], shallows)
   ground += patch(tarn(valley), tarn_radius, shallows, edit rng)
   ground + patch(tarn(valley), tarn_radius * 0.7, srgb(0x72bfbc), edit rng)
 }
@@ -147,6 +152,7 @@ fn somewhere_in(valley: Valley, edit rng: Rng) -> Vec2 {
 fn is_open_ground(valley: Valley, foot: Vec2) -> Bool {
   ((foot - tarn(valley)) / vec2(1, lathe.slant)).length() > tarn_radius + 0.9
     and (foot - doorstep(valley)).length() > 2.7
+    and (foot - brink(valley)).length() > 2.5
 }
 
 // Whether something of this size keeps out of the way of every walkway and bridge.

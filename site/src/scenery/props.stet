@@ -67,8 +67,9 @@ pub fn patch(center: Vec2, radius: F32, color: Rgb, edit rng: Rng) -> List<Corne
   polygon(outline, color)
 }
 
-// Where an inn's windows are, from the middle of its doorstep.
+// Where an inn's windows and the top of its chimney are, from the middle of its doorstep.
 pub const windows = [vec2(-1.05, -0.95), vec2(1.05, -0.95), vec2(0, -2.15)]
+pub const chimney = vec2(1, -3.9)
 
 // A chalet, seen from its gable end.
 pub fn inn(foot: Vec2) -> Prop {
@@ -88,11 +89,16 @@ pub fn inn(foot: Vec2) -> Prop {
   }
 
   for window in windows {
-    frame = [vec2(-1, -1), vec2(1, -1), vec2(1, 1), vec2(-1, 1)]
-    corners += polygon(frame.map(corner => foot + window + corner * 0.26), srgb(0x47506e))
+    corners += box(foot + window, vec2(0.26, 0.26), srgb(0x47506e))
   }
 
+  corners += box(foot + chimney + vec2(0, 0.45), vec2(0.22, 0.45), stone)
   Prop { foot, corners }
+}
+
+fn box(center: Vec2, half_size: Vec2, color: Rgb) -> List<Corner> {
+  square = [vec2(-1, -1), vec2(1, -1), vec2(1, 1), vec2(-1, 1)]
+  polygon(square.map(corner => center + corner * half_size), color)
 }
 
 // One side of a symmetrical shape, whose points are given as a distance out and a height.
