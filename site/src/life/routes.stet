@@ -6,16 +6,17 @@ import ../rules/hiker { Spot }
 import ../rules/walker { Walker }
 import ./tour { Tour }
 
+// Someone who is already on a bridge may go on along it, even if it has been closed.
+fn may_step(at: Spot, next: Spot, bridges: [Bridge]) -> Bool {
+  :bridge(crossing) = places[next].ground else return true
+  bridges[crossing].is_open() or places[at].ground is :bridge(_)
+}
+
 // The spots that a walker could go on to. Nobody turns back except at a dead end.
 fn ways_on(walker: Walker, bridges: [Bridge]) -> List<Spot> {
-  here = places[walker.at]
-  ways = here.neighbors.filter(
-    spot => spot != walker.from and match places[spot].ground {
-      :valley(_) => true
-      :bridge(crossing) => bridges[crossing].is_open() or here.ground is :bridge(_)
-    }
+  ways = places[walker.at].neighbors.filter(
+    spot => spot != walker.from and may_step(walker.at, spot, bridges)
   )
-
   if ways.is_empty() { [walker.from] } else { ways }
 }
 
@@ -33,7 +34,7 @@ pub fn follow(tour: Tour, walker: Walker, bridges: [Bridge], edit rng: Rng) -> S
   wander(walker, bridges, edit rng)
 }
 
-pub fn toward_inn(at: Spot) -> Spot {
-  places[at].neighbors.min_by(spot => trails.strides_to_inn[spot])
-    else panic("every spot has a neighbor")
+pub fn toward_inn(at: Spot, bridges: [Bridge]) -> Spot {
+  ways = places[at].neighbors.filter(spot => may_step(at, spot, bridges))
+  ways.min_by(spot => trails.strides_to_inn[spot]) else panic("every spot has a way out")
 }

@@ -103,3 +103,12 @@ test "a surprise tour brings the rarer custom to a valley that lacks it" {
   expect customs.count(custom => custom == tour.side) <= 3
     and customs[Int(tour.valley)] != tour.side
 }
+
+test "a visitor doesn't cross a missing bridge to reach a nearer inn" {
+  var world = World(1)
+  for valley in Valley.all { world.send_tour(valley, :left) }
+  for _ in 0..600 {
+    world.run(250)
+    expect visitors(world).all(spot => trails.places[spot].ground is :valley(_))
+  }
+}

@@ -120,7 +120,7 @@ fn World.next_spot(edit self, walker: Walker) -> Spot? {
   (:guide(id) | :tourist(id)) =
     walker.hiker.role else return routes.wander(walker, @bridges, edit @rng)
   index = @tours.find_where(tour => tour.id == id) else {
-    return if trails.inns.has(walker.at) { none } else { routes.toward_inn(walker.at) }
+    return if trails.inns.has(walker.at) { none } else { routes.toward_inn(walker.at, @bridges) }
   }
 
   has_just_landed = walker.from == walker.at

@@ -68,6 +68,10 @@ test "a bridge that's closed empties, and then comes down" {
 test "however bridges come and go, nobody stands on thin air" (changes: [(u8, u8); 30], seed: u8) {
   set_time_limit(120s)
   var world = World(seed)
+
+  // These tours end partway through, so some hikers follow guides and some make for the inns.
+  for valley in [Valley.cirque, :cowbell, :larch] { world.send_tour(valley, :left) }
+  world.run(55_000)
   for (crossing, pause) in changes {
     world.toggle_bridge(crossing % 4)
     for _ in 0..pause % 64 {
