@@ -77,7 +77,7 @@ view Mountains() {
       on.mount={@screen = element}
       tabindex="0"
       on.keydown={move_by_key(event)}
-      on.pointerdown={@pointers.press(event)}
+      on.pointerdown={if event.button == 0 { @pointers.press(event) }}
       on.pointermove={if @pointers.move(event) is some(motion) { game.move_view(motion) }}
       on.pointerup={if @pointers.lift(event) { game.tap(event.x, event.y) }}
       on.pointercancel={@pointers.cancel(event)}

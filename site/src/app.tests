@@ -77,8 +77,10 @@ test "the world carries on from where it was when a lost GPU comes back" {
   set_time_limit(480s)
   var visit = Visit()
   visit.watch(20s)
-  visit.tab.lose_gpu(missing_for: 1s)
-  wait(2250ms)
+  visit.tab.lose_gpu(missing_for: 3s)
+  wait(3s)
+  expect visit.tab.is_visible("This page needs a browser that has WebGPU.")
+  wait(1250ms)
   visit.watch(1s)
   seen = in_plain_sight(visit)
   expect seen.size > 5
