@@ -20,6 +20,10 @@ pub type Crowd {
   claim every spot: Int { holders(@walkers, @meetings, spot) <= 1 }
   // The head count only changes when somebody arrives or departs.
   claim @walkers.size + 2 * @meetings.size == @arrivals - @departures
+  // Nobody is in two places at once, and so nobody is in two meetings.
+  claim every id: Int {
+    copies(@walkers, @meetings, id) <= (if id < @arrivals { 1 } else { 0 })
+  }
   // There are exactly two entries for each meeting that has finished.
   claim entries(@walkers, @meetings) + @entries_taken_home == 2 * @meetings_finished
   // No meeting has been going on for more than four seconds.
@@ -27,6 +31,12 @@ pub type Crowd {
 
 spec fn holders(walkers: [Walker], meetings: [Meeting], spot: Int) -> Int {
   walkers.count(walker => walker.holds(spot)) + meetings.count(meeting => meeting.holds(spot))
+}
+
+spec fn copies(walkers: [Walker], meetings: [Meeting], id: Int) -> Int {
+  walkers.count(walker => walker.hiker.id == id)
+    + meetings.count(meeting => meeting.first.hiker.id == id)
+    + meetings.count(meeting => meeting.second.hiker.id == id)
 }
 
 spec fn entries(walkers: [Walker], meetings: [Meeting]) -> Int {
@@ -78,6 +88,8 @@ pub fn Crowd.steer(edit self, index: Size, toward: Spot) {
 
 // Everyone who is waiting takes a step if there's room, or meets whoever is coming the other way.
 pub fn Crowd.set_off(edit self, edit rng: Rng) {
+  // A meeting takes two walkers out of the list. Any who are skipped as a result get their turn at
+  // the next tick.
   var index = 0
   while index < @walkers.size {
     if @walkers[index].gait == :waiting { @try_to_move(index, edit rng) }
@@ -118,6 +130,8 @@ pub fn Crowd.advance(edit self, tick: Tick, edit rng: Rng) {
 // The two walk on from each other's spots.
 fn part(take meeting: Meeting) -> (Walker, Walker) {
   proved require meeting.is_over()
+  claim result.0.hiker.id == meeting.first.hiker.id and result.0.at == meeting.second.spot
+  claim result.1.hiker.id == meeting.second.hiker.id and result.1.at == meeting.first.spot
 
   (here, there) = (meeting.first.spot, meeting.second.spot)
   (first, second) = meeting.finish()

@@ -29,6 +29,7 @@ pub type Meeting {
 }
   claim @first.spot != @second.spot
   claim 0 <= @clock <= round_time
+  // A meeting can only end with both on the same side.
   claim if @clock == round_time { @first.side == @second.side }
   // After three fumbles one of the two yields, and that always gets them past.
   claim 0 <= @fumbles <= 3
@@ -62,6 +63,9 @@ pub fn Meeting.holds(self, spot: Int) -> Bool { spot == @first.spot or spot == @
 
 pub fn Meeting.advance(edit self, tick: Tick, dice: Dice) {
   claim @is_over() or @age() == old @age() + tick
+
+  claim identical(@first, Party { ..old @first, side: @first.side })
+  claim identical(@second, Party { ..old @second, side: @second.side })
 
   // Nobody changes sides in the middle of a round, when they can see what the other has chosen.
   claim if @fumbles == old @fumbles {
