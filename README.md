@@ -19,7 +19,7 @@ These are proved of site/src/rules, whatever the map is and however the hikers a
 
 **Each hiker chooses alone, from their own last few meetings.**
 - A notebook holds five meetings at most.
-- Each guess comes from that hiker's notebook and one roll of a die, and can't be changed within a round. Only someone who is yielding takes account of the other's choice.
+- Each guess comes from that hiker's notebook and one roll of a die, and can't be changed within a round. When one yields, the other goes by their own habit, so only the yielder takes account of the other's choice.
 - Neither side is favored, and someone whose last five meetings all went one way tries that way first.
 
 **Every meeting is recorded exactly once by both.**

@@ -164,6 +164,13 @@ test "zooming and dragging move the picture and the buttons on it together" {
   expected = visit.viewport.to_window(vec2(30, 20))
   visit.find_viewport()
   expect (visit.viewport.to_window(vec2(30, 20)) - expected).length() < 1
+
+  visit.tab.press_in(css("canvas"), "0")
+  visit.find_viewport()
+  expect visit.viewport.scale() < 10.1
+  visit.tab.scroll_by(css("canvas"), 0, -200)
+  visit.find_viewport()
+  expect visit.viewport.scale() > 11
 }
 
 test "tapping a hiker opens their notebook, and the view closes in on them" {
@@ -207,6 +214,11 @@ test "the customs are listed, and announced as they form" {
 
   visit.skip(Duration.from_ms(60_000 - visit.twin.crowd.now))
   expect visit.tab.texts(css(".customs li b")) == customs_after_a_minute
+
+  // Grand Cirque's ribbon ends all in the color of the left.
+  band = visit.tab.attribute(css(".customs li:nth-child(4) .side-left"), "points")
+    else panic("a band has points")
+  expect band.ends_with("99,100 99,0")
 }
 
 test "time can be paused and hurried, a tour comes unasked, and it can all start over" {

@@ -22,9 +22,10 @@ test "on the real map, no two hikers ever touch, and nobody jumps" {
   set_time_limit(120s)
   var world = World(4), last_seen = Map<Int, Vec2>()
   for crossing in 0..trails.crossings.size { world.toggle_bridge(crossing) }
+  tick = each(17, 50)
   for _ in 0..6000 {
     for valley in Valley.all { world.send_tour(valley, :left) }
-    world.run(50)
+    world.run(tick)
     everyone = of_crowd(world.crowd)
     for index, pose in everyone {
       expect everyone[..index].all(other => (other.at - pose.at).length() > 0.56)

@@ -7,11 +7,11 @@ import ../rules/crowd { Crowd }
 import ../rules/hiker { Spot }
 import ../rules/meeting { Tick, sidestep_time }
 import ../rules/notebook { Notebook, Side }
+import ../rules/walker { Walker }
 import ./census { Census }
 import ./routes
 import ./stains { Stains }
 import ./tour { Tour }
-import ../rules/walker { Walker }
 
 const spots_per_local = 5
 const most_tours_in_a_valley = 2

@@ -77,6 +77,12 @@ pub fn Meeting.advance(edit self, tick: Tick, dice: Dice) {
       and @second.side == @second.hiker.notebook.guess(dice.second, true)
   }
 
+  // The one who doesn't yield goes by their own habit, or else by their own last guess.
+  claim if old @fumbles == 2 and @fumbles == 3 {
+    (@yielder == @second.hiker.id and @first.side == insisted_side(old @first))
+      or (@yielder == @first.hiker.id and @second.side == insisted_side(old @second))
+  }
+
   if @is_passing() or @clock + tick < round_time {
     @clock = min(@clock + tick, round_time)
     return
@@ -95,6 +101,8 @@ pub fn Meeting.advance(edit self, tick: Tick, dice: Dice) {
     give_way(edit @second, edit @first)
   }
 }
+
+spec fn insisted_side(party: Party) -> Side { party.hiker.notebook.habit() else party.side }
 
 // Whoever is less sure of their habit gives way. A guide only gives way to another guide.
 fn stubbornness(hiker: Hiker) -> Int {
