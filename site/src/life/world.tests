@@ -11,6 +11,19 @@ test "left alone, every valley settles on a custom, and they don't all agree" {
   expect customs.size == 7 and customs.has(:left) and customs.has(:right)
 }
 
+test "a valley's planks end up in the color of its custom" {
+  var world = World(4)
+  world.run(240_000)
+  for valley in Valley.all {
+    spots = trails.spots_in(valley)
+    keeps_left = world.censuses()[Int(valley)].custom() == some(:left)
+    painted = spots
+      .map(spot => world.stains.by_spot[spot])
+      .count(stain => (if keeps_left { stain.left } else { stain.right }) > 0.5)
+    expect 10 * painted > 9 * spots.size
+  }
+}
+
 fn head_counts(world: World) -> List<Int> { world.censuses().map(census => census.total()) }
 
 test "nobody leaves their valley until there's a bridge, and then only by that bridge" {
