@@ -96,3 +96,25 @@ test "however bridges come and go, nobody stands on thin air" (changes: [(u8, u8
     }
   }
 }
+
+// The longest that anyone stays on one spot, in seconds, over twenty busy minutes.
+fn longest_standstill(seed: Int) -> Int {
+  var world = World(seed), arrivals = Map<Int, (Spot, Int)>(), longest = 0
+  for crossing in 0..trails.crossings.size by 2 { world.toggle_bridge(crossing) }
+  for second in 0..1200 {
+    if second % 40 == 0 { world.send_surprise_tour() }
+    world.run(1000)
+    for (hiker, spot) in world.crowd.whereabouts() {
+      edit arrival = arrivals.get_or_insert(hiker.id, (spot, second))
+      if arrival.0 != spot { arrival = (spot, second) }
+      longest = max(longest, second - arrival.1)
+    }
+  }
+
+  longest
+}
+
+test "queues form at the junctions, but nobody is stuck in one for a minute" {
+  set_time_limit(120s)
+  expect longest_standstill(each(1, 2, 3)) < 60
+}
