@@ -35,6 +35,14 @@ pub fn follow(tour: Tour, walker: Walker, bridges: [Bridge], edit rng: Rng) -> S
 }
 
 pub fn toward_inn(at: Spot, bridges: [Bridge]) -> Spot {
-  ways = places[at].neighbors.filter(spot => may_step(at, spot, bridges))
+  nearest_an_inn(places[at].neighbors.filter(spot => may_step(at, spot, bridges)))
+}
+
+// This never turns back, since the shortest way would lead straight into the same queue again.
+pub fn detour_to_inn(walker: Walker, bridges: [Bridge]) -> Spot {
+  nearest_an_inn(ways_on(walker, bridges))
+}
+
+fn nearest_an_inn(ways: [Spot]) -> Spot {
   ways.min_by(spot => trails.strides_to_inn[spot]) else panic("every spot has a way out")
 }

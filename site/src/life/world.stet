@@ -17,13 +17,15 @@ const spots_per_local = 5
 const most_tours_in_a_valley = 2
 const longest_tick = 50
 
-// `bridges` has one for each of the map's crossings.
+// `bridges` has one for each of the map's crossings. `detouring` has the ids of the visitors who
+// have given up on the shortest way to an inn.
 pub type World {
   pub readonly crowd: Crowd,
   pub readonly bridges: List<Bridge> = List.filled(trails.crossings.size, Bridge()),
   pub readonly stains: Stains = Stains(),
   pub readonly tours: List<Tour> = [],
   tours_sent: Int = 0,
+  detouring: Set<Int> = Set(),
   rng: Rng,
 }
 
@@ -111,6 +113,7 @@ fn World.direct(edit self, index: Size) {
     @crowd.steer(index, spot)
   } else {
     @stains.wipe_boots(walker.hiker.id)
+    _ = @detouring.swap_remove(walker.hiker.id)
     @crowd.depart(index)
   }
 }
@@ -119,9 +122,7 @@ fn World.direct(edit self, index: Size) {
 fn World.next_spot(edit self, walker: Walker) -> Spot? {
   (:guide(id) | :tourist(id)) =
     walker.hiker.role else return routes.wander(walker, @bridges, edit @rng)
-  index = @tours.find_where(tour => tour.id == id) else {
-    return if trails.inns.has(walker.at) { none } else { routes.toward_inn(walker.at, @bridges) }
-  }
+  index = @tours.find_where(tour => tour.id == id) else return @way_to_bed(walker)
 
   has_just_landed = walker.from == walker.at
   if walker.hiker.role is :tourist(_) or has_just_landed {
@@ -131,4 +132,11 @@ fn World.next_spot(edit self, walker: Walker) -> Spot? {
   spot = routes.wander(walker, @bridges, edit @rng)
   @tours[index].lead(walker.from, walker.at, spot)
   spot
+}
+
+fn World.way_to_bed(edit self, walker: Walker) -> Spot? {
+  if trails.inns.has(walker.at) { return none }
+  if walker.has_given_up() { @detouring.add(walker.hiker.id) }
+  if @detouring.has(walker.hiker.id) { return routes.detour_to_inn(walker, @bridges) }
+  routes.toward_inn(walker.at, @bridges)
 }

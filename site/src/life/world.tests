@@ -1,3 +1,4 @@
+import ../rules/hiker { Role }
 import ../rules/notebook { Side }
 
 test "at first nobody has a habit" {
@@ -97,12 +98,11 @@ test "however bridges come and go, nobody stands on thin air" (changes: [(u8, u8
   }
 }
 
-// The longest that anyone stays on one spot, in seconds, over twenty busy minutes.
-fn longest_standstill(seed: Int) -> Int {
-  var world = World(seed), arrivals = Map<Int, (Spot, Int)>(), longest = 0
-  for crossing in 0..trails.crossings.size by 2 { world.toggle_bridge(crossing) }
-  for second in 0..1200 {
-    if second % 40 == 0 { world.send_surprise_tour() }
+// The longest that anyone stays on one spot, in seconds. `interfere` is called once a second.
+fn longest_standstill(edit world: World, minutes: Int, interfere: fn(edit World, Int)) -> Int {
+  var arrivals = Map<Int, (Spot, Int)>(), longest = 0
+  for second in 0..60 * minutes {
+    interfere(edit world, second)
     world.run(1000)
     for (hiker, spot) in world.crowd.whereabouts() {
       edit arrival = arrivals.get_or_insert(hiker.id, (spot, second))
@@ -116,5 +116,38 @@ fn longest_standstill(seed: Int) -> Int {
 
 test "queues form at the junctions, but nobody is stuck in one for a minute" {
   set_time_limit(120s)
-  expect longest_standstill(each(1, 2, 3)) < 60
+  var world = World(each(1, 2, 3))
+  for crossing in 0..trails.crossings.size by 2 { world.toggle_bridge(crossing) }
+  longest = longest_standstill(edit world, 20, (edit busy, second) => {
+    if second % 40 == 0 { busy.send_surprise_tour() }
+  })
+
+  expect longest < 60
+}
+
+// Sends these valleys every tour that they have room for, and returns the longest standstill.
+fn swamp(edit world: World, valleys: [Valley], minutes: Int) -> Int {
+  longest_standstill(edit world, minutes, (edit busy, second) => {
+    for valley in valleys { busy.send_tour(valley, Side.all[second % 2]) }
+  })
+}
+
+test "with every bridge up and every valley swamped, nobody is stuck, and the visitors all leave" {
+  set_time_limit(240s)
+  var world = World(each(1, 2, 3))
+  locals = world.crowd.hikers().size
+  for crossing in 0..trails.crossings.size { world.toggle_bridge(crossing) }
+  longest = swamp(edit world, Valley.all, 10)
+  expect longest < 60
+
+  world.run(600_000)
+  expect world.crowd.hikers().map(hiker => hiker.role) == List.filled(locals, Role.local)
+  expect world.detouring.is_empty()
+}
+
+test "nobody is stuck in the smallest valley when it's swamped, and has no bridge out" {
+  set_time_limit(120s)
+  var world = World(each(1, 2, 3))
+  longest = swamp(edit world, [Valley.echo], 20)
+  expect longest < 60
 }

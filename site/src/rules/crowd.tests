@@ -62,4 +62,9 @@ test "someone who has waited too long chooses again, and avoids the way that was
 
   for _ in 0..250 { walker.advance(100) }
   expect walker.gait == :choosing and walker.at == 2 and walker.from == 3
+  expect walker.has_given_up()
+
+  (walker.toward, walker.gait, walker.clock) = (1, :stepping, 0)
+  for _ in 0..5 { walker.advance(100) }
+  expect walker.gait == :choosing and walker.at == 1 and not walker.has_given_up()
 }

@@ -35,6 +35,9 @@ pub fn Walker.advance(edit self, tick: Tick) {
   }
 }
 
+// Whether they're choosing because they ran out of patience, and not because they got anywhere.
+pub fn Walker.has_given_up(self) -> Bool { @gait == :choosing and @toward != @at }
+
 pub fn Walker.faces(self, other: Walker) -> Bool {
   @gait == :waiting and other.gait == :waiting and @toward == other.at and other.toward == @at
 }
