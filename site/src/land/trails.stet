@@ -133,14 +133,14 @@ fn can_be_bridged(from: Ledge, to: Ledge) -> Bool {
 
 fn sagging_span(from: Ledge, to: Ledge, t: F32) -> Vec2 {
   sag = (to.at.x - from.at.x).abs() * 0.05 * sin(t * pi).powi(2)
-  bezier(from.at, from.outward * 2.5, to.at, to.outward * 2.5, t) + vec2(0, sag)
+  bezier(from.at, from.outward * 2.8, to.at, to.outward * 2.8, t) + vec2(0, sag)
 }
 
 // Junctions are kept apart, so that hikers on one branch never brush against those on another.
 fn Trails.has_room_at(self, ledge: Ledge) -> Bool {
   @places.all(place => {
     room: F32 = if place.ground is :bridge(_) {
-      4.5
+      4.6
     } else if place.neighbors.size > 2 {
       1.8
     } else {
