@@ -1,5 +1,6 @@
 import ../rules/hiker { Role }
 import ../rules/notebook { Side }
+import ./viewer
 
 test "at first nobody has a habit" {
   expect World(1).censuses().all(census => census.unsure == census.total() > 10)
@@ -79,6 +80,57 @@ test "a bridge that's closed empties, and then comes down" {
   expect world.bridges[0].work_done == 0
 }
 
+// The crossings that somebody has a foot on, even in the middle of a step.
+fn crossings_underfoot(world: World) -> List<Size> {
+  standing = world.crowd.whereabouts().map(((_, spot)) => spot)
+  ahead =
+    world.crowd.walkers.filter(walker => walker.gait == :stepping).map(walker => walker.toward)
+  (standing + ahead).filter_map(spot => {
+    :bridge(crossing) = places[spot].ground else return none
+    some(crossing)
+  })
+}
+
+fn expect_firm_footing(world: World) {
+  for crossing in crossings_underfoot(world) {
+    expect world.bridges[crossing].work_done == bridge.building_time
+  }
+}
+
+test "each bridge, if it's closed under someone's feet, lets them off before it comes down" {
+  set_time_limit(120s)
+  crossing = each(0..trails.crossings.size)
+  var world = World(crossing)
+  world.toggle_bridge(crossing)
+  world.send_tour(trails.crossings[crossing].from, :left)
+  world.send_tour(trails.crossings[crossing].to, :right)
+  while crossings_underfoot(world).is_empty() { world.run(50) }
+
+  // This closes it at the first footfall, while tours are about, or as they turn back for the inns.
+  world.run(each(0, 30_000, 65_000))
+  world.toggle_bridge(crossing)
+  closed_at = world.crowd.now
+  while world.bridges[crossing].work_done > 0 {
+    world.run(50)
+    expect_firm_footing(world)
+    expect world.crowd.now - closed_at < 120_000
+  }
+}
+
+test "a viewer who meddles with every crossing and valley leaves nobody on thin air" {
+  set_time_limit(120s)
+  seed = each(1, 2, 3)
+  var world = World(seed), whim = random.stream(seed, 1), trodden = Set<Size>()
+  while world.crowd.now < 600_000 {
+    viewer.meddle(edit world, edit whim)
+    expect_firm_footing(world)
+    for crossing in crossings_underfoot(world) { trodden.add(crossing) }
+  }
+
+  expect trodden.size == trails.crossings.size
+}
+
+// Each run keeps to four of the crossings, so that they're often reopened while still coming down.
 test "however bridges come and go, nobody stands on thin air" (changes: [(u8, u8); 30], seed: u8) {
   set_time_limit(120s)
   var world = World(seed)
@@ -87,13 +139,10 @@ test "however bridges come and go, nobody stands on thin air" (changes: [(u8, u8
   for valley in [Valley.cirque, :cowbell, :larch] { world.send_tour(valley, :left) }
   world.run(55_000)
   for (crossing, pause) in changes {
-    world.toggle_bridge(crossing % 4)
+    world.toggle_bridge((Int(seed) + crossing % 4) % trails.crossings.size)
     for _ in 0..pause % 64 {
       world.run(50)
-      for (_, spot) in world.crowd.whereabouts() {
-        :bridge(underfoot) = places[spot].ground else continue
-        expect world.bridges[underfoot].work_done == bridge.building_time
-      }
+      expect_firm_footing(world)
     }
   }
 }
