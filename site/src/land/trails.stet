@@ -4,6 +4,7 @@
 import math { pi, tau }
 import shading { Vec2, sin, vec2 }
 import ../rules/hiker { Spot }
+import ../rules/paths { Paths }
 import ./curves { bezier, strides_along }
 import ./valley { Valley }
 
@@ -34,6 +35,8 @@ pub const inns = surveyed.inns
 pub const landings = surveyed.landings
 pub const crossings = surveyed.crossings
 pub const strides_to_inn = count_strides_to_inn()
+
+pub fn all_paths() -> Paths { Paths(places.map(place => place.neighbors)) }
 
 pub fn spots_in(valley: Valley) -> List<Spot> {
   List

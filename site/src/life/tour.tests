@@ -7,7 +7,7 @@ fn visitors(world: World) -> List<Spot> {
 
 test "a group of ten lands, with one guide and the habit of its home" {
   side = each(Side.left, Side.right)
-  var crowd = Crowd(), tour = Tour(0, :echo, side), landed = List<Role>()
+  var crowd = Crowd(trails.all_paths()), tour = Tour(0, :echo, side), landed = List<Role>()
   while tour.stage != :sightseeing {
     tour.advance(100, edit crowd)
     walker = crowd.walkers.first() else continue

@@ -30,7 +30,7 @@ pub type World {
 }
 
 pub fn World.new(seed: Int) -> World {
-  var crowd = Crowd(), rng = random.new(seed)
+  var crowd = Crowd(trails.all_paths()), rng = random.new(seed)
   for valley in Valley.all {
     spots = trails.spots_in(valley)
     for spot in rng.sample(spots, spots.size / spots_per_local) {

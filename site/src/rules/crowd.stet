@@ -4,10 +4,12 @@ import random { Rng }
 import ./hiker { Hiker, Role, Spot }
 import ./meeting { Dice, Meeting, Tick }
 import ./notebook { Notebook }
+import ./paths { Paths }
 import ./walker { Walker }
 
 // `entries_taken_home` counts what was recorded by hikers who have since left.
 pub type Crowd {
+  pub readonly paths: Paths,
   pub readonly walkers: List<Walker> = [],
   pub readonly meetings: List<Meeting> = [],
   pub readonly now: Int = 0,
@@ -18,6 +20,15 @@ pub type Crowd {
 }
   // No spot is ever held twice.
   claim every spot: Int { holders(@walkers, @meetings, spot) <= 1 }
+  // Every step and every meeting is between neighboring spots, on a map that never changes.
+  claim every walker in @walkers {
+    walker.toward == walker.at or @paths.joins(walker.at, walker.toward)
+  }
+  claim every meeting in @meetings {
+    @paths.joins(meeting.first.spot, meeting.second.spot)
+      and @paths.joins(meeting.second.spot, meeting.first.spot)
+  }
+  claim every method { identical(@paths, old @paths) }
   // The head count only changes when somebody arrives or departs.
   claim @walkers.size + 2 * @meetings.size == @arrivals - @departures
   // Nobody is in two places at once, and so nobody is in two meetings.
@@ -45,7 +56,7 @@ spec fn entries(walkers: [Walker], meetings: [Meeting]) -> Int {
   )
 }
 
-pub fn Crowd.new() -> Crowd { Crowd {} }
+pub fn Crowd.new(take paths: Paths) -> Crowd { Crowd { paths } }
 
 pub fn Crowd.whereabouts(self) -> List<(Hiker, Spot)> {
   parties = @meetings.flat_map(meeting => [meeting.first, meeting.second])
@@ -81,6 +92,7 @@ pub fn Crowd.depart(edit self, index: Size) {
 
 pub fn Crowd.steer(edit self, index: Size, toward: Spot) {
   require @walkers[index].gait == :choosing
+  require @paths.joins(@walkers[index].at, toward)
 
   edit walker = @walkers[index]
   (walker.toward, walker.gait, walker.clock) = (toward, :waiting, 0)

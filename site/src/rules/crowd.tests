@@ -17,7 +17,12 @@ fn walk_loop(edit crowd: Crowd, milliseconds: Int, seed: Int = 1) {
 }
 
 fn crowd_of(hikers: [(Spot, Side)]) -> Crowd {
-  var crowd = Crowd()
+  ring = List.filled_by(loop_length, spot => {
+    both: List<Spot> = [(spot + 1) % loop_length, (spot + loop_length - 1) % loop_length]
+    both
+  })
+
+  var crowd = Crowd(Paths(ring))
   for (spot, side) in hikers { _ = crowd.arrive(:local, Notebook.from_home(side), spot) }
   crowd
 }
