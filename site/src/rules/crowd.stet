@@ -35,6 +35,12 @@ pub type Crowd {
   claim every id: Int {
     copies(@walkers, @meetings, id) <= (if id < @arrivals { 1 } else { 0 })
   }
+  // Nobody moves, and no notebook changes, except as these three methods claim.
+  claim every method except [arrive, depart, advance] {
+    every hiker: Hiker {
+      every spot: Int { @sightings(hiker, spot) == (old self).sightings(hiker, spot) }
+    }
+  }
   // There are exactly two entries for each meeting that has finished.
   claim entries(@walkers, @meetings) + @entries_taken_home == 2 * @meetings_finished
   // No meeting has been going on for more than four seconds.
@@ -54,6 +60,35 @@ spec fn entries(walkers: [Walker], meetings: [Meeting]) -> Int {
   walkers.sum(walker => walker.hiker.notebook.total) + meetings.sum(
     meeting => meeting.first.hiker.notebook.total + meeting.second.hiker.notebook.total
   )
+}
+
+// This is 1 if that hiker is on that spot, carrying just that notebook, and 0 if not.
+pub spec fn Crowd.sightings(self, hiker: Hiker, spot: Int) -> Int {
+  sightings(@walkers, @meetings, hiker, spot)
+}
+
+spec fn sightings(walkers: [Walker], meetings: [Meeting], hiker: Hiker, spot: Int) -> Int {
+  walkers.count(walker => walker.hiker == hiker and walker.at == spot)
+    + meetings.count(meeting => has_on_spot(meeting, hiker, spot))
+}
+
+spec fn has_on_spot(meeting: Meeting, hiker: Hiker, spot: Int) -> Bool {
+  (meeting.first.hiker == hiker and meeting.first.spot == spot)
+    or (meeting.second.hiker == hiker and meeting.second.spot == spot)
+}
+
+// Whether the meeting's end leaves that hiker on that spot, which was the other's.
+spec fn leaves_on_spot(meeting: Meeting, hiker: Hiker, spot: Int) -> Bool {
+  (meeting.is_written_by(meeting.first, meeting.second, hiker) and spot == meeting.second.spot)
+    or (meeting.is_written_by(meeting.second, meeting.first, hiker) and spot == meeting.first.spot)
+}
+
+spec fn will_have_on_spot(meeting: Meeting, tick: Tick, hiker: Hiker, spot: Int) -> Bool {
+  if meeting.ends_within(tick) {
+    leaves_on_spot(meeting, hiker, spot)
+  } else {
+    has_on_spot(meeting, hiker, spot)
+  }
 }
 
 pub fn Crowd.new(take paths: Paths) -> Crowd { Crowd { paths } }
@@ -77,6 +112,13 @@ pub fn Crowd.is_free(self, spot: Spot) -> Bool {
 pub fn Crowd.arrive(edit self, role: Role, notebook: Notebook, spot: Spot) -> Bool {
   require notebook.total == 0
   claim result == (old self).is_free(spot)
+  spec newcomer = Hiker { id: old @arrivals, role, notebook }
+  claim every someone: Hiker {
+    every at: Int {
+      @sightings(someone, at)
+        == (old self).sightings(someone, at) + Int(result and someone == newcomer and at == spot)
+    }
+  }
 
   if not @is_free(spot) { return false }
   hiker = Hiker { id: @arrivals, role, notebook }
@@ -86,6 +128,15 @@ pub fn Crowd.arrive(edit self, role: Role, notebook: Notebook, spot: Spot) -> Bo
 }
 
 pub fn Crowd.depart(edit self, index: Size) {
+  require index < @walkers.size
+  spec leaver = old @walkers[index]
+  claim every hiker: Hiker {
+    every spot: Int {
+      @sightings(hiker, spot)
+        == (old self).sightings(hiker, spot) - Int(hiker == leaver.hiker and spot == leaver.at)
+    }
+  }
+
   @entries_taken_home += @walkers.swap_remove(index).hiker.notebook.total
   @departures += 1
 }
@@ -126,17 +177,73 @@ fn Crowd.try_to_move(edit self, index: Size, edit rng: Rng) {
 pub fn Crowd.advance(edit self, tick: Tick, edit rng: Rng) {
   claim @now == old @now + tick
 
+  // Everyone keeps their own notebook. It changes only when a meeting of their own ends, and then
+  // both write that meeting down and change places. The only other move is the end of a step.
+  claim every hiker: Hiker {
+    every spot: Int {
+      @sightings(hiker, spot)
+        == (old @walkers).count(walker => walker.hiker == hiker and walker.spot_after(tick) == spot)
+          + (old @meetings).count(meeting => will_have_on_spot(meeting, tick, hiker, spot))
+    }
+  }
+
   @now += tick
   for edit walker in @walkers { walker.advance(tick) }
   for index in reverse 0..@meetings.size {
+    invariant index <= @meetings.size
+    invariant every spot: Int { holders(@walkers, @meetings, spot) <= 1 }
+    invariant every later in index..@meetings.size {
+      @now - @meetings[later].began == @meetings[later].age() <= 4000
+    }
+
+    invariant every earlier in 0..index { identical(@meetings[earlier], (old @meetings)[earlier]) }
+    invariant every hiker: Hiker {
+      every spot: Int {
+        @sightings(hiker, spot)
+          == (old @walkers).count(
+            walker => walker.hiker == hiker and walker.spot_after(tick) == spot
+          )
+            + (old @meetings)[..index].count(meeting => has_on_spot(meeting, hiker, spot))
+            + (old @meetings)[index..].count(
+              meeting => will_have_on_spot(meeting, tick, hiker, spot)
+            )
+      }
+    }
+
     @meetings[index].advance(tick, roll(edit rng))
     if not @meetings[index].is_over() { continue }
 
-    (first, second) = part(@meetings.swap_remove(index))
-    @walkers.push(first)
-    @walkers.push(second)
+    end_meeting(edit @walkers, edit @meetings, index)
     @meetings_finished += 1
   }
+}
+
+fn end_meeting(edit walkers: List<Walker>, edit meetings: List<Meeting>, index: Size) {
+  require index < meetings.size
+  proved require meetings[index].is_over()
+  spec ended = old meetings[index]
+  claim identical(meetings[..], (old meetings).swap_removed(index))
+  claim every spot: Int {
+    holders(walkers, meetings, spot) == holders(old walkers, old meetings, spot)
+  }
+
+  claim every id: Int {
+    copies(walkers, meetings, id) == copies(old walkers, old meetings, id)
+  }
+
+  claim entries(walkers, meetings) == entries(old walkers, old meetings) + 2
+  claim every hiker: Hiker {
+    every spot: Int {
+      sightings(walkers, meetings, hiker, spot)
+        == sightings(old walkers, old meetings, hiker, spot)
+          - Int(has_on_spot(ended, hiker, spot))
+          + Int(leaves_on_spot(ended, hiker, spot))
+    }
+  }
+
+  (first, second) = part(meetings.swap_remove(index))
+  walkers.push(first)
+  walkers.push(second)
 }
 
 // The two walk on from each other's spots.
@@ -144,6 +251,10 @@ fn part(take meeting: Meeting) -> (Walker, Walker) {
   proved require meeting.is_over()
   claim result.0.hiker.id == meeting.first.hiker.id and result.0.at == meeting.second.spot
   claim result.1.hiker.id == meeting.second.hiker.id and result.1.at == meeting.first.spot
+  claim every hiker: Hiker {
+    (result.0.hiker == hiker) == meeting.is_written_by(meeting.first, meeting.second, hiker)
+      and (result.1.hiker == hiker) == meeting.is_written_by(meeting.second, meeting.first, hiker)
+  }
 
   (here, there) = (meeting.first.spot, meeting.second.spot)
   (first, second) = meeting.finish()

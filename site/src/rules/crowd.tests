@@ -42,6 +42,16 @@ test "two who walk toward each other meet, change places and both record it" {
   expect crowd.hikers().all(hiker => hiker.notebook.total == 1)
 }
 
+test "each walks away from a meeting with their own notebook, and the other's name in it" {
+  var crowd = crowd_of([(3, :left), (4, :right)])
+  walk_loop(edit crowd, 700 + 4000)
+  for hiker in crowd.hikers() {
+    home = Notebook.from_home(Side.all[hiker.id])
+    expect hiker.notebook.recent[..4] == home.recent[1..]
+    expect hiker.notebook.recent[4].other == 1 - hiker.id
+  }
+}
+
 test "a hiker queues behind a meeting, and doesn't walk into it" {
   var crowd = crowd_of([(3, :left), (4, :right), (2, :left)])
   walk_loop(edit crowd, 700 + 1500)

@@ -39,6 +39,8 @@ pub type Meeting {
 
 pub fn Meeting.new(first: (Hiker, Spot), second: (Hiker, Spot), now: Int, dice: Dice) -> Meeting {
   proved require first.1 != second.1
+  claim identical(result.first.hiker, first.0) and result.first.spot == first.1
+  claim identical(result.second.hiker, second.0) and result.second.spot == second.1
   claim result.first.side == first.0.notebook.guess(dice.first, false)
   claim result.second.side == second.0.notebook.guess(dice.second, false)
 
@@ -61,7 +63,13 @@ pub fn Meeting.age(self) -> Int { @fumbles * round_time + @clock }
 
 pub fn Meeting.holds(self, spot: Int) -> Bool { spot == @first.spot or spot == @second.spot }
 
+// A meeting ends with the first round in which the two take the same side.
+pub spec fn Meeting.ends_within(self, tick: Tick) -> Bool {
+  @first.side == @second.side and @clock + tick >= round_time
+}
+
 pub fn Meeting.advance(edit self, tick: Tick, dice: Dice) {
+  claim @is_over() == (old self).ends_within(tick)
   claim @is_over() or @age() == old @age() + tick
 
   claim identical(@first, Party { ..old @first, side: @first.side })
@@ -115,23 +123,20 @@ fn give_way(edit yielder: Party, edit insister: Party) {
   yielder.side = insister.side
 }
 
+// Whether `after` is the hiker of `own`, changed only by writing down this meeting with `other`.
+pub spec fn Meeting.is_written_by(self, own: Party, other: Party, after: Hiker) -> Bool {
+  entry = Entry { other: other.hiker.id, side: own.side, fumbles: @fumbles, yielder: @yielder }
+  after.id == own.hiker.id
+    and after.role == own.hiker.role
+    and is_recorded_once(own.hiker.notebook, after.notebook, entry)
+}
+
 // Gives back the two hikers, with the meeting written in both of their notebooks. This uses the
 // meeting up, so it can't be written down again.
 pub fn Meeting.finish(take self) -> (Hiker, Hiker) {
   proved require @is_over()
-  claim is_recorded_once(@first.hiker.notebook, result.0.notebook, Entry {
-    other: @second.hiker.id,
-    side: @first.side,
-    fumbles: @fumbles,
-    yielder: @yielder,
-  })
-
-  claim is_recorded_once(@second.hiker.notebook, result.1.notebook, Entry {
-    other: @first.hiker.id,
-    side: @second.side,
-    fumbles: @fumbles,
-    yielder: @yielder,
-  })
+  claim @is_written_by(@first, @second, result.0)
+  claim @is_written_by(@second, @first, result.1)
 
   entry = Entry { other: none, side: @first.side, fumbles: @fumbles, yielder: @yielder }
   var first = @first.hiker, second = @second.hiker

@@ -22,9 +22,16 @@ pub fn Walker.holds(self, spot: Int) -> Bool {
   spot == @at or (@gait == :stepping and spot == @toward)
 }
 
+// A walker stays where they are, unless they're stepping and the stride is done.
+pub spec fn Walker.spot_after(self, tick: Tick) -> Int {
+  if @gait == :stepping and @clock + tick >= stride_time { @toward } else { @at }
+}
+
 pub fn Walker.advance(edit self, tick: Tick) {
   // A walker only ever moves onto a spot that was already theirs.
   claim (old self).holds(@at)
+  claim @at == (old self).spot_after(tick) and @toward == old @toward
+  claim identical(@hiker, old @hiker)
 
   @clock += tick
   match @gait {
