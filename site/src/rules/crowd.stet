@@ -43,6 +43,10 @@ pub type Crowd {
   }
   // There are exactly two entries for each meeting that has finished.
   claim entries(@walkers, @meetings) + @entries_taken_home == 2 * @meetings_finished
+  // Only the passing of time changes a meeting, or ends one.
+  claim every method except [advance] {
+    every k, meeting in old @meetings { k < @meetings.size and identical(@meetings[k], meeting) }
+  }
   // No meeting has been going on for more than four seconds.
   claim every meeting in @meetings { @now - meeting.began == meeting.age() <= 4000 }
 
@@ -89,6 +93,11 @@ spec fn will_have_on_spot(meeting: Meeting, tick: Tick, hiker: Hiker, spot: Int)
   } else {
     has_on_spot(meeting, hiker, spot)
   }
+}
+
+// A meeting is told from every other by its first hiker and the time that it began.
+spec fn is_known_by(meeting: Meeting, id: Int, began: Int) -> Bool {
+  meeting.first.hiker.id == id and meeting.began == began
 }
 
 pub fn Crowd.new(take paths: Paths) -> Crowd { Crowd { paths } }
@@ -187,6 +196,15 @@ pub fn Crowd.advance(edit self, tick: Tick, edit rng: Rng) {
     }
   }
 
+  // No meeting is broken off or begun again, which would get it out of being timed and recorded.
+  claim every id: Int {
+    every began: Int {
+      @meetings.count(meeting => is_known_by(meeting, id, began)) == (old @meetings).count(
+        meeting => is_known_by(meeting, id, began) and not meeting.ends_within(tick)
+      )
+    }
+  }
+
   @now += tick
   for edit walker in @walkers { walker.advance(tick) }
   for index in reverse 0..@meetings.size {
@@ -197,6 +215,16 @@ pub fn Crowd.advance(edit self, tick: Tick, edit rng: Rng) {
     }
 
     invariant every earlier in 0..index { identical(@meetings[earlier], (old @meetings)[earlier]) }
+    invariant every id: Int {
+      every began: Int {
+        @meetings.count(meeting => is_known_by(meeting, id, began))
+          == (old @meetings)[..index].count(meeting => is_known_by(meeting, id, began))
+            + (old @meetings)[index..].count(
+              meeting => is_known_by(meeting, id, began) and not meeting.ends_within(tick)
+            )
+      }
+    }
+
     invariant every hiker: Hiker {
       every spot: Int {
         @sightings(hiker, spot)
