@@ -5,6 +5,9 @@ import ./hiker { Hiker, Role, Spot }
 import ./meeting { Dice, Meeting, Tick }
 import ./notebook { Notebook }
 import ./paths { Paths }
+import ./roll_call {
+  copies, entries, has_on_spot, holders, is_known_by, leaves_on_spot, sightings, sightings_after,
+}
 import ./walker { Walker }
 
 // `entries_taken_home` counts what was recorded by hikers who have since left.
@@ -50,54 +53,8 @@ pub type Crowd {
   // No meeting has been going on for more than four seconds.
   claim every meeting in @meetings { @now - meeting.began == meeting.age() <= 4000 }
 
-spec fn holders(walkers: [Walker], meetings: [Meeting], spot: Int) -> Int {
-  walkers.count(walker => walker.holds(spot)) + meetings.count(meeting => meeting.holds(spot))
-}
-
-spec fn copies(walkers: [Walker], meetings: [Meeting], id: Int) -> Int {
-  walkers.count(walker => walker.hiker.id == id)
-    + meetings.count(meeting => meeting.first.hiker.id == id)
-    + meetings.count(meeting => meeting.second.hiker.id == id)
-}
-
-spec fn entries(walkers: [Walker], meetings: [Meeting]) -> Int {
-  walkers.sum(walker => walker.hiker.notebook.total) + meetings.sum(
-    meeting => meeting.first.hiker.notebook.total + meeting.second.hiker.notebook.total
-  )
-}
-
-// This is 1 if that hiker is on that spot, carrying just that notebook, and 0 if not.
 pub spec fn Crowd.sightings(self, hiker: Hiker, spot: Int) -> Int {
   sightings(@walkers, @meetings, hiker, spot)
-}
-
-spec fn sightings(walkers: [Walker], meetings: [Meeting], hiker: Hiker, spot: Int) -> Int {
-  walkers.count(walker => walker.hiker == hiker and walker.at == spot)
-    + meetings.count(meeting => has_on_spot(meeting, hiker, spot))
-}
-
-spec fn has_on_spot(meeting: Meeting, hiker: Hiker, spot: Int) -> Bool {
-  (meeting.first.hiker == hiker and meeting.first.spot == spot)
-    or (meeting.second.hiker == hiker and meeting.second.spot == spot)
-}
-
-// Whether the meeting's end leaves that hiker on that spot, which was the other's.
-spec fn leaves_on_spot(meeting: Meeting, hiker: Hiker, spot: Int) -> Bool {
-  (meeting.is_written_by(meeting.first, meeting.second, hiker) and spot == meeting.second.spot)
-    or (meeting.is_written_by(meeting.second, meeting.first, hiker) and spot == meeting.first.spot)
-}
-
-spec fn will_have_on_spot(meeting: Meeting, tick: Tick, hiker: Hiker, spot: Int) -> Bool {
-  if meeting.ends_within(tick) {
-    leaves_on_spot(meeting, hiker, spot)
-  } else {
-    has_on_spot(meeting, hiker, spot)
-  }
-}
-
-// A meeting is told from every other by its first hiker and the time that it began.
-spec fn is_known_by(meeting: Meeting, id: Int, began: Int) -> Bool {
-  meeting.first.hiker.id == id and meeting.began == began
 }
 
 pub fn Crowd.new(take paths: Paths) -> Crowd { Crowd { paths } }
@@ -190,9 +147,7 @@ pub fn Crowd.advance(edit self, tick: Tick, edit rng: Rng) {
   // both write that meeting down and change places. The only other move is the end of a step.
   claim every hiker: Hiker {
     every spot: Int {
-      @sightings(hiker, spot)
-        == (old @walkers).count(walker => walker.hiker == hiker and walker.spot_after(tick) == spot)
-          + (old @meetings).count(meeting => will_have_on_spot(meeting, tick, hiker, spot))
+      @sightings(hiker, spot) == sightings_after(tick, old @walkers, old @meetings, hiker, spot)
     }
   }
 
@@ -228,13 +183,8 @@ pub fn Crowd.advance(edit self, tick: Tick, edit rng: Rng) {
     invariant every hiker: Hiker {
       every spot: Int {
         @sightings(hiker, spot)
-          == (old @walkers).count(
-            walker => walker.hiker == hiker and walker.spot_after(tick) == spot
-          )
+          == sightings_after(tick, old @walkers, (old @meetings)[index..], hiker, spot)
             + (old @meetings)[..index].count(meeting => has_on_spot(meeting, hiker, spot))
-            + (old @meetings)[index..].count(
-              meeting => will_have_on_spot(meeting, tick, hiker, spot)
-            )
       }
     }
 
