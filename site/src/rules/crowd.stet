@@ -4,6 +4,7 @@ import random { Rng }
 import ./hiker { Hiker, Role, Spot }
 import ./meeting { Dice, Meeting, Tick }
 import ./notebook { Notebook }
+import ./passing
 import ./paths { Paths }
 import ./roll_call {
   copies, entries, has_on_spot, holders, is_known_by, leaves_on_spot, sightings, sightings_after,
@@ -149,6 +150,10 @@ pub fn Crowd.advance(edit self, tick: Tick, edit rng: Rng) {
     every spot: Int {
       @sightings(hiker, spot) == sightings_after(tick, old @walkers, old @meetings, hiker, spot)
     }
+  }
+
+  claim passing.nobody_jumps(old self, self) and passing.nobody_slips_past(old self, self) by {
+    passing.a_tick_does_no_harm(old self, self, tick)
   }
 
   // No meeting is broken off or begun again, which would get it out of being timed and recorded.
