@@ -247,4 +247,21 @@ fn part(take meeting: Meeting) -> (Walker, Walker) {
   )
 }
 
-fn roll(edit rng: Rng) -> Dice { Dice { first: rng.below(100), second: rng.below(100) } }
+fn roll(edit rng: Rng) -> Dice {
+  // Each die is a draw of its own, and neither draw is left to be used again.
+  claim result.first == next_draw(old rng) and result.second == next_draw(after_a_draw(old rng))
+  claim identical(rng, after_a_draw(after_a_draw(old rng)))
+
+  Dice { first: rng.below(100), second: rng.below(100) }
+}
+
+spec fn next_draw(rng: Rng) -> Int {
+  var spare = rng
+  spare.below(100)
+}
+
+spec fn after_a_draw(rng: Rng) -> Rng {
+  var spare = rng
+  _ = spare.below(100)
+  spare
+}

@@ -16,13 +16,17 @@ fn walk_loop(edit crowd: Crowd, milliseconds: Int, seed: Int = 1) {
   }
 }
 
-fn crowd_of(hikers: [(Spot, Side)]) -> Crowd {
-  ring = List.filled_by(loop_length, spot => {
-    both: List<Spot> = [(spot + 1) % loop_length, (spot + loop_length - 1) % loop_length]
-    both
-  })
+fn empty_loop() -> Crowd {
+  var neighbors = List<List<Spot>>()
+  for spot in 0..loop_length {
+    neighbors.push([(spot + 1) % loop_length, (spot + loop_length - 1) % loop_length])
+  }
 
-  var crowd = Crowd(Paths(ring))
+  Crowd(Paths(neighbors))
+}
+
+fn crowd_of(hikers: [(Spot, Side)]) -> Crowd {
+  var crowd = empty_loop()
   for (spot, side) in hikers { _ = crowd.arrive(:local, Notebook.from_home(side), spot) }
   crowd
 }
@@ -82,4 +86,59 @@ test "someone who has waited too long chooses again, and avoids the way that was
   (walker.toward, walker.gait, walker.clock) = (1, :stepping, 0)
   for _ in 0..5 { walker.advance(100) }
   expect walker.gait == :choosing and walker.at == 1 and not walker.has_given_up()
+}
+
+// The two guesses in each round of a meeting.
+type Rounds = List<(Side, Side)>
+
+// Plays out two meetings at once, between four hikers who have never met anyone.
+fn strangers_meet(edit rng: Rng) -> List<Rounds> {
+  var crowd = empty_loop(), played: List<Rounds> = [[], []]
+  for spot in 0..4 { _ = crowd.arrive(:local, Notebook.blank(), spot) }
+  for _ in 0..7 { crowd.advance(100, edit rng) }
+  for index, toward in [1, 0, 3, 2] { crowd.steer(index, toward) }
+  while not crowd.walkers.is_empty() { crowd.set_off(edit rng) }
+  while not crowd.meetings.is_empty() {
+    for meeting in crowd.meetings {
+      edit rounds = played[meeting.first.spot / 2]
+      if rounds.size == meeting.fumbles { rounds.push((meeting.first.side, meeting.second.side)) }
+    }
+
+    crowd.advance(100, edit rng)
+  }
+
+  played
+}
+
+// Whether a count is within four standard deviations of what that chance would give.
+fn is_about(count: Int, chance: F64, trials: Int) -> Bool {
+  expected = chance * F64(trials)
+  (F64(count) - expected).abs() < 4 * (expected * (1 - chance)).sqrt()
+}
+
+test "a stranger's guess is a fair coin, whatever the other does or either did last round" {
+  var rng = random.new(each(1, 2, 3)), tally = Map<Rounds, Int>()
+  for _ in 0..4000 {
+    for rounds in strangers_meet(edit rng) { tally.get_or_insert(rounds, 0) += 1 }
+  }
+
+  // Each round can go four ways, but the one after a yield has no guess in it.
+  for rounds, _ in tally {
+    guessed = rounds[..min(rounds.size, 3)]
+    count = tally.filter((other, _) => other.starts_with(guessed)).values().sum()
+    expect is_about(count, 1 / F64(4.pow(guessed.size)), 8000)
+  }
+
+  // After any three fumbles, either of the two may be the one who yields.
+  expect tally.size == 2 + 4 + 8 + 16
+}
+
+test "two meetings at the same moment go the same way no more often than chance has it" {
+  var rng = random.new(each(1, 2, 3)), same_length = 0
+  for _ in 0..4000 {
+    played = strangers_meet(edit rng)
+    if played[0].size == played[1].size { same_length += 1 }
+  }
+
+  expect is_about(same_length, 1.0 / 4 + 1.0 / 16 + 2.0 / 64, 4000)
 }
