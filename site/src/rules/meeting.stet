@@ -91,6 +91,16 @@ pub fn Meeting.advance(edit self, tick: Tick, dice: Dice) {
       or (@yielder == @first.hiker.id and @second.side == insisted_side(old @second))
   }
 
+  // It's never the firmer of the two who yields.
+  claim if old @fumbles == 2 and @fumbles == 3 {
+    (if is_firmer(@first.hiker, @second.hiker) { @yielder == @second.hiker.id })
+      and (if is_firmer(@second.hiker, @first.hiker) { @yielder == @first.hiker.id })
+  }
+
+  // A fumble is counted when a round ends with the two on different sides, and only then.
+  spec has_fumbled = old @first.side != old @second.side and old @clock + tick >= round_time
+  claim @fumbles == old @fumbles + Int(has_fumbled)
+
   if @is_passing() or @clock + tick < round_time {
     @clock = min(@clock + tick, round_time)
     return
@@ -111,6 +121,17 @@ pub fn Meeting.advance(edit self, tick: Tick, dice: Dice) {
 }
 
 spec fn insisted_side(party: Party) -> Side { party.hiker.notebook.habit() else party.side }
+
+// A guide is firmer than anyone but another guide. Among the rest, it goes by the larger majority.
+spec fn is_firmer(one: Hiker, other: Hiker) -> Bool {
+  other.role is not :guide(_) and (one.role is :guide(_) or majority(one) > majority(other))
+}
+
+spec fn majority(hiker: Hiker) -> Int {
+  lefts = hiker.notebook.recent.count(entry => entry.side == :left)
+  rights = hiker.notebook.recent.count(entry => entry.side == :right)
+  max(lefts - rights, rights - lefts)
+}
 
 // Whoever is less sure of their habit gives way. A guide only gives way to another guide.
 fn stubbornness(hiker: Hiker) -> Int {
@@ -162,6 +183,16 @@ pub fn Meeting.stances(self) -> (Stance, Stance) {
 
   // They can't get past each other unless they have taken the same side.
   claim if @first.side != @second.side { result.0.along < result.1.along }
+
+  // Each round begins with both on their own spots, and the last ends with each on the other's.
+  spec near = Stance { along: 0, across: 0 }
+  spec far = Stance { along: 100, across: 0 }
+  claim if @clock == 0 { result == (near, far) }
+  claim if @is_over() { result == (far, near) }
+
+  // Each steps only to the side that they chose.
+  claim if @first.side == :right { result.0.across >= 0 } else { result.0.across <= 0 }
+  claim if @second.side == :right { result.1.across <= 0 } else { result.1.across >= 0 }
 
   (forward, aside) = footwork(@clock, @is_passing())
   (

@@ -42,6 +42,11 @@ pub fn Notebook.count(self, side: Side) -> Int { @recent.count(entry => entry.si
 
 // The side that most of the remembered meetings ended on, or none for a tie.
 pub fn Notebook.habit(self) -> Side? {
+  claim every side: Side {
+    (result == some(side))
+      == (@recent.count(entry => entry.side == side) > @recent.count(entry => entry.side != side))
+  }
+
   (lefts, rights) = (@count(:left), @count(:right))
   if lefts == rights { none } else if lefts > rights { :left } else { :right }
 }
@@ -73,4 +78,23 @@ pub proof fn neither_side_is_favored(
 pub proof fn a_firm_habit_is_followed(notebook: Notebook, side: Side, roll: Roll) {
   require notebook.recent.size == 5 and notebook.recent.all(entry => entry.side == side)
   claim notebook.guess(roll, false) == side
+}
+
+// The more of their last meetings went one way, the more faces of the die send a hiker that way. So
+// nothing else in a notebook sways a guess, such as who was met.
+pub proof fn memory_tips_the_odds(one: Notebook, other: Notebook, is_flustered: Bool) {
+  claim if lead_of_left(one) <= lead_of_left(other) {
+    every roll: Roll {
+      if one.guess(roll, is_flustered) == :left { other.guess(roll, is_flustered) == :left }
+    }
+  }
+
+  claim if lead_of_left(one) > 0 {
+    every roll in 0..=50 { one.guess(roll, is_flustered) == :left }
+  }
+}
+
+spec fn lead_of_left(notebook: Notebook) -> Int {
+  notebook.recent.count(entry => entry.side == :left)
+    - notebook.recent.count(entry => entry.side == :right)
 }
