@@ -1,23 +1,43 @@
 // Where hikers choose to go.
 import random { Rng }
 import ../land/trails { places }
-import ../rules/bridge { Bridge }
+import ../rules/bridge { Bridge, building_time }
 import ../rules/hiker { Spot }
 import ../rules/walker { Walker }
 import ./tour { Tour }
 
+// Whether there's something to stand on there, which is anything but an unfinished bridge.
+pub spec fn is_firm(spot: Spot, bridges: [Bridge]) -> Bool {
+  if spot >= places.size { return false }
+  :bridge(crossing) = places[spot].ground else return true
+  crossing < bridges.size and bridges[crossing].work_done == building_time
+}
+
 // Someone who is already on a bridge may go on along it, even if it has been closed.
 fn may_step(at: Spot, next: Spot, bridges: [Bridge]) -> Bool {
   :bridge(crossing) = places[next].ground else return true
-  bridges[crossing].is_open() or places[at].ground is :bridge(_)
+  bridges[crossing].is_open() or places[at].ground == :bridge(crossing)
+}
+
+// A way leads to a neighboring spot, and never from firm footing onto thin air.
+pub spec fn is_way_from(at: Spot, next: Spot, bridges: [Bridge]) -> Bool {
+  at < places.size
+    and places[at].neighbors.has(next)
+    and (if is_firm(at, bridges) { is_firm(next, bridges) })
+}
+
+fn ways_from(at: Spot, bridges: [Bridge]) -> List<Spot> {
+  claim every way in result { is_way_from(at, way, bridges) }
+
+  places[at].neighbors.filter(spot => may_step(at, spot, bridges))
 }
 
 // The spots that a walker could go on to. Nobody turns back except at a dead end.
 fn ways_on(walker: Walker, bridges: [Bridge]) -> List<Spot> {
-  ways = places[walker.at].neighbors.filter(
-    spot => spot != walker.from and may_step(walker.at, spot, bridges)
-  )
-  if ways.is_empty() { [walker.from] } else { ways }
+  claim every way in result { is_way_from(walker.at, way, bridges) }
+
+  ways = ways_from(walker.at, bridges)
+  if ways.size == 1 { ways } else { ways.filter(spot => spot != walker.from) }
 }
 
 pub fn wander(walker: Walker, bridges: [Bridge], edit rng: Rng) -> Spot {
@@ -34,9 +54,7 @@ pub fn follow(tour: Tour, walker: Walker, bridges: [Bridge], edit rng: Rng) -> S
   wander(walker, bridges, edit rng)
 }
 
-pub fn toward_inn(at: Spot, bridges: [Bridge]) -> Spot {
-  nearest_an_inn(places[at].neighbors.filter(spot => may_step(at, spot, bridges)))
-}
+pub fn toward_inn(at: Spot, bridges: [Bridge]) -> Spot { nearest_an_inn(ways_from(at, bridges)) }
 
 // This never turns back, since the shortest way would lead straight into the same queue again.
 pub fn detour_to_inn(walker: Walker, bridges: [Bridge]) -> Spot {

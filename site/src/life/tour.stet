@@ -38,11 +38,20 @@ pub fn Tour.new(id: Int, valley: Valley, side: Side) -> Tour {
   tour
 }
 
-pub fn Tour.landing(self) -> List<Spot> { trails.landings[Int(@valley)] }
+pub fn Tour.landing(self) -> List<Spot> {
+  claim every spot in result { trails.is_on_land(spot) }
+
+  proof trails.no_landing_is_on_a_bridge()
+  trails.landings[Int(@valley)]
+}
 
 pub fn Tour.is_over(self) -> Bool { @stage == :sightseeing and @clock >= sightseeing_time }
 
 pub fn Tour.advance(edit self, tick: Tick, edit crowd: Crowd) {
+  claim every spot: Spot {
+    if crowd.uses(spot) { (old crowd).uses(spot) or trails.is_on_land(spot) }
+  }
+
   @clock += tick
   if @stage == :flying_in and @clock >= flight_time { (@stage, @clock) = (:unloading, 0) }
   if @stage == :unloading and @clock >= (group_size - @aboard) * jump_interval {

@@ -28,6 +28,20 @@ pub type World {
   detouring: Set<Int> = Set(),
   rng: Rng,
 }
+  // Nobody is on, or about to step onto, a bridge that has a plank missing.
+  claim is_everyone_safe(@crowd, @bridges)
+  // The crowd's neighboring spots are the map's.
+  claim every here: Spot {
+    every there: Spot {
+      @crowd.paths.joins(here, there) == (here < places.size and places[here].neighbors.has(there))
+    }
+  }
+
+spec fn is_everyone_safe(crowd: Crowd, bridges: [Bridge]) -> Bool {
+  every spot: Spot {
+    if crowd.uses(spot) { routes.is_firm(spot, bridges) }
+  }
+}
 
 pub fn World.new(seed: Int) -> World {
   var crowd = Crowd(trails.all_paths()), rng = random.new(seed)
@@ -72,7 +86,12 @@ pub fn World.run(edit self, milliseconds: Int) {
 
 fn World.step(edit self, tick: Tick) {
   @crowd.advance(tick, edit @rng)
-  for edit tour in @tours { tour.advance(tick, edit @crowd) }
+  for edit tour in @tours {
+    invariant is_everyone_safe(@crowd, @bridges)
+
+    tour.advance(tick, edit @crowd)
+  }
+
   @tours.retain(tour => not tour.is_over())
   for index in reverse 0..@crowd.walkers.size {
     if @crowd.walkers[index].gait == :choosing { @direct(index) }
@@ -80,6 +99,10 @@ fn World.step(edit self, tick: Tick) {
 
   @crowd.set_off(edit @rng)
   @stain_planks(tick)
+  @work_on_bridges(tick)
+}
+
+fn World.work_on_bridges(edit self, tick: Tick) {
   for crossing, edit bridge in @bridges {
     bridge.advance(tick, bridge.work_done > 0 and is_in_use(crossing, @crowd))
   }
@@ -87,6 +110,10 @@ fn World.step(edit self, tick: Tick) {
 
 // Someone who is only waiting to step onto a bridge counts too, since they won't choose again.
 fn is_in_use(crossing: Size, crowd: Crowd) -> Bool {
+  claim every spot in 0..places.size {
+    if crowd.uses(spot) and places[spot].ground == :bridge(crossing) { result }
+  }
+
   crowd.walkers.any(walker => is_on(crossing, walker.at) or is_on(crossing, walker.toward))
     or crowd.meetings.any(
       pair => is_on(crossing, pair.first.spot) or is_on(crossing, pair.second.spot)
@@ -120,6 +147,8 @@ fn World.direct(edit self, index: Size) {
 
 // Returns none for a visitor who has reached an inn at the end of their tour.
 fn World.next_spot(edit self, walker: Walker) -> Spot? {
+  claim if result is some(way) { routes.is_way_from(walker.at, way, @bridges) }
+
   (:guide(id) | :tourist(id)) =
     walker.hiker.role else return routes.wander(walker, @bridges, edit @rng)
   index = @tours.find_where(tour => tour.id == id) else return @way_to_bed(walker)

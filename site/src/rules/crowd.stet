@@ -8,6 +8,7 @@ import ./passing
 import ./paths { Paths }
 import ./roll_call {
   copies, entries, has_on_spot, holders, is_known_by, leaves_on_spot, sightings, sightings_after,
+  users,
 }
 import ./walker { Walker }
 
@@ -45,6 +46,12 @@ pub type Crowd {
       every spot: Int { @sightings(hiker, spot) == (old self).sightings(hiker, spot) }
     }
   }
+  // A spot only comes into use when somebody arrives on it, or is steered to it.
+  claim every method except [arrive, steer] {
+    every spot: Int {
+      if @uses(spot) { (old self).uses(spot) }
+    }
+  }
   // There are exactly two entries for each meeting that has finished.
   claim entries(@walkers, @meetings) + @entries_taken_home == 2 * @meetings_finished
   // Only the passing of time changes a meeting, or ends one.
@@ -57,6 +64,9 @@ pub type Crowd {
 pub spec fn Crowd.sightings(self, hiker: Hiker, spot: Int) -> Int {
   sightings(@walkers, @meetings, hiker, spot)
 }
+
+// Whether anybody is on the spot, or has chosen to go there.
+pub spec fn Crowd.uses(self, spot: Int) -> Bool { users(@walkers, @meetings, spot) > 0 }
 
 pub fn Crowd.new(take paths: Paths) -> Crowd { Crowd { paths } }
 
@@ -79,6 +89,10 @@ pub fn Crowd.is_free(self, spot: Spot) -> Bool {
 pub fn Crowd.arrive(edit self, role: Role, notebook: Notebook, spot: Spot) -> Bool {
   require notebook.total == 0
   claim result == (old self).is_free(spot)
+  claim every at: Int {
+    if @uses(at) { at == spot or (old self).uses(at) }
+  }
+
   spec newcomer = Hiker { id: old @arrivals, role, notebook }
   claim every someone: Hiker {
     every at: Int {
@@ -110,7 +124,13 @@ pub fn Crowd.depart(edit self, index: Size) {
 
 pub fn Crowd.steer(edit self, index: Size, toward: Spot) {
   require @walkers[index].gait == :choosing
+
+  // Every caller has to prove this, and it's guarded as well for the sake of tests.
   require @paths.joins(@walkers[index].at, toward)
+  proved require @paths.joins(@walkers[index].at, toward)
+  claim every spot: Int {
+    if @uses(spot) { spot == toward or (old self).uses(spot) }
+  }
 
   edit walker = @walkers[index]
   (walker.toward, walker.gait, walker.clock) = (toward, :waiting, 0)
@@ -212,6 +232,10 @@ fn end_meeting(edit walkers: List<Walker>, edit meetings: List<Meeting>, index: 
 
   claim every id: Int {
     copies(walkers, meetings, id) == copies(old walkers, old meetings, id)
+  }
+
+  claim every spot: Int {
+    users(walkers, meetings, spot) == users(old walkers, old meetings, spot)
   }
 
   claim entries(walkers, meetings) == entries(old walkers, old meetings) + 2

@@ -7,6 +7,11 @@ pub spec fn holders(walkers: [Walker], meetings: [Meeting], spot: Int) -> Int {
   walkers.count(walker => walker.holds(spot)) + meetings.count(meeting => meeting.holds(spot))
 }
 
+pub spec fn users(walkers: [Walker], meetings: [Meeting], spot: Int) -> Int {
+  walkers.count(walker => spot == walker.at or spot == walker.toward)
+    + meetings.count(meeting => meeting.holds(spot))
+}
+
 pub spec fn copies(walkers: [Walker], meetings: [Meeting], id: Int) -> Int {
   walkers.count(walker => walker.hiker.id == id)
     + meetings.count(meeting => meeting.first.hiker.id == id)
