@@ -20,6 +20,20 @@ test "on the screen, someone who walks east and keeps left is above the middle o
   expect westbound.facing.x < -0.9 and westbound.at.y > places[east].at.y + 0.3
 }
 
+test "each hiker is shown with their own choice, and only the one who gives way as yielding" {
+  dice = Dice { first: 50, second: 49 }
+  local = Hiker { id: 0, role: :local, notebook: Notebook.from_home(:left) }
+  guide = Hiker { id: 1, role: :guide(0), notebook: Notebook.from_home(:right) }
+  var meeting = Meeting((local, 0), (guide, 1), 0, dice)
+  for _ in 0..5 { meeting.advance(100, dice) }
+  expect of_meeting(meeting).map(pose => (pose.hiker.id, pose.doing, pose.choice))
+    == [(0, :fumbling, some(:left)), (1, :fumbling, some(:right))]
+
+  for _ in 0..30 { meeting.advance(100, dice) }
+  expect of_meeting(meeting).map(pose => (pose.hiker.id, pose.doing, pose.choice))
+    == [(0, :yielding, some(:right)), (1, :passing, some(:right))]
+}
+
 const least_gap: F32 = 0.56
 
 fn expect_no_touch_or_jump(world: World, edit last_seen: Map<Int, Vec2>) {

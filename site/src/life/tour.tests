@@ -1,4 +1,6 @@
+import random
 import ../rules/hiker { Role }
+import ./viewer
 import ./world { World }
 
 fn visitors(world: World) -> List<Spot> {
@@ -46,6 +48,35 @@ test "after a crush of tours, every visitor finds an inn and every local is stil
   world.run(240_000)
   expect world.crowd.hikers().map(hiker => hiker.id).sorted()
     == List.filled_by(locals, id => Int(id))
+}
+
+test "visitors aren't counted toward a valley's custom" {
+  var world = World(1)
+  locals = world.censuses().map(census => census.total())
+  world.send_tour(:echo, :left)
+  world.run(30_000)
+  expect visitors(world).size == 10 and world.censuses().map(census => census.total()) == locals
+}
+
+test "only visitors ever leave, at the door of an inn and once their tour is over" {
+  set_time_limit(120s)
+  var world = World(1), whim = random.stream(1, 1), departures = 0
+  while world.crowd.now < 150_000 {
+    before = world.crowd.whereabouts()
+    viewer.meddle(edit world, edit whim)
+    present = Set.of(world.crowd.hikers().map(hiker => hiker.id))
+    for (hiker, spot) in before {
+      if present.has(hiker.id) { continue }
+      departures += 1
+      (:guide(id) | :tourist(id)) = hiker.role else panic("a local has vanished")
+      expect world.tours.all(tour => tour.id != id)
+
+      // They go in as soon as they reach the door, so they may last have been seen a step from it.
+      expect trails.inns.any(door => door == spot or trails.places[door].neighbors.has(spot))
+    }
+  }
+
+  expect departures > 30
 }
 
 // How many of 20 settled valleys are turned around by this many groups of the other persuasion.

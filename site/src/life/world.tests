@@ -26,6 +26,46 @@ test "a valley's planks end up in the color of its custom" {
   }
 }
 
+test "in a fumble, each hiker stains their own spot with their own choice" {
+  var world = World(1), seen = 0
+  while seen < 100 {
+    world.run(50)
+    for meeting in world.crowd.meetings {
+      if meeting.is_passing() or meeting.clock != sidestep_time { continue }
+      seen += 1
+      for party in [meeting.first, meeting.second] {
+        stain = world.stains.by_spot[party.spot]
+        expect (if party.side == :left { stain.left } else { stain.right }) > 0.5
+      }
+    }
+
+    expect world.crowd.now < 60_000
+  }
+}
+
+test "boots carry their paint beyond a meeting, and nothing else stains the planks" {
+  var world = World(1), met_on = Set<Spot>(), walked_on = Set<Spot>()
+  for _ in 0..100 {
+    world.run(50)
+    for meeting in world.crowd.meetings {
+      for party in [meeting.first, meeting.second] { met_on.add(party.spot) }
+    }
+
+    for walker in world.crowd.walkers {
+      if walker.hiker.notebook.total > 0 { walked_on.add(walker.at) }
+    }
+  }
+
+  var footprints = 0
+  for spot, stain in world.stains.by_spot {
+    if stain.left + stain.right == 0 or met_on.has(spot) { continue }
+    expect walked_on.has(spot)
+    footprints += 1
+  }
+
+  expect footprints > 20
+}
+
 fn head_counts(world: World) -> List<Int> { world.censuses().map(census => census.total()) }
 
 test "nobody leaves their valley until there's a bridge, and then only by that bridge" {
