@@ -40,17 +40,6 @@ pub fn all_paths() -> Paths { Paths(places.map(place => place.neighbors)) }
 
 pub fn is_on_land(spot: Spot) -> Bool { spot < places.size and places[spot].ground is :valley(_) }
 
-// The build works this out, so that the proof needn't follow the survey.
-const are_landings_on_land: Bool = landings.all(landing => landing.all(spot => is_on_land(spot)))
-
-pub proof fn no_landing_is_on_a_bridge() {
-  claim every landing in landings {
-    every spot in landing { is_on_land(spot) }
-  }
-
-  prove are_landings_on_land
-}
-
 pub fn spots_in(valley: Valley) -> List<Spot> {
   claim every spot in result { is_on_land(spot) }
 

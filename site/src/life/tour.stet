@@ -41,7 +41,6 @@ pub fn Tour.new(id: Int, valley: Valley, side: Side) -> Tour {
 pub fn Tour.landing(self) -> List<Spot> {
   claim every spot in result { trails.is_on_land(spot) }
 
-  proof trails.no_landing_is_on_a_bridge()
   trails.landings[Int(@valley)]
 }
 

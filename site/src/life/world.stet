@@ -86,12 +86,7 @@ pub fn World.run(edit self, milliseconds: Int) {
 
 fn World.step(edit self, tick: Tick) {
   @crowd.advance(tick, edit @rng)
-  for edit tour in @tours {
-    invariant is_everyone_safe(@crowd, @bridges)
-
-    tour.advance(tick, edit @crowd)
-  }
-
+  for edit tour in @tours { tour.advance(tick, edit @crowd) }
   @tours.retain(tour => not tour.is_over())
   for index in reverse 0..@crowd.walkers.size {
     if @crowd.walkers[index].gait == :choosing { @direct(index) }

@@ -154,6 +154,17 @@ fn Crowd.try_to_move(edit self, index: Size, edit rng: Rng) {
   } else if @walkers[..index].find_where(other => other.faces(@walkers[index])) is some(earlier) {
     second = @walkers.swap_remove(index)
     first = @walkers.swap_remove(earlier)
+
+    // Just these two are missing, until the meeting brings them back.
+    prove every hiker: Hiker {
+      every spot: Int {
+        (old self).sightings(hiker, spot)
+          == sightings(@walkers, @meetings, hiker, spot)
+            + Int(first.hiker == hiker and first.at == spot)
+            + Int(second.hiker == hiker and second.at == spot)
+      }
+    }
+
     @meetings.push(
       Meeting((first.hiker, first.at), (second.hiker, second.at), @now, roll(edit rng))
     )

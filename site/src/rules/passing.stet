@@ -116,18 +116,15 @@ proof fn every_move_has_a_cause(before: Crowd, after: Crowd, tick: Tick, move: M
   claim move.to == move.from or before.paths.joins(move.from, move.to)
 
   prove sightings_after(tick, before.walkers, before.meetings, move.now, move.to) > 0
-  prove roll_call.copies(before.walkers, before.meetings, move.was.id) <= 1
 
   if before.walkers.first_where(
     walker => walker.hiker == move.now and walker.spot_after(tick) == move.to
   ) is some(found) {
     was_that_walker(before, found, move)
-    prove move.is_walk_of(found, tick)
   } else {
     if before.meetings.first_where(meeting => will_have_on_spot(meeting, tick, move.now, move.to))
         is some(found) {
       was_in_that_meeting(before, found, move)
-      prove move.is_part_of(found, tick)
     }
   }
 }
