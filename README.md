@@ -13,36 +13,49 @@ It's written in Stet, and needs a browser that has WebGPU.
     stet prove    # proves the claims
     stet test     # runs the tests, some of which need Chromium
 
-## The rules
+## What's proved
 
-These are proved of site/src/rules, whatever the map is and however the hikers are steered.
+The first four rules are proved of site/src/rules, whatever the map is. A hiker can only be steered to a neighboring spot. Every caller has to prove that, and it's checked on every call as well.
 
 **Each hiker chooses alone, from their own last few meetings.**
 - A notebook holds five meetings at most.
-- Each guess comes from that hiker's notebook and one roll of a die, and can't be changed within a round. When one yields, the other goes by their own habit, so only the yielder takes account of the other's choice.
-- Neither side is favored, and someone whose last five meetings all went one way tries that way first.
+- Each guess comes from that hiker's notebook and one roll of a die, and can't be changed within a round. When one yields, the other goes by their own habit, or their last guess if they have none. So only the yielder takes account of the other's choice.
+- Rolling the two dice takes two separate draws from the generator.
+- Neither side is favored. Remembering more meetings on a side never makes it less likely, and someone whose last five all went one way tries that way first.
+
+That every round of every meeting gets fresh dice, and that the guesses come out fair and independent, is only tested.
 
 **Every meeting is recorded exactly once by both.**
-- Finishing a meeting adds one entry to each notebook. It names the other hiker and the side that they passed on, and only the oldest entry is dropped for it.
-- In all, exactly two entries have been written for each meeting that has finished.
-- Nobody is in two places, or two meetings, at once. The head count changes only by arrivals and departures.
+- Every hiker keeps their own notebook, and it changes only when a meeting of their own ends.
+- That adds one entry to each of the two notebooks. It names the other hiker and the side that they passed on, and only the oldest entry is dropped for it.
+- No meeting is broken off or begun again. In all, exactly two entries have been written for each one that has finished.
+- Nobody is in two places, or two meetings, at once. An arrival or a departure moves nobody else.
+
+That hikers who face each other do begin a meeting is only tested.
 
 **Two hikers never pass through each other.**
-- A walkway is a row of spots, and no spot is ever held twice. A walker holds a spot before moving onto it.
-- Throughout a meeting the two are at least a body's width apart, and they can only get past once they have taken the same side.
+- No spot is ever held twice, and a walker holds a spot before moving onto it.
+- In one tick, a hiker stays put or moves to a neighboring spot.
+- Along a row of spots, two hikers change order only by finishing a meeting with each other, which both write down.
+- Throughout a meeting the two are at least a body's width apart, and they can only get past once they have taken the same side. They begin on their own spots, and end on each other's.
+
+These proofs are about spots, and about a meeting on a straight stride. Distances on the real map are only tested.
 
 **Someone always yields.**
-- After three fumbles one of the two yields, and they pass. No meeting lasts more than four seconds.
+- After three fumbles one of the two yields, and they pass. A meeting is over by the first tick that reaches four seconds.
+- A guide yields only to another guide. Among the rest, a hiker never yields to one who is less sure.
 
-**A bridge loses no planks while it's in use.** Working out whether it's in use is only tested.
+**Nobody stands on thin air.** This is proved of the whole world, in life/world.stet, whatever bridges are built or closed and whatever tours are sent. A bridge has all its planks while anybody is on it, or has chosen to step onto it. That a bridge does go up, and that a closed one empties and comes down, is only tested, at all 17 crossings.
 
-## What's only tested
+No proof says that the program never panics. Indexes, sums and a few conditions, such as that only a hiker who is choosing is steered, are checked at run time.
 
-- On the real map, with its bends and junctions, no two hikers come within 0.56 of a stride of each other, and nobody jumps or stands on a bridge that isn't there. In the picture, a nearer hiker does cover part of one who is behind.
-- Hikers who face each other do meet, and even a full walkway keeps moving.
-- The hiker who is less sure is the one who yields, and a guide yields only to another guide.
+## What else is only tested
+
+- On the real map, with its bends and junctions, no two hikers come within 0.56 of a stride of each other. That's tried for every link between spots, at each hundredth of a second of a round, and in running worlds too. A body is 0.6 wide, so shoulders can just brush at a junction, and in the picture a nearer hiker does cover part of one who is behind.
+- Neighboring spots are about a stride apart, and hikers glide between them without a jump.
+- Even a full walkway keeps moving, and nobody stands on one spot for a minute, even when valleys get every tour that they have room for. Nothing enforces that limit. In 120 such runs of twenty minutes, measured once by hand, the longest standstill was 50 seconds. In that crush a visitor can still take ten minutes or more to reach an inn.
 - Customs form, borders hold and fall, and tours convert, about as often as is said above. Those tests count over a few dozen seeds at most.
-- Tourists follow their guide, and all find an inn in the end.
+- Tourists follow their guide, and all find an inn in the end. Nobody leaves in any other way.
 - The stains, the chart, the news and the camera.
 - What the page shows. app.tests runs a twin of the page's world from the same seed (`/?seed=4`), and looks in the picture for the land, the hikers, their fumbles, the stains, a bridge, the balloons and the night.
 
@@ -53,6 +66,7 @@ The smoke, the geese and the layout on a phone have only been looked at. The pag
 - What both hikers remember is the side that they finally passed on, and not their first guesses.
 - Tourists arrive remembering five meetings from home. After that they learn as anyone does.
 - Bridges can be built at the marked crossings only.
+- A hiker who has waited 25 seconds tries another way. A visitor who was making for an inn then takes the long way round, without turning back.
 - Locals have no home. A valley's custom is the habit of four in five of those who are in it now.
 
 ## The code
@@ -61,7 +75,7 @@ It's all in site/src.
 
 | Folder | What's in it |
 |-|-|
-| rules/ | Notebooks, meetings, the crowd and bridges, in whole numbers, with their claims |
+| rules/ | Notebooks, meetings, the crowd and bridges, in whole numbers, with their claims. roll_call.stet and passing.stet are only for the proofs |
 | land/ | The valleys, and the map of spots |
 | life/ | The world, which steers the crowd: routes, tours, stains and the chronicle |
 | scenery/ | The mountains, woods and inns, as flat triangles |
