@@ -165,6 +165,12 @@ fn Crowd.try_to_move(edit self, index: Size, edit rng: Rng) {
       }
     }
 
+    // And only their two spots have been let go.
+    prove every spot: Int {
+      holders(old @walkers, old @meetings, spot)
+        == holders(@walkers, @meetings, spot) + Int(first.at == spot) + Int(second.at == spot)
+    }
+
     @meetings.push(
       Meeting((first.hiker, first.at), (second.hiker, second.at), @now, roll(edit rng))
     )
