@@ -21,6 +21,19 @@ test "it's news, just once, when the last valley comes round" {
   expect chronicle.record(with_larch(rights, rights)) == []
 }
 
+test "the valleys aren't said to agree while one of them is divided or empty, but only after" {
+  wavering = each(Census { left: 7, right: 3 }, Census {})
+  var chronicle = Chronicle()
+  _ = chronicle.record([lefts] + List.filled(6, rights))
+  expect chronicle.record([rights, wavering] + List.filled(5, rights))
+    == [:gave_way(:larch, :right)]
+  expect chronicle.record(List.filled(7, rights)) == [:all_agree(:right)]
+
+  // Wavering and recovering is no news here either.
+  expect chronicle.record(with_larch(wavering, rights)) == []
+  expect chronicle.record(List.filled(7, rights)) == []
+}
+
 test "the oldest history is forgotten" {
   var chronicle = Chronicle()
   _ = chronicle.record(with_larch(lefts, divided))
