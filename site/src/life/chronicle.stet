@@ -18,9 +18,24 @@ pub fn Chronicle.new() -> Chronicle {
   Chronicle { valleys: List.filled(Valley.all.size, Annals {}) }
 }
 
+spec fn is_true(news: News, censuses: [Census]) -> Bool {
+  match news {
+    :settled(valley, side) | :gave_way(valley, side) =>
+      Int(valley) < censuses.size and censuses[Int(valley)].custom() == side
+    :all_agree(side) => every census in censuses { census.custom() == side }
+  }
+}
+
 pub fn Chronicle.record(edit self, censuses: [Census]) -> List<News> {
+  require censuses.size == Valley.all.size
+
+  // Whatever is announced is so at this moment, and so it agrees with the chart.
+  claim every item in result { is_true(item, censuses) }
+
   var news = List<News>()
   for index, edit annals in @valleys {
+    invariant every item in news { is_true(item, censuses) }
+
     if annals.history.size == length { _ = annals.history.remove(0) }
     annals.history.push(censuses[index])
 
@@ -32,6 +47,8 @@ pub fn Chronicle.record(edit self, censuses: [Census]) -> List<News> {
   }
 
   for side in Side.all {
+    invariant every item in news { is_true(item, censuses) }
+
     is_everywhere = @valleys.all(annals => annals.last_custom == side)
     if is_everywhere and not news.is_empty() { news.push(:all_agree(side)) }
   }
