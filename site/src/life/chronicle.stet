@@ -12,7 +12,8 @@ pub type News = settled(Valley, Side) | gave_way(Valley, Side) | all_agree(Side)
 // custom that wavers and recovers makes no news.
 pub data Annals { history: List<Census> = [], last_custom: Side? = none }
 
-pub type Chronicle { pub readonly valleys: List<Annals> }
+// That all the valleys agree is told just once, until one of them gives way again.
+pub type Chronicle { pub readonly valleys: List<Annals>, has_told_of_agreement: Bool = false }
 
 pub fn Chronicle.new() -> Chronicle {
   Chronicle { valleys: List.filled(Valley.all.size, Annals {}) }
@@ -46,12 +47,16 @@ pub fn Chronicle.record(edit self, censuses: [Census]) -> List<News> {
     }
   }
 
-  for side in Side.all {
-    invariant every item in news { is_true(item, censuses) }
-
-    is_everywhere = @valleys.all(annals => annals.last_custom == side)
-    if is_everywhere and not news.is_empty() { news.push(:all_agree(side)) }
+  if not news.is_empty() { @has_told_of_agreement = false }
+  if not @has_told_of_agreement and shared_custom(censuses) is some(side) {
+    news.push(:all_agree(side))
+    @has_told_of_agreement = true
   }
 
   news
+}
+
+fn shared_custom(censuses: [Census]) -> Side? {
+  side = try censuses[0].custom()
+  if censuses.all(census => census.custom() == side) { side } else { none }
 }
