@@ -34,6 +34,15 @@ test "a valley takes one balloon at a time, and two groups at most" {
   expect visitors(world).size == 20 and not world.has_room_for_tour(:echo)
 }
 
+test "a group still counts toward those two while it's making for the inn" {
+  var world = World(1)
+  for second in 0..300 {
+    world.send_tour(:echo, Side.all[second % 2])
+    world.run(1000)
+    expect visitors(world).size <= 20
+  }
+}
+
 test "after a crush of tours, every visitor finds an inn and every local is still there" {
   var world = World(each(1, 2, 3))
   locals = world.crowd.hikers().size
