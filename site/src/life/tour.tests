@@ -43,6 +43,35 @@ test "a group still counts toward those two while it's making for the inn" {
   }
 }
 
+// The tours that anybody still belongs to, whether they're in the balloon or on the walkways.
+fn groups_about(world: World) -> Set<Int> {
+  var ids = Set.of(world.tours.filter(tour => tour.aboard > 0).map(tour => tour.id))
+  for hiker in world.crowd.hikers() {
+    if hiker.role is :guide(id) | :tourist(id) { ids.add(id) }
+  }
+
+  ids
+}
+
+test "a valley has room just when no balloon is there, and fewer than two of its groups are about" {
+  set_time_limit(120s)
+  seed = each(1, 2, 3)
+  var world = World(seed), whim = random.stream(seed, 1), sent_to = Map<Int, Valley>()
+  while world.crowd.now < 300_000 {
+    viewer.meddle(edit world, edit whim)
+    for tour in world.tours { sent_to[tour.id] = tour.valley }
+    about = groups_about(world)
+    for valley in Valley.all {
+      groups = sent_to.count((id, place) => place == valley and about.has(id))
+      has_balloon = world.tours.any(tour => tour.valley == valley and tour.aboard > 0)
+      expect groups <= 2
+      expect world.has_room_for_tour(valley) == (groups < 2 and not has_balloon)
+    }
+  }
+
+  expect sent_to.size > 2 * Valley.all.size
+}
+
 test "after a crush of tours, every visitor finds an inn and every local is still there" {
   var world = World(each(1, 2, 3))
   locals = world.crowd.hikers().size
