@@ -3,7 +3,7 @@
 Seven valleys stand above the clouds, each ringed by a narrow walkway. Nobody has told the hikers which side to pass on. At each meeting both guess from their last five, and either slip past or bump and try again. Their boots stain the planks orange for left and blue for right, and in a minute or two each valley has a custom of its own. Then you can interfere.
 
 - **Build a bridge** with a **+** on a dotted line, or close it with its **×**. A border between two customs usually holds for some minutes, and then one side gives way.
-- **Send in a tour** with **L** or **R** on a valley's sign. Ten tourists who keep to that side drop from a balloon, follow their guide for a minute, and retire to an inn. One group sometimes turns a valley, and two usually do. A valley takes one balloon at a time, and two groups at most. If you only watch, a tour of the rarer custom comes now and then.
+- **Send in a tour** with **L** or **R** on a valley's sign. Ten tourists who keep to that side drop from a balloon, follow their guide for a minute, and retire to an inn. One group sometimes turns a valley, and two usually do. A valley takes one balloon at a time, and two groups at most. A group counts against the valley where it landed until its last member has gone in. If you only watch, a tour of the rarer custom comes now and then.
 - **Tap a hiker** to follow them and read their notebook. A jacket shows its wearer's habit.
 - **Look around** by dragging, scrolling or pinching, and pause or hurry time.
 

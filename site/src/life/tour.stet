@@ -44,7 +44,13 @@ pub fn Tour.landing(self) -> List<Spot> {
   trails.landings[Int(@valley)]
 }
 
+// Once it's over, its members make for the inns.
 pub fn Tour.is_over(self) -> Bool { @stage == :sightseeing and @clock >= sightseeing_time }
+
+pub fn Tour.has_gone_to_bed(self, crowd: Crowd) -> Bool {
+  @is_over()
+    and not crowd.hikers().any(hiker => hiker.role == :guide(@id) or hiker.role == :tourist(@id))
+}
 
 pub fn Tour.advance(edit self, tick: Tick, edit crowd: Crowd) {
   claim every spot: Spot {

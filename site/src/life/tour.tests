@@ -76,7 +76,8 @@ test "after a crush of tours, every visitor finds an inn and every local is stil
   var world = World(each(1, 2, 3))
   locals = world.crowd.hikers().size
   for crossing in 0..trails.crossings.size { world.toggle_bridge(crossing) }
-  for second in 0..120 {
+  for second in 0..240 {
+    if second >= 120 and visitors(world).size > 80 { break }
     for valley in Valley.all { world.send_tour(valley, Side.all[second % 2]) }
     world.run(1000)
   }
@@ -107,7 +108,7 @@ test "only visitors ever leave, at the door of an inn and once their tour is ove
       if present.has(hiker.id) { continue }
       departures += 1
       (:guide(id) | :tourist(id)) = hiker.role else panic("a local has vanished")
-      expect world.tours.all(tour => tour.id != id)
+      expect world.tours.all(tour => tour.id != id or tour.is_over())
 
       // They go in as soon as they reach the door, so they may last have been seen a step from it.
       expect trails.inns.any(door => door == spot or trails.places[door].neighbors.has(spot))

@@ -17,8 +17,9 @@ const spots_per_local = 5
 const most_tours_in_a_valley = 2
 const longest_tick = 50
 
-// `bridges` has one for each of the map's crossings. `detouring` has the ids of the visitors who
-// have given up on the shortest way to an inn.
+// `bridges` has one for each of the map's crossings. A tour stays in `tours` until its last member
+// has gone into an inn. `detouring` has the ids of the visitors who have given up on the shortest
+// way to one.
 pub type World {
   pub readonly crowd: Crowd,
   pub readonly bridges: List<Bridge> = List.filled(trails.crossings.size, Bridge()),
@@ -87,7 +88,6 @@ pub fn World.run(edit self, milliseconds: Int) {
 fn World.step(edit self, tick: Tick) {
   @crowd.advance(tick, edit @rng)
   for edit tour in @tours { tour.advance(tick, edit @crowd) }
-  @tours.retain(tour => not tour.is_over())
   for index in reverse 0..@crowd.walkers.size {
     if @crowd.walkers[index].gait == :choosing { @direct(index) }
   }
@@ -137,6 +137,7 @@ fn World.direct(edit self, index: Size) {
     @stains.wipe_boots(walker.hiker.id)
     _ = @detouring.swap_remove(walker.hiker.id)
     @crowd.depart(index)
+    @tours.retain(tour => not tour.has_gone_to_bed(@crowd))
   }
 }
 
@@ -146,7 +147,8 @@ fn World.next_spot(edit self, walker: Walker) -> Spot? {
 
   (:guide(id) | :tourist(id)) =
     walker.hiker.role else return routes.wander(walker, @bridges, edit @rng)
-  index = @tours.find_where(tour => tour.id == id) else return @way_to_bed(walker)
+  index = @tours.find_where(tour => tour.id == id) else panic("a tour outlasts its members")
+  if @tours[index].is_over() { return @way_to_bed(walker) }
 
   has_just_landed = walker.from == walker.at
   if walker.hiker.role is :tourist(_) or has_just_landed {
