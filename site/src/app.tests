@@ -200,6 +200,21 @@ test "tapping a hiker opens their notebook, and the view closes in on them" {
   expect visit.tab.count(css(".notebook")) == 0
 }
 
+test "Enter opens the notebook of the hiker who is nearest to the middle of the view" {
+  set_time_limit(480s)
+  var visit = Visit()
+  visit.skip(2s)
+  for key in ["+", "left", "left", "up"] { visit.tab.press_in(css("canvas"), key) }
+  visit.find_viewport()
+  middle = visit.viewport.to_map(vec2(560, 380))
+  expect middle.x < -10 and middle.y < -3
+
+  nearest = poses.of_crowd(visit.twin.crowd).min_by(pose => (pose.at - middle).length())
+    else panic("there are hikers")
+  visit.tab.press("enter")
+  expect visit.tab.texts(css(".notebook h2")) == [words.name_of(nearest.hiker.id)]
+}
+
 const customs_after_a_minute: List<Text> = [
   "left", "right", "divided", "left", "right", "left", "right",
 ]
