@@ -1,5 +1,5 @@
 import shading { Vec2, sign, vec2 }
-import test_tabs { css, open_tab, wait }
+import test_tabs { BrowserTab, css, open_tab, role, wait }
 import extra/gestures { Motion }
 import ./land/trails { places }
 import ./land/valley { Valley }
@@ -213,6 +213,41 @@ test "Enter opens the notebook of the hiker who is nearest to the middle of the 
     else panic("there are hikers")
   visit.tab.press("enter")
   expect visit.tab.texts(css(".notebook h2")) == [words.name_of(nearest.hiker.id)]
+}
+
+// Presses Tab until the control has the focus, and then Enter.
+fn use_by_keys(tab: BrowserTab, label: Str) {
+  for _ in 0..60 {
+    if not tab.is_focused(role(:button, label)) { tab.press("tab") }
+  }
+
+  expect tab.is_focused(role(:button, label))
+  tab.press("enter")
+}
+
+test "the keyboard alone can build, send a tour, pause and read anyone's notebook" {
+  set_time_limit(480s)
+  var visit = Visit()
+  use_by_keys(visit.tab, "Build the bridge from Grand Cirque to Cowbell Alp")
+  expect visit.tab.is_visible("Close the bridge from Grand Cirque to Cowbell Alp")
+  use_by_keys(visit.tab, "Send a tour that keeps left to Echo Corrie")
+  visit.twin.toggle_bridge(0)
+  visit.twin.send_tour(:echo, :left)
+  visit.skip(6s)
+  use_by_keys(visit.tab, "Pause")
+
+  everyone = visit.twin.crowd.hikers()
+  expect everyone.any(hiker => hiker.role != :local)
+  var names = List<Text>()
+  for _ in everyone {
+    visit.tab.press_in(css("canvas"), "enter")
+    names += visit.tab.texts(css(".notebook h2"))
+  }
+
+  expect names.size == everyone.size
+  expect names.sorted() == everyone.map(hiker => words.name_of(hiker.id)).sorted()
+  use_by_keys(visit.tab, "Stop following")
+  expect visit.tab.count(css(".notebook")) == 0
 }
 
 const customs_after_a_minute: List<Text> = [
