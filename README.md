@@ -4,7 +4,7 @@ Seven valleys stand above the clouds, each ringed by a narrow walkway. Nobody ha
 
 - **Build a bridge** with a **+** on a dotted line, or close it with its **×**. A border between two customs usually holds for some minutes, and then one side gives way.
 - **Send in a tour** with **L** or **R** on a valley's sign. Ten tourists who keep to that side drop from a balloon, follow their guide for a minute, and retire to an inn. One group sometimes turns a valley, and two usually do. A valley takes one balloon at a time, and two groups at most. A group counts against the valley where it landed until its last member has gone in. If you only watch, a tour of the rarer custom comes now and then.
-- **Tap a hiker** to follow them and read their notebook. A jacket shows its wearer's habit.
+- **Tap a hiker** to follow them and read their notebook. With the keyboard on the map, **Enter** follows whoever is nearest the middle, and then each of the others in turn. A jacket shows its wearer's habit.
 - **Look around** by dragging, scrolling or pinching, and pause or hurry time.
 
 It's written in Stet, and needs a browser that has WebGPU.
@@ -82,4 +82,4 @@ It's all in site/src.
 | draw/ | The shaders, and the order of the layers in scene.stet |
 | page/ | The page's state, its camera and its panels |
 
-The page uses Stet's look, icons, tooltips, toasts, dialog, gestures and zoom buttons. It leaves three parts that might have fit. `Zoomable` enlarges markup, where this canvas has to be drawn afresh at each scale. extra/data_table is for rows to sort and filter, and the customs are a chart of seven ribbons. widgets/shortcuts isn't needed, since the only keys are those for the view, which extra/gestures reads.
+The page uses Stet's look, icons, tooltips, toasts, dialog, gestures and zoom buttons. It leaves three parts that might have fit. `Zoomable` enlarges markup, where this canvas has to be drawn afresh at each scale. extra/data_table is for rows to sort and filter, and the customs are a chart of seven ribbons. widgets/shortcuts isn't needed, since the only keys belong to the map: Enter, and those for the view, which extra/gestures reads.

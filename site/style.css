@@ -69,6 +69,7 @@ canvas { position: absolute; width: 100%; height: 100%; touch-action: none; curs
 .title h1 { font: 700 22px var(--font-heading); }
 .title p { margin-top: 0.3rem; font-size: 13px; line-height: 1.35; }
 .title b { color: var(--side); }
+main:not(:has(canvas:focus-visible)) #keys { display: none; }
 .title footer { display: flex; justify-content: space-between; align-items: center; margin-top: 0.5rem; }
 
 /* A phone has room for only one panel at the top and one at the bottom. */

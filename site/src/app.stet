@@ -76,7 +76,8 @@ view Mountains() {
       aria-label="Seven mountain valleys above the clouds, where hikers meet on narrow walkways."
       on.mount={@screen = element}
       tabindex="0"
-      on.keydown={move_by_key(event)}
+      aria-describedby="keys"
+      on.keydown={handle_key(event)}
       on.pointerdown={if event.button == 0 { @pointers.press(event) }}
       on.pointermove={if @pointers.move(event) is some(motion) { game.move_view(motion) }}
       on.pointerup={if @pointers.lift(event) { game.tap(event.x, event.y) }}
@@ -92,7 +93,8 @@ view Mountains() {
   </div>
 }
 
-fn move_by_key(event: KeyEvent) {
+fn handle_key(event: KeyEvent) {
+  if event.key == "Enter" { game.follow_another() }
   window = game.viewport.window.to_f64()
   if gestures.key(event, window.x, window.y) is some(motion) { game.move_view(motion) }
 }

@@ -122,4 +122,18 @@ pub fn tap(x: F64, y: F64) {
   @tracking = :closing_in
 }
 
+// Follows the hiker who is nearest to the middle of the window. If the view is already following
+// someone, it moves on to the next by id, so that everyone has a turn.
+pub fn follow_another() {
+  everyone = poses.of_crowd(@world.crowd)
+  middle = @viewport.to_map(@viewport.window / 2)
+  @followed_id = if @tracking != :off and @followed is some(current) {
+    everyone.min_by(pose => (pose.hiker.id <= current.hiker.id, pose.hiker.id))?.hiker.id
+  } else {
+    everyone.min_by(pose => (pose.at - middle).length())?.hiker.id
+  }
+
+  @tracking = :closing_in
+}
+
 pub fn stop_following() { @followed_id = none }

@@ -37,6 +37,7 @@ pub view TitlePanel() {
         <Icon name={icons.rotate_ccw}/>
       </button>
     </footer>
+    <p id="keys">"The arrows, + and − move the view. Enter follows a hiker, and then the next."</p>
   </div>
 }
 
