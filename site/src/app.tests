@@ -312,3 +312,16 @@ test "at night the clouds are dark and the inns are lit, but habits can still be
     expect visit.hue_at(pose.at + chest) == hue_of(pose.hiker.notebook.habit())
   }
 }
+
+test "with the whole map on a phone, a tap on a valley's R sends a tour and builds no bridge" {
+  set_time_limit(480s)
+  tab = Visit(width: 390, height: 700).tab
+  tab.click("Show all")
+  label = "Send a tour that keeps right to Marmot Meadow"
+  button = tab.bounding_box(label)
+  tab.point_at(label, button.width / 2, button.height / 2)
+  tab.pointer_down()
+  tab.pointer_up()
+  expect tab.count(css(".bridge-button.built")) == 0
+  expect tab.count(css(".tour-button:disabled")) == 2
+}
