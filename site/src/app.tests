@@ -325,3 +325,47 @@ test "with the whole map on a phone, a tap on a valley's R sends a tour and buil
   expect tab.count(css(".bridge-button.built")) == 0
   expect tab.count(css(".tour-button:disabled")) == 2
 }
+
+// The buttons are round, so they're apart if their middles are farther apart than their two radii.
+fn expect_buttons_apart(tab: BrowserTab) {
+  discs = tab.bounding_boxes(css(".pin button"))
+    .map(box => (vec2(F32(box.x + box.width / 2), F32(box.y + box.height / 2)), F32(box.width / 2)))
+
+  expect discs.size == 2 * Valley.all.size + trails.crossings.size
+  for index, (middle, radius) in discs {
+    for (other, other_radius) in discs[..index] {
+      expect (other - middle).length() >= radius + other_radius
+    }
+  }
+}
+
+fn expect_buttons_apart_at_any_size(tab: BrowserTab) {
+  for (width, height) in [(320, 480), (390, 700), (667, 300), (1120, 760), (2560, 1440)] {
+    tab.resize(width, height)
+    wait(250ms)
+    tab.press_in(css("canvas"), "0")
+    for _ in 0..3 {
+      expect_buttons_apart(tab)
+      tab.press("+")
+    }
+  }
+}
+
+test "no button on the map covers another, whatever the window, the zoom and the bridges" {
+  set_time_limit(480s)
+  tab = Visit().tab
+  expect_buttons_apart_at_any_size(tab)
+
+  // A bridge's button moves aside once it stands, and is at its largest there when it's closed.
+  buttons = List.filled_by(
+    trails.crossings.size,
+    k => css(".pin:nth-of-type({Valley.all.size + k + 1}) .bridge-button"),
+  )
+
+  for button in buttons { tab.press_in(button, "enter") }
+  wait(3s)
+  tab.press_in("Pause", "enter")
+  for button in buttons { tab.press_in(button, "enter") }
+  expect tab.count(css(".bridge-button[aria-label^=Reopen]")) == trails.crossings.size
+  expect_buttons_apart_at_any_size(tab)
+}
