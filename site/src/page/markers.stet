@@ -7,9 +7,10 @@ import ../land/valley { Valley }
 import ../rules/notebook { Side }
 import ./game
 
+// A pin shrinks with the map, however small that gets, or it would cover its neighbors.
 view Pin(at: Vec2, children: view()) {
   live pixel = game.viewport.to_window(at)
-  live size = (game.viewport.scale() / 10).clamp(0.5, 1.15)
+  live size = min(game.viewport.scale() / 10, 1.15)
 
   <div
     class="pin"
