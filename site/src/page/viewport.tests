@@ -20,3 +20,9 @@ test "the map can't be lost, and zooming out brings all of it back" (moves: List
 }
 
 test "a phone starts zoomed in" { expect (Viewport(vec2(390, 800)).scale() - 8).abs() < 0.01 }
+
+test "a page that loads in a window of no size shows the whole map once it has one" {
+  var viewport = Viewport(vec2(1, 1))
+  viewport.resize(vec2(1120, 760))
+  expect viewport.scale() == 10 and viewport == Viewport(vec2(1120, 760))
+}
