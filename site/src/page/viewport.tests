@@ -26,3 +26,20 @@ test "a page that loads in a window of no size shows the whole map once it has o
   viewport.resize(vec2(1120, 760))
   expect viewport.scale() == 10 and viewport == Viewport(vec2(1120, 760))
 }
+
+test "a resize keeps the whole map in view, or else the scale, and never passes the limits" (
+  windows: List<(u16, u16, u8)>,
+) {
+  var viewport = Viewport(vec2(1120, 760))
+  for (width, height, factor) in windows {
+    viewport.magnify(F32(factor) / 16)
+    (scale, showed_all) = (viewport.scale(), not viewport.can_zoom_out())
+    window = vec2(F32(1 + width % 4000), F32(1 + height % 3000))
+    viewport.resize(window)
+
+    fitting = min(window.x / 112, window.y / 76)
+    expected = if showed_all { fitting } else { max(scale, fitting) }
+    expect (viewport.scale() / expected - 1).abs() < 0.001 and viewport.scale() < 64.1
+    if not viewport.can_zoom_out() { expect viewport.center == map_center }
+  }
+}
