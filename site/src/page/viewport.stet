@@ -35,7 +35,12 @@ pub fn Viewport.camera(self) -> Camera2d {
   Camera2d { top_left: @to_map(Vec2.zero()), size: @window / @scale() }
 }
 
-pub fn Viewport.resize(edit self, window: Vec2) { @window = window }
+// A view of the whole map stays one, and a closer view keeps its scale.
+pub fn Viewport.resize(edit self, window: Vec2) {
+  scale = @scale()
+  @window = window
+  if @can_zoom_out() { @magnify(scale / @scale()) }
+}
 
 // Keeps what was under a drag, a pinch or the wheel still under it.
 pub fn Viewport.follow(edit self, motion: Motion) {
