@@ -22,7 +22,8 @@ pub spec fn nobody_jumps(before: Crowd, after: Crowd) -> Bool {
   }
 }
 
-// Along a row of spots, two hikers keep their order unless each has just written the other down.
+// Unless each has just written the other down, two hikers never trade spots, even at a junction,
+// and along a row of spots they keep their order.
 pub spec fn nobody_slips_past(before: Crowd, after: Crowd) -> Bool {
   every one: Move {
     every other: Move {
@@ -34,8 +35,16 @@ pub spec fn nobody_slips_past(before: Crowd, after: Crowd) -> Bool {
 spec fn have_changed_order(before: Crowd, after: Crowd, one: Move, other: Move) -> Bool {
   one.happened(before, after)
     and other.happened(before, after)
-    and is_in_a_row(before.paths, one.from)
-    and is_in_a_row(before.paths, other.from)
+    and (have_traded_spots(one, other) or have_crossed_in_a_row(before.paths, one, other))
+}
+
+spec fn have_traded_spots(one: Move, other: Move) -> Bool {
+  one.from != other.from and one.to == other.from and other.to == one.from
+}
+
+spec fn have_crossed_in_a_row(paths: Paths, one: Move, other: Move) -> Bool {
+  is_in_a_row(paths, one.from)
+    and is_in_a_row(paths, other.from)
     and one.from < other.from
     and one.to >= other.to
 }
