@@ -13,6 +13,13 @@ It's written in Stet, and needs a browser that has WebGPU.
     stet prove    # proves the claims
     stet test     # runs the tests, some of which need Chromium
 
+## Open questions for the owner
+
+- **Should a balloon wait for room?** Tourists land only behind their guide, so a queue there keeps the balloon hovering, and the valley's L and R off. Unloading usually takes 3 seconds, but one tour in ten against the local custom takes over 30, and in a crush one took four minutes. They could land on any free spot instead, and the group would be more scattered.
+- **Should a tourist ever leave the guide?** One who has waited 25 seconds tries another way, as anyone does. About one tour in ten against the custom loses up to three members that way. They could wait for good instead, but patience is what clears a jam.
+- **Should a valley keep some locals?** With every bridge up they all wander off now and then, and the chart says "empty". Close its bridges then and it stays so. One or two locals are also enough to make a custom, and news of it.
+- **Is a standstill of under a minute, and a brush of shoulders, good enough?** Both are measured below. Enforcing the first would take turns at junctions, and ending the second would take wider ones.
+
 ## What's proved
 
 The first four rules are proved of site/src/rules, whatever the map is. A hiker can only be steered to a neighboring spot. Every caller has to prove that, and it's checked on every call as well.
@@ -36,7 +43,7 @@ That hikers who face each other do begin a meeting is only tested.
 **Two hikers never pass through each other.**
 - No spot is ever held twice, and a walker holds a spot before moving onto it.
 - In one tick, a hiker stays put or moves to a neighboring spot.
-- Along a row of spots, two hikers change order only by finishing a meeting with each other, which both write down.
+- Two hikers trade spots, or change order along a row of spots, only by finishing a meeting with each other, which both write down.
 - Throughout a meeting the two are at least a body's width apart, and they can only get past once they have taken the same side. They begin on their own spots, and end on each other's.
 
 These proofs are about spots, and about a meeting on a straight stride. Distances on the real map are only tested.
@@ -47,19 +54,21 @@ These proofs are about spots, and about a meeting on a straight stride. Distance
 
 **Nobody stands on thin air.** This is proved of the whole world, in life/world.stet, whatever bridges are built or closed and whatever tours are sent. A bridge has all its planks while anybody is on it, or has chosen to step onto it. That a bridge does go up, and that a closed one empties and comes down, is only tested, at all 17 crossings.
 
+**The news is true.** When a valley is said to keep to a side, or all seven are, the count at that moment says so. Taking the count, and that news does come and isn't repeated, are only tested.
+
 No proof says that the program never panics. Indexes, sums and a few conditions, such as that only a hiker who is choosing is steered, are checked at run time.
 
 ## What else is only tested
 
 - On the real map, with its bends and junctions, no two hikers come within 0.56 of a stride of each other. That's tried for every link between spots, at each hundredth of a second of a round, and in running worlds too. A body is 0.6 wide, so shoulders can just brush at a junction, and in the picture a nearer hiker does cover part of one who is behind.
 - Neighboring spots are about a stride apart, and hikers glide between them without a jump.
-- Even a full walkway keeps moving, and nobody stands on one spot for a minute, even when valleys get every tour that they have room for. Nothing enforces that limit. In 120 such runs of twenty minutes, measured once by hand, the longest standstill was 50 seconds. In that crush a visitor can still take ten minutes or more to reach an inn.
+- Even a full walkway keeps moving, and nobody stands on one spot for a minute, even when valleys get every tour that they have room for. Nothing enforces that limit. In 240 such runs of twenty minutes, measured once by hand, the longest standstill was 44 seconds, and the slowest visitor took under six minutes to reach an inn.
 - Customs form, borders hold and fall, and tours convert, about as often as is said above. Those tests count over a few dozen seeds at most.
-- Tourists follow their guide, and all find an inn in the end. Nobody leaves in any other way.
-- The stains, the chart, the news and the camera.
+- Tourists follow their guide unless they run out of patience, and all find an inn in the end. Nobody leaves in any other way. A valley is never sent a third group while two are about.
+- The stains, the chart and the camera. The keyboard can build, send a tour, pause and open any notebook, and no button on the map covers another.
 - What the page shows. app.tests runs a twin of the page's world from the same seed (`/?seed=4`), and looks in the picture for the land, the hikers, their fumbles, the stains, a bridge, the balloons and the night.
 
-The smoke, the geese and the layout on a phone have only been looked at. The page has been drawn only by Chromium's software GPU, so its speed on a real one hasn't been measured.
+The smoke, the geese and the panels on a phone have only been looked at. The page has been drawn only by Chromium's software GPU, so its speed on a real one hasn't been measured.
 
 ## Where the spec was silent
 
@@ -67,7 +76,7 @@ The smoke, the geese and the layout on a phone have only been looked at. The pag
 - Tourists arrive remembering five meetings from home. After that they learn as anyone does.
 - Bridges can be built at the marked crossings only.
 - A hiker who has waited 25 seconds tries another way. A visitor who was making for an inn then takes the long way round, without turning back.
-- Locals have no home. A valley's custom is the habit of four in five of those who are in it now.
+- Locals have no home. A valley's custom is the habit of four in five of the locals who are in it now. Visitors aren't counted.
 
 ## The code
 
