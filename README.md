@@ -17,8 +17,8 @@ It's written in Stet, and needs a browser that has WebGPU.
 
 - **Should a balloon wait for room?** Tourists land only behind their guide, so a queue there keeps the balloon hovering, and the valley's L and R off. Unloading usually takes 3 seconds, but one tour in ten against the local custom takes over 30, and in a crush one took four minutes. They could land on any free spot instead, and the group would be more scattered.
 - **Should a tourist ever leave the guide?** One who has waited 25 seconds tries another way, as anyone does. About one tour in ten against the custom loses up to three members that way. They could wait for good instead, but patience is what clears a jam.
-- **Should a valley keep some locals?** With every bridge up they all wander off now and then, and the chart says "empty". Close its bridges then and it stays so. One or two locals are also enough to make a custom, and news of it.
-- **Is a standstill of under a minute, and a brush of shoulders, good enough?** Both are measured below. Enforcing the first would take turns at junctions, and ending the second would take wider ones.
+- **Should a valley keep some locals?** With every bridge up, a valley now and then loses them all, and the chart says "empty". Close its bridges then and it stays so. One or two locals are also enough to make a custom, and news of it.
+- **Is a standstill of under a minute, and a brush of shoulders, good enough?** Both are measured below. To rule them out, hikers would have to take turns at junctions, and the junctions would need more room.
 
 ## What's proved
 
