@@ -22,6 +22,29 @@ test "a group of ten lands, with one guide and the habit of its home" {
   expect landed == [Role.guide(0)] + List.filled(9, Role.tourist(0))
 }
 
+fn foreign_side(world: World, valley: Valley) -> Side {
+  if world.censuses()[Int(valley)].custom() == some(:left) { :right } else { :left }
+}
+
+test "a tour against the custom is down within ten seconds, and in the end they all reach an inn" {
+  (seed, valley) = each((19, Valley.ibex), (13, Valley.cowbell), (0, Valley.cirque))
+  var world = World(seed)
+  world.run(150_000)
+  world.send_tour(valley, foreign_side(world, valley))
+  world.run(flight_time)
+  expect world.tours[0].stage == :unloading
+
+  world.run(10_000)
+  group = world.crowd.hikers().filter(hiker => hiker.role != :local).sorted_by(hiker => hiker.id)
+  expect group.map(hiker => hiker.role) == [Role.guide(0)] + List.filled(9, Role.tourist(0))
+  expect visitors(world).all(spot => trails.places[spot].ground == :valley(valley))
+  expect world.crowd.walkers.all(walker => walker.gait != :arriving)
+  expect world.has_room_for_tour(valley)
+
+  world.run(240_000)
+  expect visitors(world).is_empty() and world.tours.is_empty()
+}
+
 test "a valley takes one balloon at a time, and two groups at most" {
   var world = World(1)
   world.send_tour(:echo, :left)
@@ -125,12 +148,7 @@ fn conversions(groups: Int) -> Int {
     var world = World(seed)
     world.run(150_000)
     valley = Valley.all[seed % 7]
-    foreign: Side = if world.censuses()[Int(valley)].custom() == some(:left) {
-      :right
-    } else {
-      :left
-    }
-
+    foreign = foreign_side(world, valley)
     for _ in 0..groups {
       while not world.has_room_for_tour(valley) { world.run(1000) }
       world.send_tour(valley, foreign)
