@@ -40,6 +40,10 @@ pub fn all_paths() -> Paths { Paths(places.map(place => place.neighbors)) }
 
 pub fn is_on_land(spot: Spot) -> Bool { spot < places.size and places[spot].ground is :valley(_) }
 
+pub spec fn is_in(spot: Spot, valley: Valley) -> Bool {
+  spot < places.size and places[spot].ground == :valley(valley)
+}
+
 pub fn spots_in(valley: Valley) -> List<Spot> {
   claim every spot in result { is_on_land(spot) }
 

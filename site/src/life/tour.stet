@@ -39,7 +39,7 @@ pub fn Tour.new(id: Int, valley: Valley, side: Side) -> Tour {
 }
 
 pub fn Tour.landing(self) -> List<Spot> {
-  claim every spot in result { trails.is_on_land(spot) }
+  claim every spot in result { trails.is_in(spot, @valley) }
 
   trails.landings[Int(@valley)]
 }
@@ -53,8 +53,20 @@ pub fn Tour.has_gone_to_bed(self, crowd: Crowd) -> Bool {
 }
 
 pub fn Tour.advance(edit self, tick: Tick, edit crowd: Crowd) {
+  // They land in their own valley, and so never on a bridge.
   claim every spot: Spot {
-    if crowd.uses(spot) { (old crowd).uses(spot) or trails.is_on_land(spot) }
+    if crowd.uses(spot) { (old crowd).uses(spot) or trails.is_in(spot, @valley) }
+  }
+
+  // Whoever leaves the balloon joins the crowd, and nobody else does.
+  claim crowd.head_count() + @aboard == (old crowd).head_count() + old @aboard
+
+  // After nine seconds, only a valley with no free spot has anyone left to land. That leaves a
+  // second for the way down.
+  claim if @stage == :unloading and @clock >= 9000 {
+    every spot: Spot {
+      if trails.is_in(spot, @valley) { not crowd.is_free(spot) }
+    }
   }
 
   @clock += tick

@@ -1,5 +1,5 @@
 import random
-import ../rules/hiker { Role }
+import ../rules/hiker { Hiker, Role }
 import ./viewer
 import ./world { World }
 
@@ -43,6 +43,39 @@ test "a tour against the custom is down within ten seconds, and in the end they 
 
   world.run(240_000)
   expect visitors(world).is_empty() and world.tours.is_empty()
+}
+
+// Whoever has come down from this tour's balloon and is still about, in the order that they jumped.
+fn members(crowd: Crowd, tour: Int) -> List<(Hiker, Spot)> {
+  crowd.whereabouts()
+    .filter(((hiker, _)) => hiker.role == :guide(tour) or hiker.role == :tourist(tour))
+    .sorted_by(((hiker, _)) => hiker.id)
+}
+
+test "whatever the viewer does, each balloon sets down its ten in its valley within ten seconds" {
+  set_time_limit(120s)
+  seed = each(1, 2, 3, 4)
+  var world = World(seed), whim = random.stream(seed, 1), sent_at = Map<Int, Int>()
+  while world.crowd.now < 300_000 {
+    before = world.crowd.now
+    viewer.meddle(edit world, edit whim)
+    for tour in world.tours {
+      hovered = world.crowd.now - sent_at.get_or_insert(tour.id, before) - flight_time
+      if tour.is_over() { continue }
+
+      roles = members(world.crowd, tour.id).map(((hiker, _)) => hiker.role)
+      expect roles.size + tour.aboard == 10
+      for index, role in roles { expect (role is :guide(_)) == (index == 0) }
+
+      falling = world.crowd.walkers.filter(
+        walker => walker.gait == :arriving and roles.has(walker.hiker.role)
+      )
+      expect falling.all(walker => trails.places[walker.at].ground == :valley(tour.valley))
+      if hovered >= 10_000 { expect roles.size == 10 and falling.is_empty() }
+    }
+  }
+
+  expect sent_at.size > 2 * Valley.all.size
 }
 
 test "a valley takes one balloon at a time, and two groups at most" {

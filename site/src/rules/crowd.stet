@@ -68,6 +68,8 @@ pub spec fn Crowd.sightings(self, hiker: Hiker, spot: Int) -> Int {
 // Whether anybody is on the spot, or has chosen to go there.
 pub spec fn Crowd.uses(self, spot: Int) -> Bool { users(@walkers, @meetings, spot) > 0 }
 
+pub spec fn Crowd.head_count(self) -> Int { @walkers.size + 2 * @meetings.size }
+
 pub fn Crowd.new(take paths: Paths) -> Crowd { Crowd { paths } }
 
 pub fn Crowd.whereabouts(self) -> List<(Hiker, Spot)> {
