@@ -15,7 +15,6 @@ It's written in Stet, and needs a browser that has WebGPU.
 
 ## Open questions for the owner
 
-- **Should a balloon wait for room?** Tourists land only behind their guide, so a queue there keeps the balloon hovering, and the valley's L and R off. Unloading usually takes 3 seconds, but one tour in ten against the local custom takes over 30, and in a crush one took four minutes. They could land on any free spot instead, and the group would be more scattered.
 - **Should a tourist ever leave the guide?** One who has waited 25 seconds tries another way, as anyone does. About one tour in ten against the custom loses up to three members that way. They could wait for good instead, but patience is what clears a jam.
 - **Should a valley keep some locals?** With every bridge up, a valley now and then loses them all, and the chart says "empty". Close its bridges then and it stays so. One or two locals are also enough to make a custom, and news of it.
 - **Is a standstill of under a minute, and a brush of shoulders, good enough?** Both are measured below. To rule them out, hikers would have to take turns at junctions, and the junctions would need more room.
@@ -54,6 +53,8 @@ These proofs are about spots, and about a meeting on a straight stride. Distance
 
 **Nobody stands on thin air.** This is proved of the whole world, in life/world.stet, whatever bridges are built or closed and whatever tours are sent. A bridge has all its planks while anybody is on it, or has chosen to step onto it. That a bridge does go up, and that a closed one empties and comes down, is only tested, at all 17 crossings.
 
+**A balloon sets down ten, and doesn't linger.** It starts with ten, each of whom joins the crowd on leaving it, and it goes only once it's empty. They land in its own valley, so never on a bridge, and never on a spot that someone holds. From nine seconds on, anyone is left aboard only if the valley has no free spot. That the way down takes under a second, that the guide is first, and which spots they choose, are only tested.
+
 **The news is true.** When a valley is said to keep to a side, or all seven are, the count at that moment says so. Taking the count, and that news does come and isn't repeated, are only tested.
 
 No proof says that the program never panics. Indexes, sums and a few conditions, such as that only a hiker who is choosing is steered, are checked at run time.
@@ -73,6 +74,7 @@ The smoke, the geese and the panels on a phone have only been looked at. The pag
 ## Where the spec was silent
 
 - What both hikers remember is the side that they finally passed on, and not their first guesses.
+- A balloon is empty, and everyone is down, within ten seconds of its arrival. The guide lands first, and the others behind the guide if there's room within about eight seconds. The rest take the free spots in that valley that are the shortest walk from where the guide came down. Only a valley with no free spot keeps a balloon longer, and then they land as spots come free.
 - Tourists arrive remembering five meetings from home. After that they learn as anyone does.
 - Bridges can be built at the marked crossings only.
 - A hiker who has waited 25 seconds tries another way. A visitor who was making for an inn then takes the long way round, without turning back.

@@ -34,28 +34,26 @@ pub const ledges = surveyed.ledges
 pub const inns = surveyed.inns
 pub const landings = surveyed.landings
 pub const crossings = surveyed.crossings
-pub const strides_to_inn = count_strides_to_inn()
+pub const strides_to_inn = count_strides_to(inns)
 
 pub fn all_paths() -> Paths { Paths(places.map(place => place.neighbors)) }
-
-pub fn is_on_land(spot: Spot) -> Bool { spot < places.size and places[spot].ground is :valley(_) }
 
 pub spec fn is_in(spot: Spot, valley: Valley) -> Bool {
   spot < places.size and places[spot].ground == :valley(valley)
 }
 
 pub fn spots_in(valley: Valley) -> List<Spot> {
-  claim every spot in result { is_on_land(spot) }
+  claim every spot in result { is_in(spot, valley) }
 
   List
     .filled_by(places.size, spot => Spot(spot))
     .filter(spot => places[spot].ground == :valley(valley))
 }
 
-// How far each spot is from the nearest inn, for someone who steps onto no more bridges.
-fn count_strides_to_inn() -> List<Int> {
+// How far each spot is from the nearest of these, for someone who steps onto no more bridges.
+pub fn count_strides_to(goals: [Spot]) -> List<Int> {
   var strides = List.filled(places.size, places.size), queue = Deque<(Spot, Int)>()
-  for inn in inns { queue.push_back((inn, 0)) }
+  for goal in goals { queue.push_back((goal, 0)) }
   while queue.pop_front() is some((spot, count)) {
     if strides[spot] <= count { continue }
     strides[spot] = count

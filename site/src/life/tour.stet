@@ -12,6 +12,10 @@ pub const flight_time = 3500
 const jump_interval = 350
 const sightseeing_time = 60_000
 
+// Those who are still waiting for room jump in quick succession, and the last of them at this time.
+const last_call = 9000
+const hurried_interval = 100
+
 pub type Stage = flying_in | unloading | sightseeing
 
 // `clock` is the time spent in this stage. `turnings` has the way that the guide last went from a
@@ -26,6 +30,8 @@ pub type Tour {
   guides_spot: Spot? = none,
   turnings: Map<(Spot, Spot), Spot> = Map(),
 }
+  // The balloon leaves when it's empty, and not before.
+  claim 0 <= @aboard <= 10 and (@stage == :sightseeing) == (@aboard == 0)
 
 pub fn Tour.new(id: Int, valley: Valley, side: Side) -> Tour {
   // Wherever they come down on the landing, they all set off toward its far end.
@@ -71,19 +77,45 @@ pub fn Tour.advance(edit self, tick: Tick, edit crowd: Crowd) {
 
   @clock += tick
   if @stage == :flying_in and @clock >= flight_time { (@stage, @clock) = (:unloading, 0) }
-  if @stage == :unloading and @clock >= (group_size - @aboard) * jump_interval {
-    @try_to_set_one_down(edit crowd)
-    if @aboard == 0 { (@stage, @clock) = (:sightseeing, 0) }
+  if @stage != :unloading { return }
+
+  is_next_ready = @clock >= (group_size - @aboard) * jump_interval
+  if is_next_ready and @room_in_line(crowd) is some(spot) { @set_one_down(spot, edit crowd) }
+  while @stage == :unloading and @clock >= last_call - (@aboard - 1) * hurried_interval {
+    spot = @room_in_line(crowd) else @nearest_room(crowd) else return
+    @set_one_down(spot, edit crowd)
   }
 }
 
-// The guide goes first, as far forward as there's room, and nobody is put down ahead of that.
-fn Tour.try_to_set_one_down(edit self, edit crowd: Crowd) {
-  spot = @landing().last_where(spot => spot <= (@guides_spot else spot) and crowd.is_free(spot))
-    else return
+// Where they line up. The guide goes first, as far forward on the landing as there's room, and the
+// others behind that. There's no line behind a guide who had to come down somewhere else.
+fn Tour.line(self) -> List<Spot> {
+  front = @guides_spot else return @landing()
+  if @landing().has(front) { @landing().filter(spot => spot <= front) } else { [] }
+}
+
+fn Tour.room_in_line(self, crowd: Crowd) -> Spot? {
+  @line().last_where(spot => crowd.is_free(spot))
+}
+
+fn Tour.nearest_room(self, crowd: Crowd) -> Spot? {
+  strides = @strides_to_guides_spot()
+  trails.spots_in(@valley).filter(spot => crowd.is_free(spot)).min_by(spot => strides[spot])
+}
+
+// Until the guide is down, this counts to the spot under the balloon.
+fn Tour.strides_to_guides_spot(self) -> List<Int> {
+  trails.count_strides_to([@guides_spot else @landing()[@landing().size / 2]])
+}
+
+fn Tour.set_one_down(edit self, spot: Spot, edit crowd: Crowd) {
+  proved require @stage == :unloading and crowd.is_free(spot)
+
   role: Role = if @guides_spot is none { :guide(@id) } else { :tourist(@id) }
-  if crowd.arrive(role, Notebook.from_home(@side), spot) { @aboard -= 1 }
+  _ = crowd.arrive(role, Notebook.from_home(@side), spot)
   @guides_spot = @guides_spot else spot
+  @aboard -= 1
+  if @aboard == 0 { (@stage, @clock) = (:sightseeing, 0) }
 }
 
 pub fn Tour.lead(edit self, from: Spot, at: Spot, toward: Spot) { @turnings[(from, at)] = toward }

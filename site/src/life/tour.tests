@@ -78,6 +78,68 @@ test "whatever the viewer does, each balloon sets down its ten in its valley wit
   expect sent_at.size > 2 * Valley.all.size
 }
 
+// Locals who stand still on every spot of Echo Corrie but these.
+fn crowd_leaving(free: [Spot]) -> Crowd {
+  var crowd = Crowd(trails.all_paths())
+  for spot in trails.spots_in(:echo) {
+    if not free.has(spot) { _ = crowd.arrive(:local, Notebook.blank(), spot) }
+  }
+
+  crowd
+}
+
+fn hover(edit tour: Tour, edit crowd: Crowd, milliseconds: Int) {
+  for _ in 0..milliseconds by 50 { tour.advance(50, edit crowd) }
+}
+
+// Where the members came down, in strides east of the far end of the landing, which is in the west.
+fn offsets(tour: Tour, crowd: Crowd) -> List<Int> {
+  members(crowd, tour.id).map(((_, spot)) => Int(tour.landing()[10]) - spot)
+}
+
+test "tourists wait for room behind their guide, and only then take the nearest that there is" {
+  var tour = Tour(0, :echo, :left)
+  front = tour.landing()[10]
+  free = [0, 4, 9, 12, 14, 16, -1, -2, -3, -11, -13, -15].map(east => Spot(front - east))
+  var crowd = crowd_leaving(free)
+  hover(edit tour, edit crowd, flight_time + 8000)
+  expect offsets(tour, crowd) == [0, 4, 9]
+
+  hover(edit tour, edit crowd, 1000)
+  expect offsets(tour, crowd) == [0, 4, 9, -1, -2, -3, -11, 12, -13, 14]
+}
+
+test "if the whole landing is taken, the guide is still first, and the others come down close by" {
+  var tour = Tour(0, :echo, :left)
+  front = tour.landing()[10]
+  free = [-1, -2, -3, -4, -5, -6, -7, -8, -9, -10, 12].map(east => Spot(front - east))
+  var crowd = crowd_leaving(free)
+  while tour.aboard == group_size { tour.advance(50, edit crowd) }
+  expect members(crowd, 0).map(((hiker, _)) => hiker.role) == [:guide(0)]
+
+  hover(edit tour, edit crowd, 9000 - tour.clock)
+  expect offsets(tour, crowd) == [-1, -2, -3, -4, -5, -6, -7, -8, -9, -10]
+}
+
+test "a valley with no free spot keeps its balloon, and they land as spots come free" {
+  var tour = Tour(0, :echo, :left), crowd = crowd_leaving([])
+  hover(edit tour, edit crowd, 60_000)
+  expect tour.stage == :unloading and tour.aboard == 10
+
+  for (leaving, aboard) in [(1, 9), (4, 5), (0, 5), (7, 0)] {
+    for _ in 0..leaving {
+      crowd.depart(
+        crowd.walkers.find_where(walker => walker.hiker.role == :local) else panic("few")
+      )
+    }
+
+    tour.advance(50, edit crowd)
+    expect tour.aboard == aboard and members(crowd, 0).size == 10 - aboard
+  }
+
+  expect tour.stage == :sightseeing and members(crowd, 0)[0].0.role == :guide(0)
+}
+
 test "a valley takes one balloon at a time, and two groups at most" {
   var world = World(1)
   world.send_tour(:echo, :left)
