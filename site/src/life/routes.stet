@@ -32,7 +32,7 @@ fn ways_from(at: Spot, bridges: [Bridge]) -> List<Spot> {
   places[at].neighbors.filter(spot => may_step(at, spot, bridges))
 }
 
-// The spots that a walker could go on to. Nobody turns back except at a dead end.
+// The spots that a walker could go on to. They don't turn back except at a dead end.
 fn ways_on(walker: Walker, bridges: [Bridge]) -> List<Spot> {
   claim every way in result { is_way_from(walker.at, way, bridges) }
 
@@ -52,6 +52,15 @@ pub fn follow(tour: Tour, walker: Walker, bridges: [Bridge], edit rng: Rng) -> S
   }
 
   wander(walker, bridges, edit rng)
+}
+
+// A straggler has to find the guide's track before they can follow it.
+pub fn keep_up(edit tour: Tour, walker: Walker, bridges: [Bridge], edit rng: Rng) -> Spot {
+  if tour.stragglers_way(walker) is some(way) and ways_from(walker.at, bridges).has(way) {
+    return way
+  }
+
+  follow(tour, walker, bridges, edit rng)
 }
 
 pub fn toward_inn(at: Spot, bridges: [Bridge]) -> Spot { nearest_an_inn(ways_from(at, bridges)) }

@@ -6,6 +6,7 @@ import ../rules/crowd { Crowd }
 import ../rules/hiker { Role, Spot }
 import ../rules/meeting { Tick }
 import ../rules/notebook { Notebook, Side }
+import ../rules/walker { Walker }
 
 pub const group_size = 10
 pub const flight_time = 3500
@@ -19,7 +20,8 @@ const hurried_interval = 100
 pub type Stage = flying_in | unloading | sightseeing
 
 // `clock` is the time spent in this stage. `turnings` has the way that the guide last went from a
-// spot, by the spot before it and that spot itself.
+// spot, by the spot before it and that spot itself, and `footprints` has it by that spot alone.
+// `stragglers` has the ids of those who landed out of line, until they find the footprints.
 pub type Tour {
   pub readonly id: Int,
   pub readonly valley: Valley,
@@ -29,6 +31,8 @@ pub type Tour {
   pub readonly aboard: Int = group_size,
   guides_spot: Spot? = none,
   turnings: Map<(Spot, Spot), Spot> = Map(),
+  footprints: Map<Spot, Spot> = Map(),
+  stragglers: Set<Int> = Set(),
 }
   // The balloon leaves when it's empty, and not before.
   claim 0 <= @aboard <= 10 and (@stage == :sightseeing) == (@aboard == 0)
@@ -37,8 +41,8 @@ pub fn Tour.new(id: Int, valley: Valley, side: Side) -> Tour {
   // Wherever they come down on the landing, they all set off toward its far end.
   var tour = Tour { id, valley, side }
   for spot in tour.landing() {
-    tour.lead(spot, spot, spot + 1)
-    tour.lead(spot - 1, spot, spot + 1)
+    tour.turnings[(spot, spot)] = spot + 1
+    tour.turnings[(spot - 1, spot)] = spot + 1
   }
 
   tour
@@ -118,6 +122,27 @@ fn Tour.set_one_down(edit self, spot: Spot, edit crowd: Crowd) {
   if @aboard == 0 { (@stage, @clock) = (:sightseeing, 0) }
 }
 
-pub fn Tour.lead(edit self, from: Spot, at: Spot, toward: Spot) { @turnings[(from, at)] = toward }
+pub fn Tour.lead(edit self, from: Spot, at: Spot, toward: Spot) {
+  @turnings[(from, at)] = toward
+  @footprints[at] = toward
+}
 
 pub fn Tour.guides_way(self, from: Spot, at: Spot) -> Spot? { @turnings.get((from, at)) }
+
+// A tourist who landed out of line makes for the spot where the guide came down. At the first of
+// the guide's footprints they fall in, and turn round if need be. Returns none for any other
+// tourist.
+pub fn Tour.stragglers_way(edit self, walker: Walker) -> Spot? {
+  id = walker.hiker.id
+  if walker.has_just_landed() and not @line().has(walker.at) { @stragglers.add(id) }
+  if walker.has_given_up() { _ = @stragglers.swap_remove(id) }
+  if not @stragglers.has(id) { return none }
+
+  if @footprints.get(walker.at) is some(way) {
+    _ = @stragglers.swap_remove(id)
+    return way
+  }
+
+  strides = @strides_to_guides_spot()
+  trails.places[walker.at].neighbors.min_by(spot => strides[spot])
+}

@@ -277,6 +277,48 @@ test "beyond the landing, tourists only go where their guide has been" {
   }
 }
 
+test "a tourist who lands out of line finds the guide's track, and then keeps to it" {
+  set_time_limit(120s)
+  var stragglers = Set<Int>(), fallen_in = Set<Int>()
+  for seed in 0..14 {
+    var world = World(seed), impatient = Set<Int>(), last_seen = Map<Int, Spot>()
+    var track = Set<(Spot, Spot)>()
+    valley = Valley.all[seed % 7]
+    world.run(150_000)
+
+    // This watches a second group, since the first one's queue leaves it little room.
+    side = foreign_side(world, valley)
+    world.send_tour(valley, side)
+    while not world.has_room_for_tour(valley) { world.run(50) }
+    world.send_tour(valley, side)
+    for crossing in 0..trails.crossings.size { world.toggle_bridge(crossing) }
+    while world.tours.first_where(tour => tour.id == 1) is some(tour) and not tour.is_over() {
+      for walker in world.crowd.walkers {
+        if walker.clock >= 24_900 { impatient.add(walker.hiker.id) }
+      }
+
+      strides = tour.strides_to_guides_spot()
+      for (hiker, spot) in members(world.crowd, 1) {
+        name = 1000 * seed + hiker.id
+        if not last_seen.has(hiker.id) and not tour.line().has(spot) { stragglers.add(name) }
+        before = replace(edit last_seen.get_or_insert(hiker.id, spot), spot)
+        if hiker.role is :guide(_) { track.add((before, spot)) }
+        if before == spot or not stragglers.has(name) or impatient.has(hiker.id) { continue }
+
+        if track.has((before, spot)) {
+          fallen_in.add(name)
+        } else {
+          expect not fallen_in.has(name) and strides[spot] < strides[before]
+        }
+      }
+
+      world.run(50)
+    }
+  }
+
+  expect stragglers.size > 30 and 4 * fallen_in.size > 3 * stragglers.size
+}
+
 test "a surprise tour brings the rarer custom to a valley that lacks it" {
   var world = World(each(0..6))
   world.run(180_000)

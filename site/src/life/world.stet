@@ -150,13 +150,18 @@ fn World.next_spot(edit self, walker: Walker) -> Spot? {
   index = @tours.find_where(tour => tour.id == id) else panic("a tour outlasts its members")
   if @tours[index].is_over() { return @way_to_bed(walker) }
 
-  has_just_landed = walker.from == walker.at
-  if walker.hiker.role is :tourist(_) or has_just_landed {
-    return routes.follow(@tours[index], walker, @bridges, edit @rng)
+  edit tour = @tours[index]
+  if walker.hiker.role is :tourist(_) {
+    return routes.keep_up(edit tour, walker, @bridges, edit @rng)
   }
 
-  spot = routes.wander(walker, @bridges, edit @rng)
-  @tours[index].lead(walker.from, walker.at, spot)
+  spot = if walker.has_just_landed() {
+    routes.follow(tour, walker, @bridges, edit @rng)
+  } else {
+    routes.wander(walker, @bridges, edit @rng)
+  }
+
+  tour.lead(walker.from, walker.at, spot)
   spot
 }
 

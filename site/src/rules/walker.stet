@@ -42,6 +42,8 @@ pub fn Walker.advance(edit self, tick: Tick) {
   }
 }
 
+pub fn Walker.has_just_landed(self) -> Bool { @from == @at }
+
 // Whether they're choosing because they ran out of patience, and not because they got anywhere.
 pub fn Walker.has_given_up(self) -> Bool { @gait == :choosing and @toward != @at }
 
