@@ -75,6 +75,7 @@ The smoke, the geese and the panels on a phone have only been looked at. The pag
 
 - What both hikers remember is the side that they finally passed on, and not their first guesses.
 - A balloon is empty, and everyone is down, within ten seconds of its arrival. The guide lands first, and the others behind the guide if there's room within about eight seconds. The rest take the free spots in that valley that are the shortest walk from where the guide came down. They walk toward that spot until they meet the guide's track, and follow it from there. Only a valley with no free spot keeps a balloon longer, and then they land as spots come free.
+- A balloon that's kept waiting climbs above the valley's far rim, so that its passengers come down to any spot from above.
 - Tourists arrive remembering five meetings from home. After that they learn as anyone does.
 - Bridges can be built at the marked crossings only.
 - A hiker who has waited 25 seconds tries another way. A visitor who was making for an inn then takes the long way round, without turning back.

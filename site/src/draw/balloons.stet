@@ -1,10 +1,11 @@
 // The balloons that bring tour groups, striped in the color of their passengers' habit.
 import gpu
 import graphics { RenderPass }
+import math { pi }
 import shading { Quad, Rgb, Rgba, Vec2, rgb, saturate, sin, smoothstep, sqrt, srgb, vec2 }
 import ../land/trails { places }
 import ../life/poses { Pose }
-import ../life/tour { Tour, flight_time }
+import ../life/tour { Tour, flight_time, last_call }
 import ./light { color_of, ink, paper }
 import ./strokes { Stroke, dot, line }
 
@@ -23,9 +24,13 @@ pub fn Balloon.of(tour: Tour, seconds: F32) -> Balloon {
   }
 
   landing = places[tour.landing()[tour.landing().size / 2]].at
+
+  // One that's kept waiting climbs above the far rim, so that it's over every spot in the valley.
+  kept_waiting = smoothstep(last_call - 3500, last_call - 1000, F32(tour.time_unloading))
+  climb = vec2(0, (tour.valley.rim(-pi / 2).y + 1.5 - landing.y) * kept_waiting)
   bobbing = vec2(0, 0.25 * sin(seconds * 1.7))
   Balloon {
-    basket: landing + vec2(0, -4.5) + flight + bobbing,
+    basket: landing + vec2(0, -4.5) + flight + climb + bobbing,
     color: color_of(tour.side),
     passengers: u8(tour.aboard),
   }

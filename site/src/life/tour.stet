@@ -14,7 +14,7 @@ const jump_interval = 350
 const sightseeing_time = 60_000
 
 // Those who are still waiting for room jump in quick succession, and the last of them at this time.
-const last_call = 9000
+pub const last_call = 9000
 const hurried_interval = 100
 
 pub type Stage = flying_in | unloading | sightseeing
@@ -28,6 +28,7 @@ pub type Tour {
   pub readonly side: Side,
   pub readonly stage: Stage = :flying_in,
   pub readonly clock: Int = 0,
+  pub readonly time_unloading: Int = 0,
   pub readonly aboard: Int = group_size,
   guides_spot: Spot? = none,
   turnings: Map<(Spot, Spot), Spot> = Map(),
@@ -83,6 +84,7 @@ pub fn Tour.advance(edit self, tick: Tick, edit crowd: Crowd) {
   if @stage == :flying_in and @clock >= flight_time { (@stage, @clock) = (:unloading, 0) }
   if @stage != :unloading { return }
 
+  @time_unloading = @clock
   is_next_ready = @clock >= (group_size - @aboard) * jump_interval
   if is_next_ready and @room_in_line(crowd) is some(spot) { @set_one_down(spot, edit crowd) }
   while @stage == :unloading and @clock >= last_call - (@aboard - 1) * hurried_interval {
