@@ -29,6 +29,10 @@ fn in_plain_sight(visit: Visit) -> List<Pose> {
     .filter(pose => hikers_near(visit, pose.at) == 1 and pose.facing.y > -0.3)
 }
 
+fn bridge_button(crossing: Size) -> Text {
+  css(".pin:nth-of-type({Valley.all.size + crossing + 1}) .bridge-button")
+}
+
 test "a browser with no GPU is told so" {
   tab = open_tab("/")
   expect tab.is_visible("This page needs a browser that has WebGPU.")
@@ -271,6 +275,23 @@ test "the customs are listed, and announced as they form" {
   expect band.ends_with("99,100 99,0")
 }
 
+test "a valley that has one local left is said to have too few, and makes no news" {
+  set_time_limit(480s)
+  var visit = Visit(seed: 5)
+  for crossing in 0..trails.crossings.size {
+    visit.tab.press_in(bridge_button(crossing), "enter")
+    visit.twin.toggle_bridge(crossing)
+  }
+
+  for _ in 0..5 {
+    visit.skip(3s)
+    expect not visit.tab.has_text(css(".toasts"), "Grand Cirque")
+  }
+
+  expect visit.twin.censuses()[Int(Valley.cirque)].total() == 1
+  expect visit.tab.texts(css(".customs li b"))[Int(Valley.cirque)] == "too few"
+}
+
 test "time can be paused and hurried, a tour comes unasked, and it can all start over" {
   set_time_limit(480s)
   tab = Visit().tab
@@ -357,11 +378,7 @@ test "no button on the map covers another, whatever the window, the zoom and the
   expect_buttons_apart_at_any_size(tab)
 
   // A bridge's button moves aside once it stands, and is at its largest there when it's closed.
-  buttons = List.filled_by(
-    trails.crossings.size,
-    k => css(".pin:nth-of-type({Valley.all.size + k + 1}) .bridge-button"),
-  )
-
+  buttons = List.filled_by(trails.crossings.size, bridge_button)
   for button in buttons { tab.press_in(button, "enter") }
   wait(3s)
   tab.press_in("Pause", "enter")

@@ -10,14 +10,14 @@ const frame_time = 250ms
 
 pub data Visit { tab: BrowserTab, twin: World, viewport: Viewport }
 
-pub fn Visit.new(width: Int = 1120, height: Int = 760) -> Visit {
+pub fn Visit.new(width: Int = 1120, height: Int = 760, seed: Int = 4) -> Visit {
   tab = open_blank_tab()
   tab.add_gpu()
   tab.resize(width, height)
   tab.set_frame_rate(4)
   tab.set_gpu_drawing(false)
-  tab.visit("/?seed=4")
-  Visit { tab, twin: World(4), viewport: Viewport(vec2(F32(width), F32(height))) }
+  tab.visit("/?seed={seed}")
+  Visit { tab, twin: World(seed), viewport: Viewport(vec2(F32(width), F32(height))) }
 }
 
 pub fn Visit.skip(edit self, time: Duration) {
