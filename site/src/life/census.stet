@@ -4,7 +4,7 @@ import ../land/valley { Valley }
 import ../rules/crowd { Crowd }
 import ../rules/notebook { Side }
 
-pub data Census { left: Int = 0, right: Int = 0, unsure: Int = 0 }
+pub data Census { left: Size = 0, right: Size = 0, unsure: Size = 0 }
 
 // Counts the locals who are in each valley just now.
 pub fn of_each_valley(crowd: Crowd) -> List<Census> {
@@ -23,6 +23,13 @@ pub fn of_each_valley(crowd: Crowd) -> List<Census> {
 }
 
 pub fn Census.total(self) -> Int { @left + @right + @unsure }
+
+// Whether it's fair to tell the viewer, in the news or on the chart, that a valley keeps to a side.
+pub spec fn Census.keeps_to(self, side: Side) -> Bool {
+  locals = @left + @right + @unsure
+  followers = if side == :left { @left } else { @right }
+  locals >= 4 and 5 * followers >= 4 * locals
+}
 
 // A habit is a custom once four in five share it.
 pub fn Census.custom(self) -> Side? {

@@ -22,8 +22,8 @@ pub fn Chronicle.new() -> Chronicle {
 spec fn is_true(news: News, censuses: [Census]) -> Bool {
   match news {
     :settled(valley, side) | :gave_way(valley, side) =>
-      Int(valley) < censuses.size and censuses[Int(valley)].custom() == side
-    :all_agree(side) => every census in censuses { census.custom() == side }
+      Int(valley) < censuses.size and censuses[Int(valley)].keeps_to(side)
+    :all_agree(side) => every census in censuses { census.keeps_to(side) }
   }
 }
 

@@ -44,6 +44,12 @@ pub fn describe_odds(notebook: Notebook) -> Text {
 }
 
 pub fn describe_custom(census: Census) -> Text {
+  // The chart goes by the same measure as the news.
+  claim (result == "left") == census.keeps_to(:left)
+  claim (result == "right") == census.keeps_to(:right)
+  claim (result == "too few") == (1 <= census.total() <= 3)
+  claim (result == "empty") == (census.total() == 0)
+
   if census.custom() is some(side) { return side.name }
   if census.total() == 0 {
     "empty"
