@@ -16,7 +16,7 @@ It's written in Stet, and needs a browser that has WebGPU.
 ## Open questions for the owner
 
 - **Should a tourist ever leave the guide?** One who has waited 25 seconds tries another way, as anyone does. About one tour in ten against the custom loses up to three members that way. They could wait for good instead, but patience is what clears a jam.
-- **Should a valley keep some locals?** With every bridge up, a valley now and then loses them all, and the chart says "empty". Close its bridges then and it stays so. One or two locals are also enough to make a custom, and news of it.
+- **Should a valley keep some locals?** With every bridge up, a valley now and then loses them all, and the chart says "empty". Close its bridges then and it stays so.
 - **Is a standstill of under a minute, and a brush of shoulders, good enough?** Both are measured below. To rule them out, hikers would have to take turns at junctions, and the junctions would need more room.
 
 ## What's proved
@@ -55,7 +55,7 @@ These proofs are about spots, and about a meeting on a straight stride. Distance
 
 **A balloon sets down ten, and doesn't linger.** It starts with ten, each of whom joins the crowd on leaving it, and it goes only once it's empty. They land in its own valley, so never on a bridge, and never on a spot that someone holds. From nine seconds on, anyone is left aboard only if the valley has no free spot. That the way down takes under a second, that the guide is first, and which spots they choose, are only tested.
 
-**The news is true.** When a valley is said to keep to a side, or all seven are, the count at that moment says so. Taking the count, and that news does come and isn't repeated, are only tested.
+**The news is true.** When a valley is said to keep to a side, or all seven are, the count at that moment has at least four locals there, and four in five of them on that side. The chart's word for a count goes by the same measure. Taking the count, giving the same one to both, and that news does come and isn't repeated, are only tested.
 
 No proof says that the program never panics. Indexes, sums and a few conditions, such as that only a hiker who is choosing is steered, are checked at run time.
 
@@ -79,7 +79,8 @@ The smoke, the geese and the panels on a phone have only been looked at. The pag
 - Tourists arrive remembering five meetings from home. After that they learn as anyone does.
 - Bridges can be built at the marked crossings only.
 - A hiker who has waited 25 seconds tries another way. A visitor who was making for an inn then takes the long way round, without turning back.
-- Locals have no home. A valley's custom is the habit of four in five of the locals who are in it now. Visitors aren't counted.
+- Locals have no home. A valley's custom is the habit of four in five of the locals who are in it now, and it takes at least four locals. Visitors aren't counted.
+- With one to three locals the chart says "too few", and with none it says "empty". Such a valley makes no news, and while there is one, the seven aren't said to agree. Its earlier custom is remembered, so refilling with the same one is no news.
 
 ## The code
 

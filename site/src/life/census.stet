@@ -4,6 +4,8 @@ import ../land/valley { Valley }
 import ../rules/crowd { Crowd }
 import ../rules/notebook { Side }
 
+const fewest_for_a_custom = 4
+
 pub data Census { left: Size = 0, right: Size = 0, unsure: Size = 0 }
 
 // Counts the locals who are in each valley just now.
@@ -31,9 +33,11 @@ pub spec fn Census.keeps_to(self, side: Side) -> Bool {
   locals >= 4 and 5 * followers >= 4 * locals
 }
 
-// A habit is a custom once four in five share it.
+pub fn Census.has_too_few(self) -> Bool { @total() < fewest_for_a_custom }
+
+// A habit is a custom once four in five share it, unless there are too few of them.
 pub fn Census.custom(self) -> Side? {
-  if @total() == 0 or 5 * max(@left, @right) < 4 * @total() { return none }
+  if @has_too_few() or 5 * max(@left, @right) < 4 * @total() { return none }
   if @left > @right { :left } else { :right }
 }
 

@@ -34,6 +34,24 @@ test "the valleys aren't said to agree while one of them is divided or empty, bu
   expect chronicle.record(List.filled(7, rights)) == []
 }
 
+test "a valley with too few locals makes no news, and its earlier custom is remembered" {
+  (returning, news) =
+    each((lefts, List<News>()), (rights, List.filled(1, News.gave_way(:larch, :right))))
+  var chronicle = Chronicle()
+  expect chronicle.record(with_larch(lefts, divided)) == [:settled(:larch, :left)]
+  expect chronicle.record(with_larch(Census { right: 2 }, divided)) == []
+  expect chronicle.record(with_larch(returning, divided)) == news
+  expect chronicle.record(with_larch(returning, divided)) == []
+}
+
+test "the seven aren't said to agree until the last has four locals" {
+  var chronicle = Chronicle()
+  expect chronicle.record(with_larch(Census { right: 3 }, rights))
+    == Valley.all[1..].map(valley => News.settled(valley, :right))
+  expect chronicle.record(with_larch(Census { right: 4 }, rights))
+    == [:settled(:larch, :right), :all_agree(:right)]
+}
+
 test "the oldest history is forgotten" {
   var chronicle = Chronicle()
   _ = chronicle.record(with_larch(lefts, divided))

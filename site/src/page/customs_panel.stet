@@ -24,7 +24,7 @@ pub view CustomsPanel(record: Chronicle) {
               <polygon class="side-{side.name}" points={band(history, side)}/>
             }
           </svg>
-          <b>{words.describe_custom(history.last() else Census { unsure: 1 })}</b>
+          <b>{history.last().map(words.describe_custom) else "unsure"}</b>
         </li>
       }
     </ul>

@@ -53,6 +53,8 @@ pub fn describe_custom(census: Census) -> Text {
   if census.custom() is some(side) { return side.name }
   if census.total() == 0 {
     "empty"
+  } else if census.has_too_few() {
+    "too few"
   } else if 2 * census.unsure > census.total() {
     "unsure"
   } else {

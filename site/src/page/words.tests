@@ -1,3 +1,6 @@
+import ../land/trails
+import ../rules/crowd { Crowd }
+
 expect Set.of(List.filled_by(962, id => name_of(id))).size == 962
 
 test "an entry says who was met, and who gave way" {
@@ -19,6 +22,19 @@ test "the odds are given for the likelier side" {
   expect describe_odds(wavering) == "Is 95% likely to try right next time."
 }
 
+test "ten tourists don't make up for too few locals" {
+  var crowd = Crowd(trails.all_paths())
+  for index, spot in trails.spots_in(:larch)[..13] {
+    _ = crowd.arrive(if index < 3 { :local } else { :tourist(0) }, Notebook.from_home(:left), spot)
+  }
+
+  expect describe_custom(census.of_each_valley(crowd)[0]) == "too few"
+}
+
 expect describe_custom(Census {}) == "empty"
+expect describe_custom(Census { left: 3 }) == "too few"
+expect describe_custom(Census { left: 4 }) == "left"
+expect describe_custom(Census { left: 3, right: 1 }) == "divided"
+expect describe_custom(Census { left: 4, right: 1 }) == "left"
 expect describe_custom(Census { left: 3, right: 2 }) == "divided"
 expect describe_news(:gave_way(:echo, :left)) == "Echo Corrie has given way, and now keeps left."
