@@ -88,6 +88,10 @@ pub fn Tour.advance(edit self, tick: Tick, edit crowd: Crowd) {
   is_next_ready = @clock >= (group_size - @aboard) * jump_interval
   if is_next_ready and @room_in_line(crowd) is some(spot) { @set_one_down(spot, edit crowd) }
   while @stage == :unloading and @clock >= last_call - (@aboard - 1) * hurried_interval {
+    invariant every spot: Spot {
+      if crowd.uses(spot) { (old crowd).uses(spot) or trails.is_in(spot, @valley) }
+    }
+
     spot = @room_in_line(crowd) else @nearest_room(crowd) else return
     @set_one_down(spot, edit crowd)
   }
@@ -101,10 +105,14 @@ fn Tour.line(self) -> List<Spot> {
 }
 
 fn Tour.room_in_line(self, crowd: Crowd) -> Spot? {
+  claim if result is some(spot) { trails.is_in(spot, @valley) and crowd.is_free(spot) }
+
   @line().last_where(spot => crowd.is_free(spot))
 }
 
 fn Tour.nearest_room(self, crowd: Crowd) -> Spot? {
+  claim if result is some(spot) { trails.is_in(spot, @valley) and crowd.is_free(spot) }
+
   strides = @strides_to_guides_spot()
   trails.spots_in(@valley).filter(spot => crowd.is_free(spot)).min_by(spot => strides[spot])
 }
