@@ -1,5 +1,5 @@
 import shading { Vec2, sign, vec2 }
-import test_tabs { BrowserTab, css, open_tab, role, wait }
+import test_tabs { BoundingBox, BrowserTab, css, open_tab, role, wait }
 import extra/gestures { Motion }
 import ./land/trails { places }
 import ./land/valley { Valley }
@@ -347,10 +347,68 @@ test "with the whole map on a phone, a tap on a valley's R sends a tour and buil
   expect tab.count(css(".tour-button:disabled")) == 2
 }
 
+// A phone that shows the whole map, with time paused.
+fn whole_map_on_a_phone() -> Visit {
+  var visit = Visit(width: 390, height: 780, has_touch_screen: true)
+  visit.tab.click("Pause")
+  visit.tab.click("Show all")
+  visit.viewport.magnify(0)
+  visit
+}
+
+fn middle_of(box: BoundingBox) -> Vec2 {
+  vec2(F32(box.x + box.width / 2), F32(box.y + box.height / 2))
+}
+
+type Pointer = finger | mouse
+
+// Presses on whatever is at this pixel, and lets go at another.
+fn stroke(tab: BrowserTab, pointer: Pointer, from: Vec2, to: Vec2) {
+  match pointer {
+    :finger => {
+      tab.finger_down(css(".map"), F64(from.x), F64(from.y))
+      if to != from { tab.finger_move(css(".map"), F64(to.x), F64(to.y)) }
+      tab.finger_up()
+    }
+    :mouse => {
+      tab.point_at(css(".map"), F64(from.x), F64(from.y))
+      tab.pointer_down()
+      if to != from { tab.point_at(css(".map"), F64(to.x), F64(to.y)) }
+      tab.pointer_up()
+    }
+  }
+}
+
+test "with the whole map on a phone, a tap just above a valley's R sends one tour, and no more" {
+  set_time_limit(480s)
+  pointer = each(Pointer.all)
+  var visit = whole_map_on_a_phone()
+  label = "Send a tour that keeps right to Marmot Meadow"
+  above = middle_of(visit.tab.bounding_box(label)) - vec2(0, 8)
+  stroke(visit.tab, pointer, above, above + vec2(0, -30))
+  expect visit.tab.count(css(".tour-button:disabled")) == 0
+
+  visit.tab.click("Walk")
+  for _ in 0..2 {
+    stroke(visit.tab, pointer, above, above)
+    expect visit.tab.is_disabled(label) and visit.tab.count(css(".tour-button:disabled")) == 2
+    expect visit.tab.count(css(".bridge-button.built")) == 0
+    expect visit.tab.count(css(".notebook")) == 0
+    if visit.twin.tours.is_empty() { visit.twin.send_tour(:marmot, :right) }
+    visit.skip(1s)
+  }
+
+  visit.watch(2s)
+  expect visit.hue_at(places[visit.twin.tours[0].landing()[5]].at + vec2(0, -11)) == :blue
+
+  // A second tour would have left the valley with no room.
+  visit.skip(10s)
+  expect not visit.tab.is_disabled(label)
+}
+
 // The buttons are round, so they're apart if their middles are farther apart than their two radii.
 fn expect_buttons_apart(tab: BrowserTab) {
-  discs = tab.bounding_boxes(css(".pin button"))
-    .map(box => (vec2(F32(box.x + box.width / 2), F32(box.y + box.height / 2)), F32(box.width / 2)))
+  discs = tab.bounding_boxes(css(".pin button")).map(box => (middle_of(box), F32(box.width / 2)))
 
   expect discs.size == 2 * Valley.all.size + trails.crossings.size
   for index, (middle, radius) in discs {
