@@ -1,4 +1,5 @@
-import shading { Vec2, sign, vec2 }
+import random
+import shading { Vec2, floor, sign, vec2 }
 import test_tabs { BoundingBox, BrowserTab, css, open_tab, role, wait }
 import extra/gestures { Motion }
 import ./land/trails { places }
@@ -347,9 +348,9 @@ test "with the whole map on a phone, a tap on a valley's R sends a tour and buil
   expect tab.count(css(".tour-button:disabled")) == 2
 }
 
-// A phone that shows the whole map, with time paused.
-fn whole_map_on_a_phone() -> Visit {
-  var visit = Visit(width: 390, height: 780, has_touch_screen: true)
+// A touch screen that shows the whole map, with time paused.
+fn whole_map(width: Int) -> Visit {
+  var visit = Visit(width: width, height: 780, has_touch_screen: true)
   visit.tab.click("Pause")
   visit.tab.click("Show all")
   visit.viewport.magnify(0)
@@ -382,7 +383,7 @@ fn stroke(tab: BrowserTab, pointer: Pointer, from: Vec2, to: Vec2) {
 test "with the whole map on a phone, a tap just above a valley's R sends one tour, and no more" {
   set_time_limit(480s)
   pointer = each(Pointer.all)
-  var visit = whole_map_on_a_phone()
+  var visit = whole_map(390)
   label = "Send a tour that keeps right to Marmot Meadow"
   above = middle_of(visit.tab.bounding_box(label)) - vec2(0, 8)
   stroke(visit.tab, pointer, above, above + vec2(0, -30))
@@ -404,6 +405,69 @@ test "with the whole map on a phone, a tap just above a valley's R sends one tou
   // A second tour would have left the valley with no room.
   visit.skip(10s)
   expect not visit.tab.is_disabled(label)
+}
+
+fn is_inside(box: BoundingBox, pixel: Vec2, margin: F64) -> Bool {
+  box.x - margin < F64(pixel.x) < box.x + box.width + margin
+    and box.y - margin < F64(pixel.y) < box.y + box.height + margin
+}
+
+// Does to the twin what the map's nth button does. Each valley's L and R come before the bridges.
+fn press_in_twin(edit visit: Visit, index: Size) {
+  if index < 2 * Valley.all.size {
+    visit.twin.send_tour(Valley.all[index / 2], Side.all[index % 2])
+  } else {
+    visit.twin.toggle_bridge(index - 2 * Valley.all.size)
+  }
+}
+
+fn expect_buttons_as_in_twin(visit: Visit) {
+  labels = visit.tab.screen().split('[').list()
+  expect labels.filter(label => label.contains("keeps left to")).map(l => l.contains("disabled"))
+    == Valley.all.map(valley => not visit.twin.has_room_for_tour(valley))
+  expect labels.filter(label => label.contains("bridge from")).map(l => l.starts_with("Close"))
+    == visit.twin.bridges.map(bridge => bridge.is_wanted)
+}
+
+// L and R are 7.7, 15.9 and 16.1 pixels wide in these three windows.
+test "a tap does one thing, and presses the nearest button in reach only while they're small" {
+  set_time_limit(480s)
+  (width, pointer) = each((390, Pointer.finger), (810, Pointer.mouse), (820, Pointer.finger))
+  var visit = whole_map(width), whim = random.new(width), presses = 0, misses = 0
+  middles = visit.tab.bounding_boxes(css(".pin button")).map(middle_of)
+  pins = visit.tab.bounding_boxes(css(".pin"))
+  panels = visit.tab.bounding_boxes(css(".panel"))
+
+  // Anything that's within a pixel of a limit, or at the edge of a button, could go either way.
+  (reach, doubt) = if width < 820 { (F32(22), F32(1)) } else { (F32(8.5), F32(3)) }
+  for turn in 0..90 {
+    // Some fall on a button, some level with it and so on a valley's name, and some all around.
+    spread = [vec2(6, 6), vec2(30, 4), vec2(30, 30)][turn % 3]
+    offset = spread * vec2(F32(2 * whim.float() - 1), F32(2 * whim.float() - 1))
+    pixel = (middles[whim.below(middles.size)] + offset).map(floor)
+    gaps = middles.map(middle => (middle - pixel).length())
+    gap = gaps.min() else panic("there are buttons")
+    if (gap - reach).abs() < doubt or gaps.count(other => other < gap + 1) > 1 { continue }
+    if panels.any(panel => is_inside(panel, pixel, 15)) { continue }
+
+    stroke(visit.tab, pointer, pixel, pixel)
+    is_following = visit.tab.count(css(".notebook")) == 1
+    if gap < reach {
+      press_in_twin(edit visit, gaps.find(gap) else panic("it's one of them"))
+      expect not is_following
+      presses += 1
+    } else if not pins.any(pin => is_inside(pin, pixel, 1)) {
+      feet = visit.viewport.to_map(pixel) + vec2(0, 0.8)
+      expect is_following == poses.of_crowd(visit.twin.crowd)
+        .any(pose => (pose.at - feet).length() * visit.viewport.scale() < 36)
+      misses += 1
+    }
+
+    expect_buttons_as_in_twin(visit)
+    if is_following { visit.tab.click("Stop following") }
+  }
+
+  expect presses >= 5 and misses >= 5
 }
 
 // The buttons are round, so they're apart if their middles are farther apart than their two radii.
