@@ -70,6 +70,15 @@ view Page() {
 view Mountains() {
   var pointers = gestures.Pointers()
 
+  // A phone may turn a near miss into a click on the button, which would press it a second time.
+  var has_pressed_button = false
+
+  fn handle_lift(event: PointerEvent) {
+    is_tap = @pointers.lift(event)
+    @has_pressed_button = is_tap and markers.press_nearest(event.client_x, event.client_y)
+    if is_tap and not @has_pressed_button { game.tap(event.x, event.y) }
+  }
+
   <div class="map" on.wheel.prevent={game.move_view(gestures.wheel(event, always_zooms: true))}>
     <canvas
       role="img"
@@ -80,7 +89,8 @@ view Mountains() {
       on.keydown={handle_key(event)}
       on.pointerdown={if event.button == 0 { @pointers.press(event) }}
       on.pointermove={if @pointers.move(event) is some(motion) { game.move_view(motion) }}
-      on.pointerup={if @pointers.lift(event) { game.tap(event.x, event.y) }}
+      on.pointerup={handle_lift(event)}
+      on.touchend={if @has_pressed_button { event.prevent_default() }}
       on.pointercancel={@pointers.cancel(event)}
     ></canvas>
     for valley in Valley.all { <Signpost valley={valley}/> }

@@ -407,6 +407,34 @@ test "with the whole map on a phone, a tap just above a valley's R sends one tou
   expect not visit.tab.is_disabled(label)
 }
 
+test "a pinch by a small button or a drag along its sign sends no tour, but a tap on the name does" {
+  set_time_limit(480s)
+  var visit = whole_map(390)
+  left = middle_of(visit.tab.bounding_box("Send a tour that keeps left to Marmot Meadow"))
+  on_the_name = left + vec2(15, 0)
+  stroke(visit.tab, :mouse, on_the_name, on_the_name + vec2(12, 0))
+  visit.tab.finger_down(css(".map"), F64(left.x), F64(left.y) - 8)
+  visit.tab.finger_down(css(".map"), 200, 400, finger: 2)
+  visit.tab.finger_move(css(".map"), 220, 410, finger: 2)
+  visit.tab.finger_up(finger: 2)
+  visit.tab.finger_up()
+  expect visit.tab.count(css(".tour-button:disabled")) == 0
+  expect not visit.tab.is_disabled("Show all")
+
+  visit.tab.click("Show all")
+  stroke(visit.tab, :finger, on_the_name, on_the_name)
+  visit.tab.click("Walk")
+  visit.watch(4s)
+  landing = trails.landings[Int(Valley.marmot)]
+  expect visit.hue_at(places[landing[5]].at + vec2(0, -11)) == :red
+
+  // A tap that's meant for a button that's off doesn't even close a notebook.
+  visit.tab.press_in(css("canvas"), "enter")
+  following = visit.tab.texts(css(".notebook h2"))
+  stroke(visit.tab, :finger, left - vec2(0, 8), left - vec2(0, 8))
+  expect following.size == 1 and visit.tab.texts(css(".notebook h2")) == following
+}
+
 fn is_inside(box: BoundingBox, pixel: Vec2, margin: F64) -> Bool {
   box.x - margin < F64(pixel.x) < box.x + box.width + margin
     and box.y - margin < F64(pixel.y) < box.y + box.height + margin
@@ -448,7 +476,7 @@ test "a tap does one thing, and presses the nearest button in reach only while t
     gaps = middles.map(middle => (middle - pixel).length())
     gap = gaps.min() else panic("there are buttons")
     if (gap - reach).abs() < doubt or gaps.count(other => other < gap + 1) > 1 { continue }
-    if panels.any(panel => is_inside(panel, pixel, 15)) { continue }
+    if pixel.x >= F32(width) or panels.any(panel => is_inside(panel, pixel, 15)) { continue }
 
     stroke(visit.tab, pointer, pixel, pixel)
     is_following = visit.tab.count(css(".notebook")) == 1

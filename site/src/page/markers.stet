@@ -1,22 +1,75 @@
 // The controls that are pinned to places on the map.
 import icons { Icon }
 import math { pi }
+import page
 import shading { Vec2, vec2 }
 import ../land/trails { crossings, places }
 import ../land/valley { Valley }
 import ../rules/notebook { Side }
 import ./game
 
-// A pin shrinks with the map, however small that gets, or it would cover its neighbors.
+// While L and R are narrower than this, a tap may miss a button's middle by `reach`. A pointer that
+// moves as far as `drag_distance` isn't tapping. All three are in pixels.
+const least_easy_width = 16.0
+const reach = 22.0
+const drag_distance = 5.0
+
+type Control = tour(Valley, Side) | bridge(Size)
+
+fn Control.id(self) -> Text {
+  match self {
+    :tour(valley, side) => "tour-{valley.name}-{side.name}"
+    :bridge(index) => "bridge-{index}"
+  }
+}
+
+// Where a button is depends on the length of its valley's name, so this has to be measured.
+fn Control.box(self) -> page.Rect {
+  page.rect("[data-control={@id()}]") else panic("every button is always on the map")
+}
+
+fn Control.distance_from(self, x: F64, y: F64) -> F64 {
+  box = @box()
+  (box.x + box.width / 2 - x).hypot(box.y + box.height / 2 - y)
+}
+
+// Presses the button that a tap at this point of the window was meant for, if they're hard to hit.
+// Returns whether there was one, even if it's off.
+pub fn press_nearest(x: F64, y: F64) -> Bool {
+  tours = Valley.all.flat_map(valley => Side.all.map(side => Control.tour(valley, side)))
+  bridges = List.filled_by(crossings.size, index => Control.bridge(index))
+
+  // One that's under the mouse, or has the focus, is wider than the rest.
+  if tours.all(control => control.box().width >= least_easy_width) { return false }
+
+  nearest = (tours + bridges).min_by(control => control.distance_from(x, y)) else return false
+  if nearest.distance_from(x, y) > reach { return false }
+  match nearest {
+    :tour(valley, side) => if game.world.has_room_for_tour(valley) { game.send_tour(valley, side) }
+    :bridge(index) => game.toggle_bridge(index)
+  }
+
+  true
+}
+
+// A pin shrinks with the map, however small that gets, or it would cover its neighbors. A tap on it
+// that misses its buttons never reaches the canvas, so it's heard here.
 view Pin(at: Vec2, children: view()) {
+  var pressed_at = (0.0, 0.0)
   live pixel = game.viewport.to_window(at)
   live size = min(game.viewport.scale() / 10, 1.15)
 
   <div
     class="pin"
+    role="presentation"
     style.left="{F64(@pixel.x)}px"
     style.top="{F64(@pixel.y)}px"
     style.scale="{F64(@size)}"
+    on.pointerdown={@pressed_at = (event.client_x, event.client_y)}
+    on.click={
+      (x, y) = @pressed_at
+      if (event.client_x - x).hypot(event.client_y - y) < drag_distance { _ = press_nearest(x, y) }
+    }
   >
     children()
   </div>
@@ -34,7 +87,8 @@ pub view BridgeButton(index: Size) {
       class.built={@is_wanted}
       aria-label={@label}
       data-tip={@label}
-      on.click={game.toggle_bridge(index)}
+      data-control={Control.bridge(index).id()}
+      on.click={event.stop_propagation(); game.toggle_bridge(index)}
     >
       <Icon
         name={
@@ -86,7 +140,8 @@ view TourButton(valley: Valley, side: Side) {
     aria-label={label}
     data-tip={label}
     disabled={not game.world.has_room_for_tour(valley)}
-    on.click={game.send_tour(valley, side)}
+    data-control={Control.tour(valley, side).id()}
+    on.click={event.stop_propagation(); game.send_tour(valley, side)}
   >
     if side == :left { "L" } else { "R" }
   </button>
