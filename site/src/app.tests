@@ -313,6 +313,40 @@ test "time can be paused and hurried, a tour comes unasked, and it can all start
   expect tab.count(css(".tour-button:disabled")) == 0
 }
 
+// The names and first meetings of a few hikers, which tell one world from another.
+fn beginning(tab: BrowserTab) -> List<Text> {
+  wait(5s)
+  var seen = List<Text>()
+  for _ in 0..3 {
+    tab.press_in(css("canvas"), "enter")
+    seen += tab.texts(css(".notebook"))
+  }
+
+  tab.press("0")
+  seen
+}
+
+test "a link begins as its seed says, whatever else is in it, and so does Start over" {
+  set_time_limit(480s)
+  tab = Visit().tab
+  fourth = beginning(tab)
+  for rest in ["?seed=4&from=mail", "?from=mail&seed=4", "?seed=4#top", "?seed=4&seed=5"] {
+    tab.visit("/{rest}")
+    expect beginning(tab) == fourth
+    tab.click("Start over")
+    tab.click("Forget it all")
+    expect beginning(tab) == fourth
+  }
+
+  for rest in ["?reseed=4", "?seed=four"] {
+    tab.visit("/{rest}")
+    first = beginning(tab)
+    tab.click("Start over")
+    tab.click("Forget it all")
+    expect first != fourth and beginning(tab) != first
+  }
+}
+
 test "at night the clouds are dark and the inns are lit, but habits can still be told apart" {
   set_time_limit(480s)
   var visit = Visit()
