@@ -7,6 +7,7 @@ import ../life/chronicle { Chronicle }
 import ../life/poses { Pose }
 import ../life/world { World }
 import ../rules/notebook { Side }
+import ./link
 import ./viewport { Viewport }
 import ./words
 
@@ -43,11 +44,7 @@ fn pose_of(world: World, id: Int?) -> Pose? {
   poses.of_crowd(world.crowd).first_where(pose => pose.hiker.id == wanted)
 }
 
-// An address that ends in "?seed=7" always begins the same way.
-fn seed() -> Int {
-  (_, given) = Window.address().cut_text("?seed=")
-  given?.to_int() else Random.below(1_000_000)
-}
+fn seed() -> Int { link.seed_in(Window.address()) else Random.below(1_000_000) }
 
 fn window_size() -> Vec2 {
   (width, height) = Window.size()
