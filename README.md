@@ -66,7 +66,7 @@ No proof says that the program never panics. Indexes, sums and a few conditions,
 - Even a full walkway keeps moving, and nobody stands on one spot for a minute, even when valleys get every tour that they have room for. Nothing enforces that limit. In 240 such runs of twenty minutes, measured once by hand, the longest standstill was 44 seconds, and the slowest visitor took under six minutes to reach an inn.
 - Customs form, borders hold and fall, and tours convert, about as often as is said above. Those tests count over a few dozen seeds at most.
 - Tourists follow their guide unless they run out of patience, and all find an inn in the end. Nobody leaves in any other way. A valley is never sent a third group while two are about.
-- The stains, the chart and the camera. The keyboard can build, send a tour, pause and open any notebook, and no button on the map covers another. A tap does one thing at most, and finds the nearest small button. That's been tried in Chromium, with a mouse and a simulated finger, but not on a real phone.
+- The stains, the chart, the camera and the seed in a link. The keyboard can build, send a tour, pause and open any notebook, and no button on the map covers another. A tap does one thing at most, and finds the nearest small button. That's been tried in Chromium, with a mouse and a simulated finger, but not on a real phone.
 - What the page shows. app.tests runs a twin of the page's world from the same seed (`/?seed=4`), and looks in the picture for the land, the hikers, their fumbles, the stains, a bridge, the balloons and the night.
 
 The smoke, the geese and the panels on a phone have only been looked at. The page has been drawn only by Chromium's software GPU, so its speed on a real one hasn't been measured.
@@ -78,6 +78,7 @@ The smoke, the geese and the panels on a phone have only been looked at. The pag
 - A balloon that's kept waiting climbs above the valley's far rim, so that its passengers come down to any spot from above.
 - Tourists arrive remembering five meetings from home. After that they learn as anyone does.
 - While L and R are under 16 pixels wide, a tap on the map within 22 pixels of the middle of an L, an R or a bridge's button presses the nearest of them, once, and follows no hiker. If that one is off, nothing happens.
+- A link with a seed, such as `/?seed=4`, always begins the same way, and so does Start over. The seed may stand anywhere in the query. Only the first counts, and if that isn't a whole number the world begins at random.
 - Bridges can be built at the marked crossings only.
 - A hiker who has waited 25 seconds tries another way. A visitor who was making for an inn then takes the long way round, without turning back.
 - Locals have no home. A valley's custom is the habit of four in five of the locals who are in it now, and it takes at least four locals. Visitors aren't counted.
