@@ -13,12 +13,6 @@ It's written in Stet, and needs a browser that has WebGPU.
     stet prove    # proves the claims
     stet test     # runs the tests, some of which need Chromium
 
-## Open questions for the owner
-
-- **Should a tourist ever leave the guide?** One who has waited 25 seconds tries another way, as anyone does. About one tour in ten against the custom loses up to three members that way. They could wait for good instead, but patience is what clears a jam.
-- **Should a valley keep some locals?** With every bridge up, a valley now and then loses them all, and the chart says "empty". Close its bridges then and it stays so.
-- **Is a standstill of under a minute, and a brush of shoulders, good enough?** Both are measured below. To rule them out, hikers would have to take turns at junctions, and the junctions would need more room.
-
 ## What's proved
 
 The first four rules are proved of site/src/rules, whatever the map is. A hiker can only be steered to a neighboring spot. Every caller has to prove that, and it's checked on every call as well.
@@ -63,9 +57,9 @@ No proof says that the program never panics. Indexes, sums and a few conditions,
 
 - On the real map, with its bends and junctions, no two hikers come within 0.56 of a stride of each other. That's tried for every link between spots, at each hundredth of a second of a round, and in running worlds too. A body is 0.6 wide, so shoulders can just brush at a junction, and in the picture a nearer hiker does cover part of one who is behind.
 - Neighboring spots are about a stride apart, and hikers glide between them without a jump.
-- Even a full walkway keeps moving, and nobody stands on one spot for a minute, even when valleys get every tour that they have room for. Nothing enforces that limit. In 240 such runs of twenty minutes, measured once by hand, the longest standstill was 44 seconds, and the slowest visitor took under six minutes to reach an inn.
-- Customs form, borders hold and fall, and tours convert, about as often as is said above. Those tests count over a few dozen seeds at most.
-- Tourists follow their guide unless they run out of patience, and all find an inn in the end. Nobody leaves in any other way. A valley is never sent a third group while two are about.
+- Even a full walkway keeps moving, and nobody stands on one spot for a minute, even when valleys get every tour that they have room for. Nothing enforces that limit. In 240 such runs of twenty minutes, measured once by hand, the longest standstill was 44 seconds, and the slowest visitor took just over seven minutes to reach an inn.
+- Customs form, borders hold and fall, and tours convert, about as often as is said above. Those tests count over a few dozen seeds at most. In 280 worlds, measured once by hand, one group turned a valley 101 times, and two groups 243 times.
+- Tourists make for their guide's track if they land away from it, follow it unless they run out of patience, and all find an inn in the end. Nobody leaves in any other way. A valley is never sent a third group while two are about.
 - The stains, the chart, the camera and the seed in a link. The keyboard can build, send a tour, pause and open any notebook, and no button on the map covers another. A tap does one thing at most, and finds the nearest small button. That's been tried in Chromium, with a mouse and a simulated finger, but not on a real phone.
 - What the page shows. app.tests runs a twin of the page's world from the same seed (`/?seed=4`), and looks in the picture for the land, the hikers, their fumbles, the stains, a bridge, the balloons and the night.
 
@@ -80,8 +74,9 @@ The smoke, the geese and the panels on a phone have only been looked at. The pag
 - While L and R are under 16 pixels wide, a tap on the map within 22 pixels of the middle of an L, an R or a bridge's button presses the nearest of them, once, and follows no hiker. If that one is off, nothing happens.
 - A link with a seed, such as `/?seed=4`, always begins the same way, and so does Start over. The seed may stand anywhere in the query. Only the first counts, and if that isn't a whole number the world begins at random.
 - Bridges can be built at the marked crossings only.
-- A hiker who has waited 25 seconds tries another way. A visitor who was making for an inn then takes the long way round, without turning back.
-- Locals have no home. A valley's custom is the habit of four in five of the locals who are in it now, and it takes at least four locals. Visitors aren't counted.
+- A hiker who has waited 25 seconds tries another way, even a tourist who leaves the guide by doing so. A visitor who was making for an inn then takes the long way round, without turning back.
+- A standstill of under a minute, and a brush of shoulders, are good enough.
+- Locals have no home, and a valley may lose them all. A valley's custom is the habit of four in five of the locals who are in it now, and it takes at least four locals. Visitors aren't counted.
 - With one to three locals the chart says "too few", and with none it says "empty". Such a valley makes no news, and while there is one, the seven aren't said to agree. Its earlier custom is remembered, so refilling with the same one is no news.
 
 ## The code
@@ -95,6 +90,6 @@ It's all in site/src.
 | life/ | The world, which steers the crowd: routes, tours, stains and the chronicle |
 | scenery/ | The mountains, woods and inns, as flat triangles |
 | draw/ | The shaders, and the order of the layers in scene.stet |
-| page/ | The page's state, its camera and its panels |
+| page/ | The page's state, its camera, its panels and the buttons on the map |
 
 The page uses Stet's look, icons, tooltips, toasts, dialog, gestures and zoom buttons. It leaves three parts that might have fit. `Zoomable` enlarges markup, where this canvas has to be drawn afresh at each scale. extra/data_table is for rows to sort and filter, and the customs are a chart of seven ribbons. widgets/shortcuts isn't needed, since the only keys belong to the map: Enter, and those for the view, which extra/gestures reads.
