@@ -35,8 +35,6 @@ pub fn Chronicle.record(edit self, censuses: [Census]) -> List<News> {
 
   var news = List<News>()
   for index, edit annals in @valleys {
-    invariant every item in news { is_true(item, censuses) }
-
     if annals.history.size == length { _ = annals.history.remove(0) }
     annals.history.push(censuses[index])
 

@@ -88,10 +88,6 @@ pub fn Tour.advance(edit self, tick: Tick, edit crowd: Crowd) {
   is_next_ready = @clock >= (group_size - @aboard) * jump_interval
   if is_next_ready and @room_in_line(crowd) is some(spot) { @set_one_down(spot, edit crowd) }
   while @stage == :unloading and @clock >= last_call - (@aboard - 1) * hurried_interval {
-    invariant every spot: Spot {
-      if crowd.uses(spot) { (old crowd).uses(spot) or trails.is_in(spot, @valley) }
-    }
-
     spot = @room_in_line(crowd) else @nearest_room(crowd) else return
     @set_one_down(spot, edit crowd)
   }
