@@ -10,7 +10,12 @@ const frame_time = 250ms
 
 pub data Visit { tab: BrowserTab, twin: World, viewport: Viewport }
 
-pub fn Visit.new(width: Int = 1120, height: Int = 760, seed: Int = 4, has_touch_screen: Bool = false) -> Visit {
+pub fn Visit.new(
+  width: Int = 1120,
+  height: Int = 760,
+  seed: Int = 4,
+  has_touch_screen: Bool = false,
+) -> Visit {
   tab = open_blank_tab()
   tab.add_gpu()
   if has_touch_screen { tab.add_touch_screen() }

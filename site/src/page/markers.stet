@@ -88,7 +88,10 @@ pub view BridgeButton(index: Size) {
       aria-label={@label}
       data-tip={@label}
       data-control={Control.bridge(index).id()}
-      on.click={event.stop_propagation(); game.toggle_bridge(index)}
+      on.click={
+        event.stop_propagation()
+        game.toggle_bridge(index)
+      }
     >
       <Icon
         name={
@@ -141,7 +144,10 @@ view TourButton(valley: Valley, side: Side) {
     data-tip={label}
     disabled={not game.world.has_room_for_tour(valley)}
     data-control={Control.tour(valley, side).id()}
-    on.click={event.stop_propagation(); game.send_tour(valley, side)}
+    on.click={
+      event.stop_propagation()
+      game.send_tour(valley, side)
+    }
   >
     if side == :left { "L" } else { "R" }
   </button>
