@@ -47,7 +47,7 @@ These proofs are about spots, and about a meeting on a straight stride. Distance
 
 **Nobody stands on thin air.** This is proved of the whole world, in life/world.stet, whatever bridges are built or closed and whatever tours are sent. A bridge has all its planks while anybody is on it, or has chosen to step onto it. That a bridge does go up, and that a closed one empties and comes down, is only tested, at all 17 crossings.
 
-**A balloon sets down ten, and doesn't linger.** It starts with ten, each of whom joins the crowd on leaving it, and it goes only once it's empty. They land in its own valley, so never on a bridge, and never on a spot that someone holds. From nine seconds on, anyone is left aboard only if the valley has no free spot. That the way down takes under a second, that the guide is first, and which spots they choose, are only tested.
+**A balloon sets down ten, and doesn't linger.** It starts with ten, each of whom joins the crowd on leaving it, and it goes only once it's empty. They land in its own valley, so never on a bridge, and never on a spot that someone holds. Once it has hovered for nine seconds, it keeps someone aboard only if the valley has no free spot. That the world moves it on at every tick, that the way down takes under a second, that the guide is first, and which spots they choose, are only tested.
 
 **The news is true.** When a valley is said to keep to a side, or all seven are, the count at that moment has at least four locals there, and four in five of them on that side. The chart's word for a count goes by the same measure. Taking the count, giving the same one to both, and that news does come and isn't repeated, are only tested.
 

@@ -39,6 +39,8 @@ pub type Tour {
   claim 0 <= @aboard <= 10 and (@stage == :sightseeing) == (@aboard == 0)
 
 pub fn Tour.new(id: Int, valley: Valley, side: Side) -> Tour {
+  claim result.aboard == 10 and result.valley == valley
+
   // Wherever they come down on the landing, they all set off toward its far end.
   var tour = Tour { id, valley, side }
   for spot in tour.landing() {
@@ -71,6 +73,10 @@ pub fn Tour.advance(edit self, tick: Tick, edit crowd: Crowd) {
 
   // Whoever leaves the balloon joins the crowd, and nobody else does.
   claim crowd.head_count() + @aboard == (old crowd).head_count() + old @aboard
+
+  // The clock keeps true time, so the nine seconds below are real ones.
+  claim if @stage == old @stage { @clock == old @clock + tick }
+  claim if old @stage != :flying_in { @stage != :flying_in }
 
   // After nine seconds, only a valley with no free spot has anyone left to land. That leaves a
   // second for the way down.
