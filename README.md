@@ -3,6 +3,8 @@
 Seven valleys stand above the clouds, each ringed by a narrow walkway. Nobody has told the hikers which side to pass on. At each meeting both guess from their last five, and either slip past or bump and try again. Their boots stain the planks orange for left and blue for right, and in a minute or two each valley has a custom of its own. Then you can interfere.
 
 - **Build a bridge** with a **+** on a dotted line, or close it with its **×**. A border between two customs usually holds for some minutes, and then one side gives way.
+- **Watch a border** in the Borders list. Its bridges fly a flag in both colors, and choosing its row brings it into view.
+- **Guard a border** with the gate button on any open bridge. A gate lets one local on every ten seconds, but it doesn't stop a tour.
 - **Send in a tour** with **L** or **R** on a valley's sign. Ten tourists who keep to that side drop from a balloon, follow their guide for a minute, and retire to an inn. One group sometimes turns a valley, and two usually do. A valley takes one balloon at a time, and two groups at most. A group counts against the valley where it landed until its last member has gone in. If you only watch, a tour of the rarer custom comes now and then.
 - **Tap a hiker** to follow them and read their notebook. With the keyboard on the map, **Enter** follows whoever is nearest the middle, and then each of the others in turn. A jacket shows its wearer's habit.
 - **Look around** by dragging, scrolling or pinching, and pause or hurry time.
@@ -12,6 +14,19 @@ It's written in Stet, and needs a browser that has WebGPU.
     stet run      # serves it at http://127.0.0.1:8080
     stet prove    # proves the claims
     stet test     # runs the tests, some of which need Chromium
+
+## Borders and gates
+
+Two valleys are joined while a bridge between them is open, which is fully built and not closed. Borders are judged at each of the chart's counts, every three seconds of the world's time.
+
+- A border begins when joined valleys have opposite customs. A pair has one, even with two bridges. It's "wavering" while either valley has no custom, and otherwise "holding".
+- It falls when both have the same custom, which is told once, after the valleys' own news. If they're no longer joined it ends without news, even if they agree. A later border starts from nothing.
+- The list gives them oldest first, with their age, crossings and seconds lost. A crossing is anybody stepping off one of its bridges into the valley that they didn't come from. Each fumble in either valley, or on its bridges, loses two seconds.
+- The list also names the longest border so far, standing or ended. In a tie the earlier stays.
+- A gate lets one local step onto its bridge every ten seconds at most, counting both ends together, and the first may go at once. Locals who had already turned toward the bridge when it went up may still go, and don't count. A local who is refused walks on along the rim.
+- Guides and tourists pass freely and use up nobody's turn, and nobody is kept from leaving a bridge. Gates change nothing in how hikers guess, pass, yield or remember.
+- Closing a bridge takes its gate away. Putting a gate up or taking it away puts off the surprise tour, as building does.
+- Start over clears the borders, the longest and the gates.
 
 ## What's proved
 
@@ -69,15 +84,20 @@ The smoke, the geese and the panels on a phone have only been looked at. The pag
 
 - What both hikers remember is the side that they finally passed on, and not their first guesses.
 - A balloon is empty, and everyone is down, within ten seconds of its arrival. The guide lands first, and the others behind the guide if there's room within about eight seconds. The rest take the free spots in that valley that are the shortest walk from where the guide came down. They walk toward that spot until they meet the guide's track, and follow it from there. Only a valley with no free spot keeps a balloon longer, and then they land as spots come free.
-- A balloon that's kept waiting climbs above the valley's far rim, so that its passengers come down to any spot from above.
+- A balloon that's kept waiting climbs above the valley's far rim, so that its passengers come down to any spot from above. Its basket stays in sight, below the valley's sign.
 - Tourists arrive remembering five meetings from home. After that they learn as anyone does.
-- While L and R are under 16 pixels wide, a tap on the map within 22 pixels of the middle of an L, an R or a bridge's button presses the nearest of them, once, and follows no hiker. If that one is off, nothing happens.
+- While L and R are under 16 pixels wide, a tap on the map within 22 pixels of the middle of an L, an R, a bridge's button or a gate's presses the nearest of them, once, and follows no hiker. If that one is off, nothing happens.
 - A link with a seed, such as `/?seed=4`, always begins the same way, and so does Start over. The seed may stand anywhere in the query. Only the first counts, and if that isn't a whole number the world begins at random.
 - Bridges can be built at the marked crossings only.
 - A hiker who has waited 25 seconds tries another way, even a tourist who leaves the guide by doing so. A visitor who was making for an inn then takes the long way round, without turning back.
 - A standstill of under a minute, and a brush of shoulders, are good enough.
 - Locals have no home, and a valley may lose them all. A valley's custom is the habit of four in five of the locals who are in it now, and it takes at least four locals. Visitors aren't counted.
 - With one to three locals the chart says "too few", and with none it says "empty". Such a valley makes no news, and while there is one, the seven aren't said to agree. Its earlier custom is remembered, so refilling with the same one is no news.
+- A gate is shut from the moment when it lets a local turn toward the bridge until ten seconds after they've stepped on, since they may have to wait or get past someone first. If they give up and go another way, it opens at once.
+- A gate that's taken away and put up again is a new one, whose first local may go at once.
+- A border's age, crossings and seconds lost run on between the counts. Its age is in whole seconds, from the count at which it began.
+- A crossing counts when the hiker steps off, even if they stepped on before the border began, or the bridge has been closed since. A fumble counts when its round ends. One with a hiker on the rim and the other on a bridge is in that valley.
+- A closed bridge loses its flag at once, though its border lasts until the next count.
 
 ## The code
 
