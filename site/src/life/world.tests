@@ -240,3 +240,13 @@ test "nobody is stuck in the smallest valley when it's swamped, and has no bridg
   longest = swamp(edit world, [Valley.echo], 20)
   expect longest < 60
 }
+
+// These figures were taken before there were gates or borders. They change with any draw or step.
+test "with no gate, a seed runs as it always has" {
+  set_time_limit(120s)
+  (seed, expected) = each((0, (4832, 5_873_530)), (4, (4369, 6_028_726)), (17, (4059, 5_109_566)))
+  var world = World(seed), whim = random.stream(seed, 1)
+  while world.crowd.now < 240_000 { viewer.meddle(edit world, edit whim) }
+  places_summed = world.crowd.whereabouts().sum(((hiker, spot)) => hiker.id * spot)
+  expect (world.crowd.meetings_finished, places_summed) == expected
+}
