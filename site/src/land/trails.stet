@@ -18,6 +18,11 @@ pub data Ledge { valley: Valley, spot: Spot, at: Vec2, outward: Vec2 }
 // A place for a bridge. `spots` runs from one ledge to the other, and includes both.
 pub data Crossing { from: Valley, to: Valley, spots: List<Spot> }
 
+// Two neighboring valleys, which have one crossing or two. `from` is the earlier in the table.
+pub data Pair { from: Valley, to: Valley }
+
+pub fn Crossing.pair(self) -> Pair { Pair { from: @from, to: @to } }
+
 // `inns` has the spot at the door of each valley's inn, and `landings` the stretch of its rim where
 // tourists are set down.
 pub data Trails {

@@ -12,6 +12,7 @@ import ./census { Census }
 import ./routes
 import ./stains { Stains }
 import ./tour { Tour }
+import ./traffic { Traffic }
 
 const spots_per_local = 5
 const most_tours_in_a_valley = 2
@@ -25,6 +26,7 @@ pub type World {
   pub readonly bridges: List<Bridge> = List.filled(trails.crossings.size, Bridge()),
   pub readonly stains: Stains = Stains(),
   pub readonly tours: List<Tour> = [],
+  pub readonly traffic: Traffic = Traffic(),
   tours_sent: Int = 0,
   detouring: Set<Int> = Set(),
   rng: Rng,
@@ -87,6 +89,7 @@ pub fn World.run(edit self, milliseconds: Int) {
 
 fn World.step(edit self, tick: Tick) {
   @crowd.advance(tick, edit @rng)
+  @count_fumbles(tick)
   for edit tour in @tours { tour.advance(tick, edit @crowd) }
   for index in reverse 0..@crowd.walkers.size {
     if @crowd.walkers[index].gait == :choosing { @direct(index) }
@@ -95,6 +98,12 @@ fn World.step(edit self, tick: Tick) {
   @crowd.set_off(edit @rng)
   @stain_planks(tick)
   @work_on_bridges(tick)
+}
+
+fn World.count_fumbles(edit self, tick: Tick) {
+  for meeting in @crowd.meetings {
+    if meeting.has_just_fumbled(tick) { @traffic.note_fumble(meeting) }
+  }
 }
 
 fn World.work_on_bridges(edit self, tick: Tick) {
@@ -131,6 +140,7 @@ fn World.stain_planks(edit self, tick: Tick) {
 fn World.direct(edit self, index: Size) {
   walker = @crowd.walkers[index]
   @stains.tread(walker.hiker.id, walker.at)
+  @traffic.note_step(walker)
   if @next_spot(walker) is some(spot) {
     @crowd.steer(index, spot)
   } else {

@@ -61,6 +61,9 @@ pub fn Meeting.is_over(self) -> Bool { @clock == round_time }
 
 pub fn Meeting.age(self) -> Int { @fumbles * round_time + @clock }
 
+// Whether the tick that has just passed ended a round in a fumble.
+pub fn Meeting.has_just_fumbled(self, tick: Tick) -> Bool { @clock < tick }
+
 pub fn Meeting.holds(self, spot: Int) -> Bool { spot == @first.spot or spot == @second.spot }
 
 // A meeting ends with the first round in which the two take the same side.
@@ -100,6 +103,7 @@ pub fn Meeting.advance(edit self, tick: Tick, dice: Dice) {
   // A fumble is counted when a round ends with the two on different sides, and only then.
   spec has_fumbled = old @first.side != old @second.side and old @clock + tick >= round_time
   claim @fumbles == old @fumbles + Int(has_fumbled)
+  claim @has_just_fumbled(tick) == has_fumbled
 
   if @is_passing() or @clock + tick < round_time {
     @clock = min(@clock + tick, round_time)
