@@ -61,6 +61,32 @@ canvas { position: absolute; width: 100%; height: 100%; touch-action: none; curs
 .customs svg { width: 100%; height: 16px; border-radius: 3px; background: #2b22381a; }
 .customs polygon { fill: var(--side); }
 
+/* The list scrolls before it reaches the buttons that are below it when the whole map shows. */
+.borders { top: 12px; right: 12px; --room: calc(30dvh - 56px); }
+.borders:not([open]) { width: auto; }
+.borders > div { max-height: max(var(--room), 72px); margin: 0 -6px; overflow-y: auto; font-size: 12px; }
+.borders p { padding: 4px 6px 0; line-height: 1.3; }
+.borders .longest { font-style: italic; }
+.borders li { margin: 4px 0 0; }
+.borders li button {
+  display: grid; grid-template-columns: 1fr auto; gap: 0 4px; width: 100%; padding: 4px 6px; border-radius: 6px;
+  font-size: 12px; line-height: 1.3; text-align: left; font-variant-numeric: tabular-nums;
+  background: #2b22380f; outline-offset: -2px; cursor: pointer;
+}
+.borders li button.wavering { background: #ffd84a55; }
+.borders li button:hover { box-shadow: inset 0 0 0 1px #2b223866; }
+.borders li button > :nth-child(even) { text-align: right; }
+.borders b { grid-column: 1; white-space: nowrap; }
+
+/* A notebook takes the list's corner, so the list takes that of the news. */
+@media (min-width: 641px) {
+  main:has(.notebook) .borders { top: auto; bottom: 56px; --room: calc(30dvh - 100px); }
+  main:has(.notebook) .toasts { --toasts-inset: auto 294px 56px auto; }
+}
+@media (max-height: 400px) {
+  main:has(.notebook) .borders { display: none; }
+}
+
 .toasts { --toasts-inset: auto 12px 56px auto; width: 270px; }
 .toast { background: var(--paper); }
 
@@ -72,12 +98,19 @@ canvas { position: absolute; width: 100%; height: 100%; touch-action: none; curs
 main:not(:has(canvas:focus-visible)) #keys { display: none; }
 .title footer { display: flex; justify-content: space-between; align-items: center; margin-top: 0.5rem; }
 
-/* A phone has room for only one panel at the top and one at the bottom. */
+/* A phone has room for only one open panel at the top and one at the bottom. */
 @media (max-width: 640px) {
   .title { width: calc(100% - 24px); }
   .customs { width: calc(100% - 170px); }
   .customs small { display: none; }
   .customs[open], .notebook { inset: auto 12px 12px; width: auto; }
   main:has(.notebook) .customs { display: none; }
-  .toast:not(:last-child) { display: none; }
+  .borders { inset: auto 12px 56px; --room: calc(50dvh - 28vw - 100px); width: auto; }
+  .borders:not([open]) { width: calc(100% - 170px); }
+  main:has(.notebook, .customs[open]) .borders { display: none; }
+  .toasts { --toasts-inset: auto 12px 100px auto; }
+  main:has(.borders[open]) .toasts { --toasts-inset: 12px 12px auto auto; }
+
+  /* The valleys' news shows one at a time, oldest first, but a border's fall always shows. */
+  .toast[data-kind=info]:has(~ [data-kind=info]) { display: none; }
 }

@@ -10,6 +10,7 @@ import widgets/tooltips { Tooltips }
 import ./draw/scene { Scene }
 import ./land/trails
 import ./land/valley { Valley }
+import ./page/borders_panel { BordersPanel }
 import ./page/customs_panel { CustomsPanel }
 import ./page/game
 import ./page/markers { BridgeButton, Signpost }
@@ -57,6 +58,7 @@ view Page() {
       <Mountains/>
       <TitlePanel/>
       <CustomsPanel record={game.history}/>
+      <BordersPanel/>
       if game.followed is some(pose) {
         <NotebookCard hiker={pose.hiker} on.close={game.stop_following()}/>
       }

@@ -570,3 +570,116 @@ test "no button on the map covers another, whatever the window, the zoom and the
   expect tab.count(css(".bridge-button[aria-label^=Reopen]")) == trails.crossings.size
   expect_buttons_apart_at_any_size(tab)
 }
+
+// Runs on to this second of the world's time, with no surprise tour. Hurrying takes fewer frames,
+// but only walking takes each count exactly when it's due.
+fn run_to(edit visit: Visit, seconds: Int, is_hurrying: Bool = false) {
+  (pace, speed) = if is_hurrying { ("Hurry", 5) } else { ("Walk", 1) }
+  visit.tab.press_in(pace, "enter")
+  while visit.twin.crowd.now < 1000 * seconds {
+    // A bridge that's built and closed in the same moment changes nothing else.
+    if not visit.twin.bridges[11].is_wanted {
+      for _ in 0..2 { visit.tab.press_in(bridge_button(11), "enter") }
+    }
+
+    stretch = min(75_000, 1000 * seconds - visit.twin.crowd.now)
+    wait(Duration.from_ms(stretch / speed))
+    visit.twin.run(stretch)
+  }
+
+  visit.tab.press_in("Walk", "enter")
+}
+
+fn toggle_bridges(edit visit: Visit, crossings: [Size]) {
+  for crossing in crossings {
+    visit.tab.press_in(bridge_button(crossing), "enter")
+    visit.twin.toggle_bridge(crossing)
+  }
+}
+
+const every_crossing = List.filled_by(trails.crossings.size, index => Size(index))
+
+const how_to_make_one =
+  "To make a border, build a bridge between a valley that keeps left and one that keeps right."
+
+fn border_cells(tab: BrowserTab) -> List<Text> { tab.texts(css(".borders li button > *")) }
+
+test "a border is listed while it stands, and its fall is told after the valley's news" {
+  set_time_limit(480s)
+  (width, height) = each((1366, 768), (390, 780))
+  var visit = Visit(width: width, height: height, seed: 17)
+  if width == 390 { visit.tab.click(css(".borders summary")) }
+  run_to(edit visit, 150, is_hurrying: true)
+  expect visit.tab.texts(css(".borders p")) == [how_to_make_one]
+  toggle_bridges(edit visit, [1])
+  run_to(edit visit, 153)
+  names = "Larch Hollow and Grand Cirque"
+  expect border_cells(visit.tab) == [names, "0:00", "0 crossings, 0 seconds lost", "holding"]
+  expect visit.tab.texts(css(".borders p")) == ["Longest so far: {names}, 0:00"]
+
+  pair = trails.crossings[1].pair()
+  at_first = visit.twin.traffic.between(pair).fumbles
+  run_to(edit visit, 228)
+  lost = 2 * (visit.twin.traffic.between(pair).fumbles - at_first)
+  expect border_cells(visit.tab) == [names, "1:15", "18 crossings, {lost} seconds lost", "wavering"]
+  words_on_chart = visit.tab.texts(css(".customs li b"))
+  if width > 390 {
+    expect (words_on_chart[0], words_on_chart[3]) == ("divided", "left")
+  }
+
+  run_to(edit visit, 258)
+
+  // The newest is on top.
+  expect visit.tab.texts(css(".toast")).reversed() == [
+    "Larch Hollow has given way, and now keeps left. ×",
+    "The border between Larch Hollow and Grand Cirque fell after 1:45. Both keep left. ×",
+  ]
+  expect visit.tab.bounding_boxes(css(".toast")).count(box => box.height > 0) == 2
+  expect border_cells(visit.tab) == []
+
+  run_to(edit visit, 264)
+  expect visit.tab.count(css(".toast")) == 0
+  expect visit.tab.texts(css(".borders p")) == ["Longest so far: {names}, 1:45", how_to_make_one]
+}
+
+fn expect_list_clear_of_controls(tab: BrowserTab, width: Int, height: Int) {
+  list = tab.bounding_box(css(".borders"))
+  expect list.x >= 0 and list.x + list.width <= F64(width)
+  expect list.y >= 0 and list.y + list.height <= F64(height)
+  for control in [css(".map button"), css(".panel:not(.borders)")] {
+    for box in tab.bounding_boxes(control) { expect not box.overlaps(list) }
+  }
+}
+
+test "a long list covers no control, and each of its rows brings that border into view" {
+  set_time_limit(480s)
+  (width, height) = each((1366, 768), (390, 780))
+  var visit = Visit(width: width, height: height, seed: 19)
+  run_to(edit visit, 150, is_hurrying: true)
+  toggle_bridges(edit visit, every_crossing)
+  run_to(edit visit, 153)
+  visit.tab.click("Pause")
+  visit.tab.press_in(css("canvas"), "0")
+  expect_list_clear_of_controls(visit.tab, width, height)
+  if width == 390 { visit.tab.click(css(".borders summary")) }
+  expect_list_clear_of_controls(visit.tab, width, height)
+  if width > 390 {
+    visit.tab.press_in(css("canvas"), "enter")
+    expect_list_clear_of_controls(visit.tab, width, height)
+  }
+
+  rows = visit.tab.texts(css(".borders li b"))
+  expect rows.size == 9
+  panels = visit.tab.bounding_boxes(css(".panel"))
+  for row in rows {
+    visit.tab.click(css(".borders li b", text: row))
+    wait(500ms)
+    buttons = visit.tab.bounding_boxes(css(".bridge-button"))
+    for index, crossing in trails.crossings {
+      if words.name_pair(crossing.pair()) != row { continue }
+      pixel = middle_of(buttons[index])
+      expect (pixel / visit.viewport.window - vec2(0.5, 0.5)).abs().max_abs_component() < 0.25
+      expect not panels.any(panel => is_inside(panel, pixel, 20))
+    }
+  }
+}

@@ -41,6 +41,14 @@ pub const landings = surveyed.landings
 pub const crossings = surveyed.crossings
 pub const strides_to_inn = count_strides_to(inns)
 
+// The place that's halfway along their crossing, or between the two.
+pub fn Pair.middle(self) -> Vec2 {
+  spots = crossings.filter(crossing => crossing.pair() == self).flat_map(crossing => crossing.spots)
+  var total = Vec2.zero()
+  for spot in spots { total += places[spot].at }
+  total / F32(spots.size)
+}
+
 pub fn all_paths() -> Paths { Paths(places.map(place => place.neighbors)) }
 
 pub spec fn is_in(spot: Spot, valley: Valley) -> Bool {

@@ -1,5 +1,4 @@
 import random
-import ../land/valley { Valley }
 import ./chronicle { Chronicle, News }
 import ./traffic { fumble, walk }
 import ./world { World }

@@ -2,7 +2,9 @@
 import shading { Vec2, exp, vec2 }
 import extra/gestures { Motion }
 import widgets/toasts
+import ../land/trails { Pair }
 import ../land/valley { Valley }
+import ../life/borders { Borders }
 import ../life/chronicle { Chronicle }
 import ../life/poses { Pose }
 import ../life/world { World }
@@ -13,6 +15,9 @@ import ./words
 
 // Following a hiker zooms in until a stride is this many pixels long.
 const close_up_scale: F32 = 30
+
+// Choosing a border shows at least this many strides each way, which takes in its bridges' ends.
+const border_view_size: F32 = 40
 
 // How far from a hiker a tap may land, in pixels.
 const tap_reach: F32 = 36
@@ -31,6 +36,7 @@ type Tracking = off | closing_in | keeping_up
 
 pub var world = World(seed())
 pub var history = Chronicle()
+pub var borders = Borders()
 pub var viewport = Viewport(window_size())
 pub var pace = Pace.walking
 var next_surprise = surprise_interval
@@ -66,7 +72,12 @@ fn run_world(milliseconds: Int) {
   }
 
   if before / chronicle.interval == @world.crowd.now / chronicle.interval { return }
-  for news in @history.record(@world.censuses()) { toasts.show(words.describe_news(news)) }
+  censuses = @world.censuses()
+  for news in @history.record(censuses) { toasts.show(words.describe_news(news)) }
+  for fall in @borders.judge(censuses, @world.bridges, @world.traffic, @world.crowd.now) {
+    // A warning neither pushes out other news nor is pushed out, however many borders fall at once.
+    toasts.show(words.describe_fall(fall), kind: :warning)
+  }
 }
 
 fn track(place: Vec2, seconds: F32) {
@@ -96,12 +107,17 @@ fn put_off_surprise() { @next_surprise = @world.crowd.now + surprise_interval }
 pub fn set_pace(chosen: Pace) { @pace = chosen }
 
 pub fn start_over() {
-  (@world, @history, @followed_id) = (World(seed()), Chronicle(), none)
+  (@world, @history, @borders, @followed_id) = (World(seed()), Chronicle(), Borders(), none)
   put_off_surprise()
 }
 
 pub fn move_view(motion: Motion) {
   @viewport.follow(motion)
+  @tracking = :off
+}
+
+pub fn show_border(pair: Pair) {
+  @viewport.frame(pair.middle(), border_view_size)
   @tracking = :off
 }
 

@@ -55,6 +55,12 @@ pub fn Viewport.magnify(edit self, factor: F32) {
   @look_at(@center)
 }
 
+// Shows a square of this size, around this place.
+pub fn Viewport.frame(edit self, place: Vec2, size: F32) {
+  @magnify(min(@window.x, @window.y) / size / @scale())
+  @look_at(place)
+}
+
 pub fn Viewport.drift_toward(edit self, place: Vec2, share: F32) {
   @look_at(@center.mix(place, share))
 }

@@ -1,3 +1,5 @@
+import ../land/trails { crossings, places }
+
 test "what's under the wheel stays there, and a drag carries it along" {
   var viewport = Viewport(vec2(1120, 760))
   held = viewport.to_map(vec2(300, 200))
@@ -41,5 +43,18 @@ test "a resize keeps the whole map in view, or else the scale, and never passes 
     expected = if showed_all { fitting } else { max(scale, fitting) }
     expect (viewport.scale() / expected - 1).abs() < 0.001 and viewport.scale() < 64.1
     if not viewport.can_zoom_out() { expect viewport.center == map_center }
+  }
+}
+
+test "framing a pair shows the whole of its bridges, from any view and in any window" {
+  window = each(vec2(320, 480), vec2(390, 780), vec2(667, 300), vec2(1366, 768), vec2(3840, 2160))
+  var viewport = Viewport(window)
+  for index, crossing in crossings {
+    viewport.magnify(F32(index % 3) * 10)
+    viewport.frame(crossing.pair().middle(), 40)
+    for spot in crossing.spots {
+      offset = (viewport.to_window(places[spot].at) - window / 2).abs()
+      expect offset.x < 0.4 * window.x and offset.y < 0.3 * window.y
+    }
   }
 }

@@ -1,4 +1,6 @@
 // How the page puts hikers, customs and news into words.
+import ../land/trails { Pair }
+import ../life/borders { Fall, Record }
 import ../life/census { Census }
 import ../life/chronicle { News }
 import ../rules/hiker { Role }
@@ -68,4 +70,17 @@ pub fn describe_news(news: News) -> Text {
     :gave_way(valley, side) => "{valley.title} has given way, and now keeps {side.name}."
     :all_agree(side) => "All seven valleys have come to keep {side.name}. Can you turn one back?"
   }
+}
+
+pub fn name_pair(pair: Pair) -> Text { "{pair.from.title} and {pair.to.title}" }
+
+pub fn describe_age(seconds: Int) -> Text { "{seconds / 60}:{(seconds % 60).zero_pad(2)}" }
+
+pub fn describe_fall(fall: Fall) -> Text {
+  "The border between {name_pair(fall.pair)} fell after {describe_age(fall.age)}. "
+    + "Both keep {fall.side.name}."
+}
+
+pub fn describe_longest(record: Record) -> Text {
+  "Longest so far: {name_pair(record.pair)}, {describe_age(record.age)}"
 }

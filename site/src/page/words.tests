@@ -38,3 +38,8 @@ expect describe_custom(Census { left: 3, right: 1 }) == "divided"
 expect describe_custom(Census { left: 4, right: 1 }) == "left"
 expect describe_custom(Census { left: 3, right: 2 }) == "divided"
 expect describe_news(:gave_way(:echo, :left)) == "Echo Corrie has given way, and now keeps left."
+
+expect [0, 9, 60, 3725].map(describe_age) == ["0:00", "0:09", "1:00", "62:05"]
+
+expect describe_fall(Fall { pair: Pair { from: :larch, to: :cirque }, age: 105, side: :left })
+  == "The border between Larch Hollow and Grand Cirque fell after 1:45. Both keep left."
