@@ -85,7 +85,7 @@ const too_few = Census { left: 3 }
 fn bridges_at(open: [Size]) -> List<Bridge> {
   var bridges = List.filled(crossings.size, Bridge())
   for index in open {
-    bridges[index].is_wanted = true
+    bridges[index].toggle()
     for _ in 0..20 { bridges[index].advance(100, false) }
   }
 

@@ -45,6 +45,12 @@ pub fn wander(walker: Walker, bridges: [Bridge], edit rng: Rng) -> Spot {
   ways[rng.below(ways.size)]
 }
 
+// The way on for someone who is refused at a gate.
+pub fn along_the_rim(walker: Walker, bridges: [Bridge]) -> Spot {
+  ways_on(walker, bridges).first_where(spot => places[spot].ground is :valley(_))
+    else panic("the rim runs both ways from a bridge")
+}
+
 // A tourist goes the way that the guide went, unless that bridge has closed since.
 pub fn follow(tour: Tour, walker: Walker, bridges: [Bridge], edit rng: Rng) -> Spot {
   if tour.guides_way(walker.from, walker.at) is some(way) and ways_on(walker, bridges).has(way) {

@@ -15,3 +15,15 @@ pub fn meddle(edit world: World, edit whim: Rng) {
 
   world.run(whim.between(1, 50))
 }
+
+// This viewer also reopens and gates most of the bridges, and now and then takes a gate away.
+pub fn meddle_with_gates(edit world: World, edit whim: Rng) {
+  crossing = whim.below(trails.crossings.size)
+  if not world.bridges[crossing].is_wanted {
+    world.toggle_bridge(crossing)
+  } else if world.bridges[crossing].gate is none or whim.below(200) == 0 {
+    world.toggle_gate(crossing)
+  }
+
+  meddle(edit world, edit whim)
+}

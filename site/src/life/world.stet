@@ -60,9 +60,9 @@ pub fn World.new(seed: Int) -> World {
 
 pub fn World.censuses(self) -> List<Census> { census.of_each_valley(@crowd) }
 
-pub fn World.toggle_bridge(edit self, crossing: Size) {
-  @bridges[crossing].is_wanted = not @bridges[crossing].is_wanted
-}
+pub fn World.toggle_bridge(edit self, crossing: Size) { @bridges[crossing].toggle() }
+
+pub fn World.toggle_gate(edit self, crossing: Size) { @bridges[crossing].toggle_gate() }
 
 pub fn World.has_room_for_tour(self, valley: Valley) -> Bool {
   @tours.count(tour => tour.valley == valley) < most_tours_in_a_valley
@@ -155,8 +155,7 @@ fn World.direct(edit self, index: Size) {
 fn World.next_spot(edit self, walker: Walker) -> Spot? {
   claim if result is some(way) { routes.is_way_from(walker.at, way, @bridges) }
 
-  (:guide(id) | :tourist(id)) =
-    walker.hiker.role else return routes.wander(walker, @bridges, edit @rng)
+  (:guide(id) | :tourist(id)) = walker.hiker.role else return @locals_way(walker)
   index = @tours.find_where(tour => tour.id == id) else panic("a tour outlasts its members")
   if @tours[index].is_over() { return @way_to_bed(walker) }
 
@@ -173,6 +172,16 @@ fn World.next_spot(edit self, walker: Walker) -> Spot? {
 
   tour.lead(walker.from, walker.at, spot)
   spot
+}
+
+// Only locals heed the gates, and only to step onto a bridge.
+fn World.locals_way(edit self, walker: Walker) -> Spot {
+  (id, now) = (walker.hiker.id, @crowd.now)
+  for crossing, edit bridge in @bridges { bridge.watch(id, is_on(crossing, walker.at), now) }
+
+  way = routes.wander(walker, @bridges, edit @rng)
+  (:valley(_), :bridge(crossing)) = (places[walker.at].ground, places[way].ground) else return way
+  if @bridges[crossing].admit(id, now) { way } else { routes.along_the_rim(walker, @bridges) }
 }
 
 fn World.way_to_bed(edit self, walker: Walker) -> Spot? {
