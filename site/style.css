@@ -61,10 +61,13 @@ canvas { position: absolute; width: 100%; height: 100%; touch-action: none; curs
 .customs svg { width: 100%; height: 16px; border-radius: 3px; background: #2b22381a; }
 .customs polygon { fill: var(--side); }
 
-/* The list scrolls before it reaches the buttons that are below it when the whole map shows. */
-.borders { top: 12px; right: 12px; --room: calc(30dvh - 56px); }
+/* The list narrows and scrolls to stay clear of the map's buttons when the whole map shows. */
+.borders {
+  --stride: min(100vw / 112, 100dvh / 76); --room: calc(30dvh - 56px);
+  top: 12px; right: 12px; width: clamp(170px, 50vw - 27 * var(--stride) - 12px, 270px);
+}
 .borders:not([open]) { width: auto; }
-.borders > div { max-height: max(var(--room), 72px); margin: 0 -6px; overflow-y: auto; font-size: 12px; }
+.borders > div { max-height: max(var(--room), 60px); margin: 0 -6px; overflow-y: auto; font-size: 12px; }
 .borders p { padding: 4px 6px 0; line-height: 1.3; }
 .borders .longest { font-style: italic; }
 .borders li { margin: 4px 0 0; }
@@ -76,7 +79,6 @@ canvas { position: absolute; width: 100%; height: 100%; touch-action: none; curs
 .borders li button.wavering { background: #ffd84a55; }
 .borders li button:hover { box-shadow: inset 0 0 0 1px #2b223866; }
 .borders li button > :nth-child(even) { text-align: right; }
-.borders b { grid-column: 1; white-space: nowrap; }
 
 /* A notebook takes the list's corner, so the list takes that of the news. */
 @media (min-width: 641px) {

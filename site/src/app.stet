@@ -46,7 +46,7 @@ task play {
     game.pass_time((now - last_frame).to_int_clamped(0, longest_frame))
     last_frame = now
     graphics.resize_to_display(canvas)
-    scene.draw(canvas, game.world, game.viewport.camera(), game.followed?.hiker.id)
+    scene.draw(canvas, game.world, game.borders, game.viewport.camera(), game.followed?.hiker.id)
   }
 }
 

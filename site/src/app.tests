@@ -2,6 +2,7 @@ import random
 import shading { Vec2, floor, sign, vec2 }
 import test_tabs { BoundingBox, BrowserTab, css, open_tab, role, wait }
 import extra/gestures { Motion }
+import ./draw/flags
 import ./land/trails { places }
 import ./land/valley { Valley }
 import ./life/poses { Pose }
@@ -682,4 +683,33 @@ test "a long list covers no control, and each of its rows brings that border int
       expect not panels.any(panel => is_inside(panel, pixel, 20))
     }
   }
+}
+
+// The crossings where the picture has a flag in both colors.
+fn flags_seen(visit: Visit) -> List<Size> {
+  every_crossing.filter(index => {
+    middle = flags.middle_of(trails.crossings[index])
+    visit.hue_at(middle - vec2(0.5, 0)) == :red and visit.hue_at(middle + vec2(0.5, 0)) == :blue
+  })
+}
+
+test "two bridges of a border have one row and two flags, and closing one takes only its flag" {
+  set_time_limit(480s)
+  var visit = Visit(seed: 17)
+  run_to(edit visit, 150, is_hurrying: true)
+  toggle_bridges(edit visit, [1, 13])
+  visit.watch(2500ms)
+  expect flags_seen(visit) == []
+  visit.watch(1s)
+  expect flags_seen(visit) == [1, 13] and visit.tab.count(css(".borders li")) == 1
+
+  toggle_bridges(edit visit, [1])
+  visit.watch(3s)
+  expect flags_seen(visit) == [13] and border_cells(visit.tab)[1] == "0:03"
+
+  toggle_bridges(edit visit, [13])
+  visit.watch(3s)
+  expect flags_seen(visit) == [] and border_cells(visit.tab) == []
+  expect not visit.tab.has_text(css("body"), "fell after")
+  expect visit.tab.is_visible("Longest so far: Larch Hollow and Grand Cirque, 0:06")
 }

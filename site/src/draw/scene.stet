@@ -3,6 +3,8 @@ import browser
 import gpu
 import graphics { Frame, Mesh, RenderPass, Texture }
 import shading { Camera2d, transparent }
+import ../land/trails { crossings }
+import ../life/borders { Borders }
 import ../life/poses
 import ../life/world { World }
 import ../scenery/landscape
@@ -11,6 +13,7 @@ import ./balloons { Balloon }
 import ./clouds
 import ./facets { Corner }
 import ./figures
+import ./flags
 import ./lamps { Lamp }
 import ./light { Light }
 import ./spans { Spans }
@@ -39,7 +42,14 @@ pub fn Scene.new() -> Scene {
   }
 }
 
-pub fn Scene.draw(self, canvas: HTMLCanvasElement, world: World, camera: Camera2d, followed: Int?) {
+pub fn Scene.draw(
+  self,
+  canvas: HTMLCanvasElement,
+  world: World,
+  borders: Borders,
+  camera: Camera2d,
+  followed: Int?,
+) {
   var frame = Frame.new(canvas)
   seconds = F32(world.crowd.now) / 1000
   shot = Shot { camera, seconds, light: Light.at(seconds), blur: camera.size.y / F32(frame.height) }
@@ -50,6 +60,7 @@ pub fn Scene.draw(self, canvas: HTMLCanvasElement, world: World, camera: Camera2
     pass.fill(pixel => pixel.sample(land, pixel.uv).rgb())
     draw_in_daylight(edit pass, ambience.waterfalls(seconds) + ambience.smoke(seconds), shot)
     @draw_walkways(edit pass, world, shot)
+    draw_flags(edit pass, borders.flags(world.bridges), shot)
     lamps.draw_glow(edit pass, @lamps, shot.light.darkness, seconds)
     draw_people(edit pass, world, followed, shot)
     draw_in_daylight(edit pass, ambience.geese(seconds), shot)
@@ -85,6 +96,11 @@ fn Scene.draw_walkways(self, edit pass: RenderPass, world: World, shot: Shot) {
   walkways.draw(edit pass, @planks, stains, tint, blur)
   strokes.draw(edit pass, gpu.Buffer.of(bridges.over), tint, blur)
   strokes.draw(edit pass, @lamp_posts, tint, blur)
+}
+
+fn draw_flags(edit pass: RenderPass, flying: [Size], shot: Shot) {
+  lines = flying.flat_map(index => flags.strokes_for(crossings[index], shot.seconds))
+  strokes.draw(edit pass, gpu.Buffer.of(lines), shot.light.people, shot.blur)
 }
 
 fn draw_people(edit pass: RenderPass, world: World, followed: Int?, shot: Shot) {

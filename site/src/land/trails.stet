@@ -41,6 +41,15 @@ pub const landings = surveyed.landings
 pub const crossings = surveyed.crossings
 pub const strides_to_inn = count_strides_to(inns)
 
+// The place that's this many spots past the middle of a bridge, and about a stride's step from
+// there toward its southern side.
+pub fn Crossing.beside(self, past_middle: Int) -> (Vec2, Vec2) {
+  k = @spots.size / 2 + past_middle
+  at = places[@spots[k]].at
+  aside = (places[@spots[k + 1]].at - at).perpendicular()
+  (at, if aside.y > 0 { aside } else { -aside })
+}
+
 // The place that's halfway along their crossing, or between the two.
 pub fn Pair.middle(self) -> Vec2 {
   spots = crossings.filter(crossing => crossing.pair() == self).flat_map(crossing => crossing.spots)

@@ -4,7 +4,7 @@ import ./words
 
 // The borders that stand, oldest first, under the longest so far.
 pub view BordersPanel() {
-  var starts_open = Window.matches_media("(min-width: 1130px) and (min-height: 600px)")
+  var starts_open = Window.matches_media("(min-width: 1100px) and (min-height: 600px)")
   live standing = game.borders.standing
 
   <details class="panel borders" open={@starts_open}>

@@ -111,10 +111,8 @@ fn name_of(index: Size) -> Text {
 
 // Once there's a bridge, its button moves aside so as not to hide the hikers.
 fn button_place(index: Size, is_standing: Bool) -> Vec2 {
-  spots = crossings[index].spots
-  middle = places[spots[spots.size / 2]].at
-  aside = (places[spots[spots.size / 2 + 1]].at - middle).perpendicular() * 2.1
-  if not is_standing { middle } else if aside.y > 0 { middle + aside } else { middle - aside }
+  (middle, aside) = crossings[index].beside(0)
+  if is_standing { middle + aside * 2.1 } else { middle }
 }
 
 // A valley's name, between the buttons that send it a tour.
