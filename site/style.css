@@ -22,12 +22,14 @@ canvas { position: absolute; width: 100%; height: 100%; touch-action: none; curs
 
 /* Things that are pinned to the map */
 .pin { position: absolute; translate: -50% -50%; }
-.bridge-button {
+.bridge-button, .gate-button {
   display: grid; place-items: center; width: 24px; height: 24px; border-radius: 50%; cursor: pointer;
   background: var(--paper); box-shadow: 0 1px 4px #2b223866; transition: scale 0.15s, opacity 0.15s;
 }
 .bridge-button.built { opacity: 0.55; scale: 0.75; }
-.bridge-button:is(:hover, :focus-visible) { opacity: 1; scale: 1.25; }
+.gate-button { scale: 0.85; }
+.gate-button.up { background: #ffd21f; }
+:is(.bridge-button, .gate-button):is(:hover, :focus-visible) { opacity: 1; scale: 1.25; }
 .signpost {
   display: flex; align-items: center; gap: 5px; padding: 2px; border-radius: 1rem; white-space: nowrap;
   font: 600 12px var(--font-heading); background: #fff8eae6; box-shadow: 0 1px 4px #2b223866;
@@ -96,6 +98,7 @@ canvas { position: absolute; width: 100%; height: 100%; touch-action: none; curs
 .title details { margin: 0; padding: 0; border: 0; }
 .title h1 { font: 700 22px var(--font-heading); }
 .title p { margin-top: 0.3rem; font-size: 13px; line-height: 1.35; }
+.title p svg { display: inline; vertical-align: -0.15em; }
 .title b { color: var(--side); }
 main:not(:has(canvas:focus-visible)) #keys { display: none; }
 .title footer { display: flex; justify-content: space-between; align-items: center; margin-top: 0.5rem; }

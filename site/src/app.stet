@@ -13,7 +13,7 @@ import ./land/valley { Valley }
 import ./page/borders_panel { BordersPanel }
 import ./page/customs_panel { CustomsPanel }
 import ./page/game
-import ./page/markers { BridgeButton, Signpost }
+import ./page/markers { BridgeButton, GateButton, Signpost }
 import ./page/notebook_card { NotebookCard }
 import ./page/title_panel { TitlePanel }
 
@@ -97,6 +97,7 @@ view Mountains() {
     ></canvas>
     for valley in Valley.all { <Signpost valley={valley}/> }
     for index in 0..trails.crossings.size { <BridgeButton index={index}/> }
+    for index in 0..trails.crossings.size { <GateButton index={index}/> }
     <buttons.Buttons
       can_zoom_in={game.viewport.can_zoom_in()}
       can_zoom_out={game.viewport.can_zoom_out()}

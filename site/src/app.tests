@@ -1,8 +1,9 @@
 import random
-import shading { Vec2, floor, sign, vec2 }
+import shading { Vec2, direction, floor, sign, vec2 }
 import test_tabs { BoundingBox, BrowserTab, css, open_tab, role, wait }
 import extra/gestures { Motion }
 import ./draw/flags
+import ./draw/gates
 import ./land/trails { places }
 import ./land/valley { Valley }
 import ./life/poses { Pose }
@@ -223,7 +224,7 @@ test "Enter opens the notebook of the hiker who is nearest to the middle of the 
 
 // Presses Tab until the control has the focus, and then Enter.
 fn use_by_keys(tab: BrowserTab, label: Str) {
-  for _ in 0..60 {
+  for _ in 0..80 {
     if not tab.is_focused(role(:button, label)) { tab.press("tab") }
   }
 
@@ -534,10 +535,10 @@ test "a tap does one thing, and presses the nearest button in reach only while t
 }
 
 // The buttons are round, so they're apart if their middles are farther apart than their two radii.
-fn expect_buttons_apart(tab: BrowserTab) {
+fn expect_buttons_apart(tab: BrowserTab, gate_buttons: Int) {
   discs = tab.bounding_boxes(css(".pin button")).map(box => (middle_of(box), F32(box.width / 2)))
 
-  expect discs.size == 2 * Valley.all.size + trails.crossings.size
+  expect discs.size == 2 * Valley.all.size + trails.crossings.size + gate_buttons
   for index, (middle, radius) in discs {
     for (other, other_radius) in discs[..index] {
       expect (other - middle).length() >= radius + other_radius
@@ -545,13 +546,14 @@ fn expect_buttons_apart(tab: BrowserTab) {
   }
 }
 
-fn expect_buttons_apart_at_any_size(tab: BrowserTab) {
-  for (width, height) in [(320, 480), (390, 700), (667, 300), (1120, 760), (2560, 1440)] {
+fn expect_buttons_apart_at_any_size(tab: BrowserTab, gate_buttons: Int = 0) {
+  sizes = [(320, 480), (390, 700), (390, 780), (667, 300), (1120, 760), (1366, 768), (2560, 1440)]
+  for (width, height) in sizes {
     tab.resize(width, height)
     wait(250ms)
     tab.press_in(css("canvas"), "0")
     for _ in 0..3 {
-      expect_buttons_apart(tab)
+      expect_buttons_apart(tab, gate_buttons)
       tab.press("+")
     }
   }
@@ -567,6 +569,7 @@ test "no button on the map covers another, whatever the window, the zoom and the
   for button in buttons { tab.press_in(button, "enter") }
   wait(3s)
   tab.press_in("Pause", "enter")
+  expect_buttons_apart_at_any_size(tab, gate_buttons: 17)
   for button in buttons { tab.press_in(button, "enter") }
   expect tab.count(css(".bridge-button[aria-label^=Reopen]")) == trails.crossings.size
   expect_buttons_apart_at_any_size(tab)
@@ -689,6 +692,9 @@ test "a long list covers no control, and each of its rows brings that border int
 fn flags_seen(visit: Visit) -> List<Size> {
   every_crossing.filter(index => {
     middle = flags.middle_of(trails.crossings[index])
+    window = visit.viewport.window
+    margin = window / 2 - (visit.viewport.to_window(middle) - window / 2).abs()
+    if min(margin.x, margin.y) < 20 { return false }
     visit.hue_at(middle - vec2(0.5, 0)) == :red and visit.hue_at(middle + vec2(0.5, 0)) == :blue
   })
 }
@@ -712,4 +718,127 @@ test "two bridges of a border have one row and two flags, and closing one takes 
   expect flags_seen(visit) == [] and border_cells(visit.tab) == []
   expect not visit.tab.has_text(css("body"), "fell after")
   expect visit.tab.is_visible("Longest so far: Larch Hollow and Grand Cirque, 0:06")
+}
+
+fn gate_button(crossing: Size) -> Text { css("[data-control=gate-{crossing}]") }
+
+fn gate_lamps(visit: Visit, crossing: Size) -> List<Hue> {
+  gates.lamps_of(trails.crossings[crossing]).map(lamp => visit.hue_at(lamp))
+}
+
+// Whether nobody stands in front of a lamp.
+fn is_quiet(visit: Visit, crossing: Size) -> Bool {
+  everyone = poses.of_crowd(visit.twin.crowd)
+  gates.lamps_of(trails.crossings[crossing]).all(
+    lamp => everyone.all(
+      pose => (pose.at.x - lamp.x).abs() > 0.8 or not (-0.3 < pose.at.y - lamp.y < 2.8)
+    )
+  )
+}
+
+test "a gate shows at both ends, open and then shut, and goes when its bridge is closed" {
+  set_time_limit(480s)
+  var visit = Visit()
+  name = "bridge from Grand Cirque to Cowbell Alp"
+  toggle_bridges(edit visit, [0])
+  visit.skip(1750ms)
+  expect visit.tab.count(css(".gate-button")) == 0
+  visit.skip(250ms)
+  visit.tab.click("Put up a gate on the {name}")
+  visit.twin.toggle_gate(0)
+  expect visit.tab.is_visible("Take away the gate on the {name}")
+
+  for (is_shut, hue) in [(false, Hue.green), (true, Hue.yellow)] {
+    loop {
+      var ahead = Visit { ..visit }
+      ahead.twin.run(250)
+      gate = ahead.twin.bridges[0].gate else panic("it's up")
+      if gate.is_shut(ahead.twin.crowd.now) == is_shut and is_quiet(ahead, 0) { break }
+      visit.skip(250ms)
+    }
+
+    visit.watch(250ms)
+    expect gate_lamps(visit, 0) == [hue, hue]
+  }
+
+  toggle_bridges(edit visit, [0])
+  expect visit.tab.count(css(".gate-button")) == 0
+  toggle_bridges(edit visit, [0])
+  expect visit.tab.is_visible("Put up a gate on the {name}")
+  visit.watch(250ms)
+  expect not gate_lamps(visit, 0).has(:yellow)
+}
+
+test "putting up a gate puts off the surprise tour, and so does taking it away" {
+  set_time_limit(480s)
+  tab = Visit().tab
+  tab.click("Hurry")
+  tab.press_in(bridge_button(0), "enter")
+  wait(7s)
+
+  // The gate goes up at 50 s and is taken away at 100 s, so no tour has come at 85 s or at 135 s.
+  for _ in 0..2 {
+    wait(3s)
+    tab.press_in(gate_button(0), "enter")
+    wait(7s)
+    expect tab.count(css(".tour-button:disabled")) == 0
+  }
+
+  wait(9s)
+  expect tab.count(css(".tour-button:disabled")) == 2
+}
+
+test "on a phone, a tap that just misses a gate's button puts up that gate and does nothing else" {
+  set_time_limit(480s)
+  var visit = whole_map(390)
+  toggle_bridges(edit visit, every_crossing)
+  run_to(edit visit, 2)
+  visit.tab.click("Pause")
+  middles = visit.tab.bounding_boxes(css(".pin button")).map(middle_of)
+  for index, box in visit.tab.bounding_boxes(css(".gate-button")) {
+    // Of eight taps round it, this is the one that's farthest from any other button.
+    middle = middle_of(box)
+    others = middles.filter(other => other != middle)
+    miss = List
+        .filled_by(8, k => middle + direction(F32(k) * 0.785) * 7)
+        .max_by(at => others.map(other => (other - at).length()).min() else 0)
+      else panic("there are eight")
+    stroke(visit.tab, Pointer.all[index % 2], miss, miss)
+    expect visit.tab.count(css(".gate-button.up")) == index + 1
+    expect visit.tab.count(css(".gate-button.up[data-control=gate-{index}]")) == 1
+  }
+
+  expect visit.tab.count(css(".bridge-button.built")) == 17
+  expect visit.tab.count(css(".tour-button:disabled, .notebook")) == 0
+}
+
+test "the keyboard alone can put up a gate and choose a border, and Start over clears both" {
+  set_time_limit(480s)
+  var visit = Visit(seed: 17)
+  run_to(edit visit, 150, is_hurrying: true)
+  toggle_bridges(edit visit, [1])
+  run_to(edit visit, 153)
+  use_by_keys(visit.tab, "Put up a gate on the bridge from Larch Hollow to Grand Cirque")
+  expect visit.tab.count(css(".gate-button.up")) == 1
+
+  // The view would go back to a hiker if it were still following them.
+  visit.tab.press_in(css("canvas"), "enter")
+  row = css(".borders li button")
+  for _ in 0..80 {
+    if not visit.tab.is_focused(row) { visit.tab.press("tab") }
+  }
+
+  visit.tab.press("enter")
+  visit.viewport.frame(trails.crossings[1].pair().middle(), 40)
+  visit.watch(2s)
+  expect flags_seen(visit) == [1]
+
+  use_by_keys(visit.tab, "Start over")
+  visit.tab.click("Forget it all")
+  expect visit.tab.count(css(".borders li, .gate-button")) == 0
+  expect visit.tab.texts(css(".borders p")) == [how_to_make_one]
+  visit.tab.press_in(bridge_button(1), "enter")
+  visit.watch(2500ms)
+  expect flags_seen(visit) == []
+  expect visit.tab.count(css(".gate-button:not(.up)")) == 1
 }

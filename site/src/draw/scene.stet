@@ -14,6 +14,7 @@ import ./clouds
 import ./facets { Corner }
 import ./figures
 import ./flags
+import ./gates
 import ./lamps { Lamp }
 import ./light { Light }
 import ./spans { Spans }
@@ -60,7 +61,7 @@ pub fn Scene.draw(
     pass.fill(pixel => pixel.sample(land, pixel.uv).rgb())
     draw_in_daylight(edit pass, ambience.waterfalls(seconds) + ambience.smoke(seconds), shot)
     @draw_walkways(edit pass, world, shot)
-    draw_flags(edit pass, borders.flags(world.bridges), shot)
+    draw_gates_and_flags(edit pass, world, borders, shot)
     lamps.draw_glow(edit pass, @lamps, shot.light.darkness, seconds)
     draw_people(edit pass, world, followed, shot)
     draw_in_daylight(edit pass, ambience.geese(seconds), shot)
@@ -98,8 +99,17 @@ fn Scene.draw_walkways(self, edit pass: RenderPass, world: World, shot: Shot) {
   strokes.draw(edit pass, @lamp_posts, tint, blur)
 }
 
-fn draw_flags(edit pass: RenderPass, flying: [Size], shot: Shot) {
-  lines = flying.flat_map(index => flags.strokes_for(crossings[index], shot.seconds))
+fn draw_gates_and_flags(edit pass: RenderPass, world: World, borders: Borders, shot: Shot) {
+  var lines = List<Stroke>()
+  for index, bridge in world.bridges {
+    gate = bridge.gate else continue
+    lines += gates.strokes_for(crossings[index], gate.is_shut(world.crowd.now))
+  }
+
+  for index in borders.flags(world.bridges) {
+    lines += flags.strokes_for(crossings[index], shot.seconds)
+  }
+
   strokes.draw(edit pass, gpu.Buffer.of(lines), shot.light.people, shot.blur)
 }
 

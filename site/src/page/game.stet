@@ -97,6 +97,11 @@ pub fn toggle_bridge(crossing: Size) {
   put_off_surprise()
 }
 
+pub fn toggle_gate(crossing: Size) {
+  @world.toggle_gate(crossing)
+  put_off_surprise()
+}
+
 pub fn send_tour(valley: Valley, side: Side) {
   @world.send_tour(valley, side)
   put_off_surprise()

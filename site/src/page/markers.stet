@@ -14,18 +14,19 @@ const least_easy_width = 16.0
 const reach = 22.0
 const drag_distance = 5.0
 
-type Control = tour(Valley, Side) | bridge(Size)
+type Control = tour(Valley, Side) | bridge(Size) | gate(Size)
 
 fn Control.id(self) -> Text {
   match self {
     :tour(valley, side) => "tour-{valley.name}-{side.name}"
     :bridge(index) => "bridge-{index}"
+    :gate(index) => "gate-{index}"
   }
 }
 
 // Where a button is depends on the length of its valley's name, so this has to be measured.
 fn Control.box(self) -> page.Rect {
-  page.rect("[data-control={@id()}]") else panic("every button is always on the map")
+  page.rect("[data-control={@id()}]") else panic("only buttons on the map are measured")
 }
 
 fn Control.distance_from(self, x: F64, y: F64) -> F64 {
@@ -38,15 +39,21 @@ fn Control.distance_from(self, x: F64, y: F64) -> F64 {
 pub fn press_nearest(x: F64, y: F64) -> Bool {
   tours = Valley.all.flat_map(valley => Side.all.map(side => Control.tour(valley, side)))
   bridges = List.filled_by(crossings.size, index => Control.bridge(index))
+  gates = List
+    .filled_by(crossings.size, index => Size(index))
+    .filter(index => game.world.bridges[index].is_open())
+    .map(index => Control.gate(index))
 
   // One that's under the mouse, or has the focus, is wider than the rest.
   if tours.all(control => control.box().width >= least_easy_width) { return false }
 
-  nearest = (tours + bridges).min_by(control => control.distance_from(x, y)) else return false
+  nearest =
+    (tours + bridges + gates).min_by(control => control.distance_from(x, y)) else return false
   if nearest.distance_from(x, y) > reach { return false }
   match nearest {
     :tour(valley, side) => if game.world.has_room_for_tour(valley) { game.send_tour(valley, side) }
     :bridge(index) => game.toggle_bridge(index)
+    :gate(index) => game.toggle_gate(index)
   }
 
   true
@@ -100,6 +107,34 @@ pub view BridgeButton(index: Size) {
       />
     </button>
   </Pin>
+}
+
+// It's a little farther along than the bridge's own button, and on the same side.
+pub view GateButton(index: Size) {
+  live is_open = game.world.bridges[index].is_open()
+  live is_up = game.world.bridges[index].gate is not none
+  live verb = if @is_up { "Take away the gate" } else { "Put up a gate" }
+  live label = "{@verb} on the {name_of(index)}"
+
+  (place, aside) = crossings[index].beside(3)
+
+  if @is_open {
+    <Pin at={place + aside * 2.1}>
+      <button
+        class="plain gate-button"
+        class.up={@is_up}
+        aria-label={@label}
+        data-tip={@label}
+        data-control={Control.gate(index).id()}
+        on.click={
+          event.stop_propagation()
+          game.toggle_gate(index)
+        }
+      >
+        <Icon name={icons.fence}/>
+      </button>
+    </Pin>
+  }
 }
 
 // Where two valleys have two crossings, the shorter one comes first.

@@ -16,6 +16,7 @@ pub view TitlePanel() {
       </p>
       <p>
         "Tap " <b>"+"</b> " to build a bridge, "
+        <Icon name={icons.fence} role="img" aria-label="the fence"/> " to guard it with a gate, "
         <b class="side-left">"L"</b> " or " <b class="side-right">"R"</b>
         " to send in a tour, or a hiker to read their notebook."
       </p>
