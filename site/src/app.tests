@@ -2,12 +2,15 @@ import random
 import shading { Vec2, direction, floor, sign, vec2 }
 import test_tabs { BoundingBox, BrowserTab, css, open_tab, role, wait }
 import extra/gestures { Motion }
+import ./draw/balloons { Balloon }
 import ./draw/flags
 import ./draw/gates
 import ./land/trails { places }
-import ./land/valley { Valley }
+import ./land/valley { Valley, sign_reach }
 import ./life/poses { Pose }
-import ./rules/notebook { Side }
+import ./life/tour { Tour }
+import ./rules/crowd { Crowd }
+import ./rules/notebook { Notebook, Side }
 import ./scenery/landscape
 import ./visit { Hue, Visit }
 import ./page/words
@@ -841,4 +844,29 @@ test "the keyboard alone can put up a gate and choose a border, and Start over c
   visit.watch(2500ms)
   expect flags_seen(visit) == []
   expect visit.tab.count(css(".gate-button:not(.up)")) == 1
+}
+
+test "a balloon that has climbed has its basket in sight, clear of every sign and button" {
+  set_time_limit(480s)
+  var visit = Visit(width: 1366, height: 768, seed: 1)
+  toggle_bridges(edit visit, every_crossing)
+  run_to(edit visit, 5, is_hurrying: true)
+  pins = visit.tab.bounding_boxes(css(".pin"))
+  scale = visit.viewport.scale()
+  for valley in Valley.all {
+    expect F32(pins[Int(valley)].width) < 2 * sign_reach.x * scale
+    expect F32(pins[Int(valley)].height) < 2 * sign_reach.y * scale
+
+    // With its landing full, a balloon can't unload until the last call.
+    var tour = Tour(0, valley, :left), crowd = Crowd(trails.all_paths())
+    for spot in tour.landing() { _ = crowd.arrive(:local, Notebook.blank(), spot) }
+    for _ in 0..118 { tour.advance(100, edit crowd) }
+    expect tour.stage == :unloading and tour.time_unloading > 8000
+    for seconds in [F32(0.92), 2.77] {
+      top_left = visit.viewport.to_window(Balloon.of(tour, seconds).basket - vec2(1.1, 1.32))
+      (x, y) = (F64(top_left.x), F64(top_left.y))
+      basket = BoundingBox { x, y, width: F64(2.2 * scale), height: F64(1.42 * scale) }
+      expect not pins.any(pin => pin.overlaps(basket))
+    }
+  }
 }

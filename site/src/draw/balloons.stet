@@ -4,6 +4,7 @@ import graphics { RenderPass }
 import math { pi }
 import shading { Quad, Rgb, Rgba, Vec2, rgb, saturate, sin, smoothstep, sqrt, srgb, vec2 }
 import ../land/trails { places }
+import ../land/valley { Valley, sign_reach }
 import ../life/poses { Pose }
 import ../life/tour { Tour, flight_time, last_call }
 import ./light { color_of, ink, paper }
@@ -29,11 +30,19 @@ pub fn Balloon.of(tour: Tour, seconds: F32) -> Balloon {
   kept_waiting = smoothstep(last_call - 3500, last_call - 1000, F32(tour.time_unloading))
   climb = vec2(0, (tour.valley.rim(-pi / 2).y + 1.5 - landing.y) * kept_waiting)
   bobbing = vec2(0, 0.25 * sin(seconds * 1.7))
+  place = landing + vec2(0, -4.5) + flight + climb
   Balloon {
-    basket: landing + vec2(0, -4.5) + flight + climb + bobbing,
+    basket: bobbing
+      + if tour.stage == :sightseeing { clear_of_sign(place, tour.valley) } else { place },
     color: color_of(tour.side),
     passengers: u8(tour.aboard),
   }
+}
+
+// A balloon that's leaving drifts east under its valley's sign, and only rises once it's past.
+fn clear_of_sign(place: Vec2, valley: Valley) -> Vec2 {
+  corner = valley.sign_place() + sign_reach + vec2(1.2, 1.7)
+  vec2(place.x, max(place.y, corner.y - 1.6 * max(0, place.x - corner.x)))
 }
 
 // Moves a visitor who is still arriving to somewhere between the basket and the walkway.

@@ -1,6 +1,8 @@
-import ../land/valley { Valley }
+import ../land/valley { Valley, sign_reach }
 import ../life/poses
 import ../life/world { World }
+import ../rules/crowd { Crowd }
+import ../rules/notebook { Notebook }
 
 // A spot that's far up the shortcut is higher on the screen than the basket's usual place.
 test "wherever visitors land, they leave from the basket and only go down, and no balloon jumps" {
@@ -37,4 +39,25 @@ test "wherever visitors land, they leave from the basket and only go down, and n
   }
 
   expect heights.size == 140 and not far_north.is_empty()
+}
+
+test "a basket is never behind its valley's sign, however far it climbs, nor as it leaves" {
+  valley = each(Valley.all)
+  var tour = Tour(0, valley, :left), crowd = Crowd(trails.all_paths())
+  for spot in tour.landing() { _ = crowd.arrive(:local, Notebook.blank(), spot) }
+
+  // The landing is full until this time.
+  cleared_at = each(0, 9000, 10_000, 11_000, 20_000)
+  for now in 0..25_000 by 50 {
+    if now == cleared_at { crowd = Crowd(trails.all_paths()) }
+    tour.advance(50, edit crowd)
+    if tour.stage == :flying_in { continue }
+
+    // The basket and its passengers reach 1.1 strides each way, and 1.32 up from its floor.
+    middle = Balloon.of(tour, F32(now) / 1000).basket - vec2(0, 0.61)
+    gap = (middle - valley.sign_place()).abs() - sign_reach
+    expect gap.x > 1.1 or gap.y > 0.71
+  }
+
+  expect Balloon.of(tour, 0).basket.y < valley.sign_place().y - 20
 }

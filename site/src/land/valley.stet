@@ -1,4 +1,5 @@
 // The seven high valleys. Places are measured in strides, with x running east and y running south.
+import math { pi }
 import shading { Vec2, direction, sin, vec2 }
 
 // `reach` is about half of a valley's width.
@@ -29,4 +30,17 @@ pub fn Valley.outward(self, angle: F32) -> Vec2 {
 // This is 1 if the inn is in the valley's eastern half, and -1 if it's in the western.
 pub fn Valley.inn_side(self) -> F32 {
   if Int(self) % 2 == 0 { 1 } else { -1 }
+}
+
+// No sign reaches farther than this from its middle.
+pub const sign_reach = vec2(8.2, 1.4)
+
+// The middle of the valley's sign, which leaves room below it for a balloon's basket.
+pub fn Valley.sign_place(self) -> Vec2 { @rim(-pi / 2) + vec2(sign_shift(self), -6.1) }
+
+// A sign hangs on its valley's peak, but two of them have to make way for a bridge.
+table sign_shift(valley: Valley) -> F32 {
+  :echo    => 4.5
+  :cowbell => -2
+  else     => 0
 }

@@ -1,6 +1,5 @@
 // The controls that are pinned to places on the map.
 import icons { Icon }
-import math { pi }
 import page
 import shading { Vec2, vec2 }
 import ../land/trails { crossings, places }
@@ -152,20 +151,13 @@ fn button_place(index: Size, is_standing: Bool) -> Vec2 {
 
 // A valley's name, between the buttons that send it a tour.
 pub view Signpost(valley: Valley) {
-  <Pin at={valley.rim(-pi / 2) + vec2(sign_shift(valley), -4.8)}>
+  <Pin at={valley.sign_place()}>
     <div class="signpost">
       <TourButton valley={valley} side={:left}/>
       <span>{valley.title}</span>
       <TourButton valley={valley} side={:right}/>
     </div>
   </Pin>
-}
-
-// A sign hangs on its valley's peak, but two of them have to make way for a bridge.
-table sign_shift(valley: Valley) -> F32 {
-  :echo    => 4.5
-  :cowbell => -2
-  else     => 0
 }
 
 view TourButton(valley: Valley, side: Side) {
