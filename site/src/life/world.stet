@@ -4,6 +4,7 @@ import ../land/trails { places }
 import ../land/valley { Valley }
 import ../rules/bridge { Bridge }
 import ../rules/crowd { Crowd }
+import ../rules/gate { Pass }
 import ../rules/hiker { Spot }
 import ../rules/meeting { Tick, sidestep_time }
 import ../rules/notebook { Notebook, Side }
@@ -155,6 +156,9 @@ fn World.direct(edit self, index: Size) {
 fn World.next_spot(edit self, walker: Walker) -> Spot? {
   claim if result is some(way) { routes.is_way_from(walker.at, way, @bridges) }
 
+  // Guides and tourists use up nobody's turn at a gate.
+  claim if walker.hiker.role != :local { identical(@bridges, old @bridges) }
+
   (:guide(id) | :tourist(id)) = walker.hiker.role else return @locals_way(walker)
   index = @tours.find_where(tour => tour.id == id) else panic("a tour outlasts its members")
   if @tours[index].is_over() { return @way_to_bed(walker) }
@@ -176,6 +180,13 @@ fn World.next_spot(edit self, walker: Walker) -> Spot? {
 
 // Only locals heed the gates, and only to step onto a bridge.
 fn World.locals_way(edit self, walker: Walker) -> Spot {
+  // A local who turns onto a gated bridge has its only pass.
+  claim if places[walker.at].ground is :valley(_)
+      and places[result].ground is :bridge(crossing)
+      and @bridges[crossing].gate is some(gate) {
+    gate.pass == Pass { local: walker.hiker.id, given: @crowd.now }
+  }
+
   (id, now) = (walker.hiker.id, @crowd.now)
   for crossing, edit bridge in @bridges { bridge.watch(id, is_on(crossing, walker.at), now) }
 
