@@ -66,7 +66,7 @@ canvas { position: absolute; width: 100%; height: 100%; touch-action: none; curs
 /* The list narrows and scrolls to stay clear of the map's buttons when the whole map shows. */
 .borders {
   --stride: min(100vw / 112, 100dvh / 76); --room: calc(30dvh - 56px);
-  top: 12px; right: 12px; width: clamp(170px, 50vw - 27 * var(--stride) - 12px, 270px);
+  top: 12px; right: 12px; width: clamp(170px, 50vw - 28.6 * var(--stride) - 12px, 270px);
 }
 .borders:not([open]) { width: auto; }
 .borders > div { max-height: max(var(--room), 60px); margin: 0 -6px; overflow-y: auto; font-size: 12px; }

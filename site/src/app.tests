@@ -669,7 +669,18 @@ test "a long list covers no control, and each of its rows brings that border int
   visit.tab.press_in(css("canvas"), "0")
   expect_list_clear_of_controls(visit.tab, width, height)
   if width == 390 { visit.tab.click(css(".borders summary")) }
-  expect_list_clear_of_controls(visit.tab, width, height)
+  others = if width == 390 {
+    [(320, 568), (430, 930), (360, 640)]
+  } else {
+    [(667, 375), (768, 1024), (1120, 760)]
+  }
+
+  for (across, down) in others[..] + [(width, height)] {
+    visit.tab.resize(across, down)
+    wait(250ms)
+    expect_list_clear_of_controls(visit.tab, across, down)
+  }
+
   if width > 390 {
     visit.tab.press_in(css("canvas"), "enter")
     expect_list_clear_of_controls(visit.tab, width, height)
