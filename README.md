@@ -4,7 +4,7 @@ Seven valleys stand above the clouds, each ringed by a narrow walkway. Nobody ha
 
 - **Build a bridge** with a **+** on a dotted line, or close it with its **×**. A border between two customs usually holds for some minutes, and then one side gives way.
 - **Watch a border** in the Borders list. Its bridges fly a flag in both colors, and choosing its row brings it into view.
-- **Guard a border** with the gate button on any open bridge. A gate lets one local on every ten seconds, but it doesn't stop a tour.
+- **Guard a border** with the gate button on any open bridge. A gate lets one local on every ten seconds, which usually keeps a border standing for a quarter of an hour, but it doesn't stop a tour. It's barred in yellow while it's shut, and has a green lamp while it's open.
 - **Send in a tour** with **L** or **R** on a valley's sign. Ten tourists who keep to that side drop from a balloon, follow their guide for a minute, and retire to an inn. One group sometimes turns a valley, and two usually do. A valley takes one balloon at a time, and two groups at most. A group counts against the valley where it landed until its last member has gone in. If you only watch, a tour of the rarer custom comes now and then.
 - **Tap a hiker** to follow them and read their notebook. With the keyboard on the map, **Enter** follows whoever is nearest the middle, and then each of the others in turn. A jacket shows its wearer's habit.
 - **Look around** by dragging, scrolling or pinching, and pause or hurry time.
@@ -27,6 +27,13 @@ Two valleys are joined while a bridge between them is open, which is fully built
 - Guides and tourists pass freely and use up nobody's turn, and nobody is kept from leaving a bridge. Gates change nothing in how hikers guess, pass, yield or remember.
 - Closing a bridge takes its gate away. Putting a gate up or taking it away puts off the surprise tour, as building does.
 - Start over clears the borders, the longest and the gates.
+
+This was measured once by hand, in seeds 0 to 199 with no tours. At 150 s, 198 of them had neighbors with opposite customs, and one bridge was built between the first such pair.
+
+| | Still standing after 15 minutes | |
+|-|-|-|
+| With no gate | 9 of 198 | Half had fallen within 4:39 |
+| With a gate | 181 of 198 | Each of those had had 63 to 72 crossings. The first to fall lasted 3:51 |
 
 ## What's proved
 
@@ -66,25 +73,36 @@ These proofs are about spots, and about a meeting on a straight stride. Distance
 
 **The news is true.** When a valley is said to keep to a side, or all seven are, the count at that moment has at least four locals there, and four in five of them on that side. The chart's word for a count goes by the same measure. Taking the count, giving the same one to both, and that news does come and isn't repeated, are only tested.
 
+**The borders agree with the chart, and each ends once.**
+- A pair has one border at most. After a count it has one just if it's joined, and either its customs are opposite, or it had a border and its customs aren't the same.
+- A fall is told once, exactly when a border's valleys are still joined and have the same custom, and it names that side. A border is wavering just when the two aren't opposite. All of these go by the chart's measure of a custom.
+- The bridges that are given a flag are exactly the open bridges of the borders that stand.
+- A meeting is reported as a fumble at just the ticks when it has one, and each report adds one to every pair that it belongs to. A step off a bridge adds one crossing to that pair if it's into the other valley, and can't be counted again.
+
+That the world reports every step and fumble, and remembers where each hiker came from, is only tested, against an onlooker who counts for themselves. So are the ages, the order, the longest, that a border's figures start from nothing, and that the page gives the chart and the borders the same count.
+
+**A gate lets one local through at a time.** It lets nobody else through until that one has stepped on or given up, nor for ten seconds after the step, and otherwise it lets through whoever asks. A local who turns onto a gated bridge has been let through by it. A guide's or a tourist's choice of way changes no gate, and only an open bridge has one. That a gate hears of the step when it happens is only tested, by timing the steps in running worlds. So is that visitors, and anyone leaving a bridge, are never refused.
+
 No proof says that the program never panics. Indexes, sums and a few conditions, such as that only a hiker who is choosing is steered, are checked at run time.
 
 ## What else is only tested
 
 - On the real map, with its bends and junctions, no two hikers come within 0.56 of a stride of each other. That's tried for every link between spots, at each hundredth of a second of a round, and in running worlds too. A body is 0.6 wide, so shoulders can just brush at a junction, and in the picture a nearer hiker does cover part of one who is behind.
 - Neighboring spots are about a stride apart, and hikers glide between them without a jump.
-- Even a full walkway keeps moving, and nobody stands on one spot for a minute, even when valleys get every tour that they have room for. Nothing enforces that limit. In 240 such runs of twenty minutes, measured once by hand, the longest standstill was 44 seconds, and the slowest visitor took just over seven minutes to reach an inn.
-- Customs form, borders hold and fall, and tours convert, about as often as is said above. Those tests count over a few dozen seeds at most. In 280 worlds, measured once by hand, one group turned a valley 101 times, and two groups 243 times.
+- Even a full walkway keeps moving, and nobody stands on one spot for a minute, even when valleys get every tour that they have room for. Nothing enforces that limit. In 240 such runs of twenty minutes, measured once by hand, the longest standstill was 44 seconds, and the slowest visitor took just over seven minutes to reach an inn. With all 17 bridges gated, the longest standstill in 60 runs of ten minutes was 36 seconds, and every visitor had gone in within three and a half minutes of the end.
+- With no gate, three seeds run exactly as they did before there were gates.
+- Customs form, borders hold and fall, gates guard them, and tours convert, about as often as is said above. Those tests count over a few dozen seeds at most. In 280 worlds, measured once by hand, one group turned a valley 101 times, and two groups 243 times.
 - Tourists make for their guide's track if they land away from it, follow it unless they run out of patience, and all find an inn in the end. Nobody leaves in any other way. A valley is never sent a third group while two are about.
-- The stains, the chart, the camera and the seed in a link. The keyboard can build, send a tour, pause and open any notebook, and no button on the map covers another. A tap does one thing at most, and finds the nearest small button. That's been tried in Chromium, with a mouse and a simulated finger, but not on a real phone.
-- What the page shows. app.tests runs a twin of the page's world from the same seed (`/?seed=4`), and looks in the picture for the land, the hikers, their fumbles, the stains, a bridge, the balloons and the night.
+- The stains, the chart, the camera and the seed in a link. The keyboard can build, put up a gate, choose a border, send a tour, pause and open any notebook. No button on the map covers another, and while the whole map shows, the Borders list covers none. A tap does one thing at most, and finds the nearest small button. That's been tried in Chromium, with a mouse and a simulated finger, but not on a real phone.
+- What the page shows. app.tests runs a twin of the page's world from the same seed (`/?seed=4`), and looks in the picture for the land, the hikers, their fumbles, the stains, a bridge, the flags, a gate, the balloons and the night.
 
-The smoke, the geese and the panels on a phone have only been looked at. The page has been drawn only by Chromium's software GPU, so its speed on a real one hasn't been measured.
+The smoke, the geese and the other panels on a phone have only been looked at. The page has been drawn only by Chromium's software GPU, so its speed on a real one hasn't been measured.
 
 ## Where the spec was silent
 
 - What both hikers remember is the side that they finally passed on, and not their first guesses.
 - A balloon is empty, and everyone is down, within ten seconds of its arrival. The guide lands first, and the others behind the guide if there's room within about eight seconds. The rest take the free spots in that valley that are the shortest walk from where the guide came down. They walk toward that spot until they meet the guide's track, and follow it from there. Only a valley with no free spot keeps a balloon longer, and then they land as spots come free.
-- A balloon that's kept waiting climbs above the valley's far rim, so that its passengers come down to any spot from above. Its basket stays in sight, below the valley's sign.
+- A balloon that's kept waiting climbs above the valley's far rim, so that its passengers come down to any spot from above. Its basket stays in sight, below the valley's sign, and it drifts clear of the sign as it leaves.
 - Tourists arrive remembering five meetings from home. After that they learn as anyone does.
 - While L and R are under 16 pixels wide, a tap on the map within 22 pixels of the middle of an L, an R, a bridge's button or a gate's presses the nearest of them, once, and follows no hiker. If that one is off, nothing happens.
 - A link with a seed, such as `/?seed=4`, always begins the same way, and so does Start over. The seed may stand anywhere in the query. Only the first counts, and if that isn't a whole number the world begins at random.
@@ -98,6 +116,9 @@ The smoke, the geese and the panels on a phone have only been looked at. The pag
 - A border's age, crossings and seconds lost run on between the counts. Its age is in whole seconds, from the count at which it began.
 - A crossing counts when the hiker steps off, even if they stepped on before the border began, or the bridge has been closed since. A fumble counts when its round ends. One with a hiker on the rim and the other on a bridge is in that valley.
 - A closed bridge loses its flag at once, though its border lasts until the next count.
+- Of two borders that begin at the same count, the one that's listed first counts as the earlier.
+- Choosing a row stops the view from following a hiker, but leaves their notebook open.
+- The Borders list starts folded in a small window. On a phone it makes way for a notebook or the open chart. A phone shows the valleys' news one at a time, but always shows a border's fall as well.
 
 ## The code
 
@@ -105,11 +126,11 @@ It's all in site/src.
 
 | Folder | What's in it |
 |-|-|
-| rules/ | Notebooks, meetings, the crowd and bridges, in whole numbers, with their claims. roll_call.stet and passing.stet are only for the proofs |
+| rules/ | Notebooks, meetings, the crowd, bridges and gates, in whole numbers, with their claims. roll_call.stet and passing.stet are only for the proofs |
 | land/ | The valleys, and the map of spots |
-| life/ | The world, which steers the crowd: routes, tours, stains and the chronicle |
+| life/ | The world, which steers the crowd: routes, tours, stains and traffic. The chronicle and the borders are judged from it |
 | scenery/ | The mountains, woods and inns, as flat triangles |
 | draw/ | The shaders, and the order of the layers in scene.stet |
 | page/ | The page's state, its camera, its panels and the buttons on the map |
 
-The page uses Stet's look, icons, tooltips, toasts, dialog, gestures and zoom buttons. It leaves three parts that might have fit. `Zoomable` enlarges markup, where this canvas has to be drawn afresh at each scale. extra/data_table is for rows to sort and filter, and the customs are a chart of seven ribbons. widgets/shortcuts isn't needed, since the only keys belong to the map: Enter, and those for the view, which extra/gestures reads.
+The page uses Stet's look, icons, tooltips, toasts, dialog, gestures and zoom buttons. It leaves three parts that might have fit. `Zoomable` enlarges markup, where this canvas has to be drawn afresh at each scale. extra/data_table is for rows to sort and filter, but the customs are a chart of seven ribbons, and the borders are a list of two-line buttons in a fixed order, with no room for headers. widgets/shortcuts isn't needed, since the only keys belong to the map: Enter, and those for the view, which extra/gestures reads.
