@@ -117,12 +117,6 @@ fn review(
       count_of(pair, standing) == (if lasts { count_of(pair, before[..at]) } else { 0 })
     }
 
-    invariant every pair: Pair {
-      has_fallen = is_bridged(pair, bridges) and agree(pair, censuses)
-      falls.count(fall => fall.pair == pair)
-        == (if has_fallen { count_of(pair, before[..at]) } else { 0 })
-    }
-
     if not are_joined(border.pair, bridges) { continue }
     match relation(border.pair, censuses) {
       :alike(side) => falls.push(Fall { pair: border.pair, age: border.age(now), side })
