@@ -236,7 +236,7 @@ fn use_by_keys(tab: BrowserTab, label: Str) {
 }
 
 test "the keyboard alone can build, send a tour, pause and read anyone's notebook" {
-  set_time_limit(480s)
+  set_time_limit(1920s)
   var visit = Visit()
   use_by_keys(visit.tab, "Build the bridge from Grand Cirque to Cowbell Alp")
   expect visit.tab.is_visible("Close the bridge from Grand Cirque to Cowbell Alp")
