@@ -5,7 +5,8 @@ Seven valleys stand above the clouds, each ringed by a narrow walkway. Nobody ha
 - **Build a bridge** with a **+** on a dotted line, or close it with its **×**. A border between two customs usually holds for some minutes, and then one side gives way.
 - **Watch a border** in the Borders list. Its bridges fly a flag in both colors, and choosing its row brings it into view.
 - **Guard a border** with the gate button on any open bridge. A gate lets one local on every ten seconds, which usually keeps a border standing for a quarter of an hour, but it doesn't stop a tour. It's barred in yellow while it's shut, and has a green lamp while it's open.
-- **Send in a tour** with **L** or **R** on a valley's sign. Ten tourists who keep to that side drop from a balloon, follow their guide for a minute, and retire to an inn. One group sometimes turns a valley, and two usually do. A valley takes one balloon at a time, and two groups at most. A group counts against the valley where it landed until its last member has gone in. If you only watch, a tour of the rarer custom comes now and then.
+- **Send in a tour** with **L** or **R** on a valley's sign. Ten tourists who keep to that side drop from a balloon, follow their guide for a minute, and retire to an inn. One group sometimes turns a valley, and two usually do. A valley takes one balloon at a time, and two groups at most. A group counts against the valley where it landed until its last member has gone. If you only watch, a tour of the rarer custom comes now and then.
+- **Send a tour home** with "Send this tour home", on the notebook of its guide or of any of its tourists. The whole group vanishes in puffs of cloud.
 - **Tap a hiker** to follow them and read their notebook. With the keyboard on the map, **Enter** follows whoever is nearest the middle, and then each of the others in turn. A jacket shows its wearer's habit.
 - **Look around** by dragging, scrolling or pinching, and pause or hurry time.
 
@@ -34,6 +35,15 @@ This was measured once by hand, in seeds 0 to 199 with no tours. At 150 s, 198 o
 |-|-|-|
 | With no gate | 9 of 198 | Half had fallen within 4:39 |
 | With a gate | 181 of 198 | Each of those had had 63 to 72 crossings. The first to fall lasted 3:51 |
+
+## Sending a tour home
+
+- The button is off until that group's balloon is empty, and then works for as long as any of them are about. A local's notebook has none.
+- Once it's pressed it reads "Going home" and is off, on all of that group's notebooks. There's no undoing it.
+- Each of them vanishes where they are, on a bridge too, and all are gone within five seconds of the world's time. While it's paused, nobody goes. The notebook of one who is being followed closes when they go.
+- Nobody else goes with them, not even another group of the same side in the same valley. Their stains stay on the planks.
+- The group stops counting against its valley when its last member has gone. Vanishing from a bridge isn't a crossing.
+- Pressing it puts off the surprise tour, as building does. Start over forgets that any group was sent home.
 
 ## What's proved
 
@@ -103,6 +113,8 @@ The smoke, the geese and the other panels on a phone have only been looked at. T
 - What both hikers remember is the side that they finally passed on, and not their first guesses.
 - A balloon is empty, and everyone is down, within ten seconds of its arrival. The guide lands first, and the others behind the guide if there's room within about eight seconds. The rest take the free spots in that valley that are the shortest walk from where the guide came down. They walk toward that spot until they meet the guide's track, and follow it from there. Only a valley with no free spot keeps a balloon longer, and then they land as spots come free.
 - A balloon that's kept waiting climbs above the valley's far rim, so that its passengers come down to any spot from above. Its basket stays in sight, below the valley's sign, and it drifts clear of the sign as it leaves.
+- No meeting is broken off to send a tour home. Whoever is in one finishes it, both write it down, and then they vanish. The rest go as soon as time runs, even in mid-stride or on the way down from the balloon. If that last meeting takes someone off a bridge into the other valley, they have crossed, and they vanish from the rim.
+- The empty balloon of a group that's sent home flies off as it would have.
 - Tourists arrive remembering five meetings from home. After that they learn as anyone does.
 - While L and R are under 16 pixels wide, a tap on the map within 22 pixels of the middle of an L, an R, a bridge's button or a gate's presses the nearest of them, once, and follows no hiker. If that one is off, nothing happens.
 - A link with a seed, such as `/?seed=4`, always begins the same way, and so does Start over. The seed may stand anywhere in the query. Only the first counts, and if that isn't a whole number the world begins at random.
