@@ -60,10 +60,8 @@ pub fn Tour.landing(self) -> List<Spot> {
 // Once it's over, its members make for the inns.
 pub fn Tour.is_over(self) -> Bool { @stage == :sightseeing and @clock >= sightseeing_time }
 
-pub fn Tour.has_gone_to_bed(self, crowd: Crowd) -> Bool {
-  @is_over()
-    and not crowd.hikers().any(hiker => hiker.role == :guide(@id) or hiker.role == :tourist(@id))
-}
+// Whether its last member has gone, either into an inn or home.
+pub fn Tour.has_gone(self, crowd: Crowd) -> Bool { @aboard == 0 and not crowd.has_anyone_from(@id) }
 
 pub fn Tour.advance(edit self, tick: Tick, edit crowd: Crowd) {
   // They land in their own valley, and so never on a bridge.

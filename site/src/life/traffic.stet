@@ -53,6 +53,9 @@ pub fn Traffic.note_step(edit self, walker: Walker) {
   }
 }
 
+// Someone who vanishes from a bridge hasn't crossed it.
+pub fn Traffic.forget(edit self, hiker: Int) { _ = @journeys.swap_remove(hiker) }
+
 pub fn Traffic.note_fumble(edit self, meeting: Meeting) {
   // It counts once for each pair that it belongs to, even with one hiker on a rim and one off it.
   claim every pair, before in old @tallies {

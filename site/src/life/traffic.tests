@@ -45,11 +45,16 @@ fn valleys_at(spot: Spot) -> List<Valley> {
 
 test "the totals are those of an onlooker who watches every hiker and meeting" {
   set_time_limit(120s)
-  seed = each(1, 2)
+  (seed, sends_tours_home) = each((1, false), (2, false), (3, true))
   var world = World(seed), whim = random.stream(seed, 1), seen = Traffic().tallies
   var last_valleys = Map<Int, Valley>(), fumbles_seen = Map<(Int, Int), Int>()
   while world.crowd.now < 240_000 {
-    viewer.meddle(edit world, edit whim)
+    if sends_tours_home {
+      viewer.meddle_with_tours(edit world, edit whim)
+    } else {
+      viewer.meddle(edit world, edit whim)
+    }
+
     for (hiker, spot) in world.crowd.whereabouts() {
       [here] = valleys_at(spot) else continue
       before = replace(edit last_valleys.get_or_insert(hiker.id, here), here)
@@ -76,4 +81,5 @@ test "the totals are those of an onlooker who watches every hiker and meeting" {
   }
 
   expect seen.size == 12 and seen.all((_, tally) => tally.crossings > 0 and tally.fumbles > 100)
+  expect world.traffic.journeys.all((id, _) => world.crowd.hikers().any(hiker => hiker.id == id))
 }

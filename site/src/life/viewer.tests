@@ -16,6 +16,12 @@ pub fn meddle(edit world: World, edit whim: Rng) {
   world.run(whim.between(1, 50))
 }
 
+// This viewer also tries to send one of the tours home, about every four seconds.
+pub fn meddle_with_tours(edit world: World, edit whim: Rng) {
+  if whim.below(160) == 0 and whim.choice(world.tours) is some(tour) { world.send_home(tour.id) }
+  meddle(edit world, edit whim)
+}
+
 // This viewer also reopens and gates most of the bridges, and now and then takes a gate away.
 pub fn meddle_with_gates(edit world: World, edit whim: Rng) {
   crossing = whim.below(trails.crossings.size)

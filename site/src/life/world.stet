@@ -5,7 +5,7 @@ import ../land/valley { Valley }
 import ../rules/bridge { Bridge }
 import ../rules/crowd { Crowd }
 import ../rules/gate { Pass }
-import ../rules/hiker { Spot }
+import ../rules/hiker { Hiker, Spot }
 import ../rules/meeting { Tick, sidestep_time }
 import ../rules/notebook { Notebook, Side }
 import ../rules/walker { Walker }
@@ -19,9 +19,10 @@ const spots_per_local = 5
 const most_tours_in_a_valley = 2
 const longest_tick = 50
 
-// `bridges` has one for each of the map's crossings. A tour stays in `tours` until its last member
-// has gone into an inn. `detouring` has the ids of the visitors who have given up on the shortest
-// way to one.
+// `bridges` has one for each of the map's crossings. A tour stays in `tours` until it's over and
+// its last member has gone, so the balloon of one that's sent home still flies off. `sent_home` has
+// the time when each of those was sent, by its id. `detouring` has the ids of the visitors who have
+// given up on the shortest way to an inn.
 pub type World {
   pub readonly crowd: Crowd,
   pub readonly bridges: List<Bridge> = List.filled(trails.crossings.size, Bridge()),
@@ -29,6 +30,7 @@ pub type World {
   pub readonly tours: List<Tour> = [],
   pub readonly traffic: Traffic = Traffic(),
   tours_sent: Int = 0,
+  sent_home: Map<Int, Int> = Map(),
   detouring: Set<Int> = Set(),
   rng: Rng,
 }
@@ -66,7 +68,7 @@ pub fn World.toggle_bridge(edit self, crossing: Size) { @bridges[crossing].toggl
 pub fn World.toggle_gate(edit self, crossing: Size) { @bridges[crossing].toggle_gate() }
 
 pub fn World.has_room_for_tour(self, valley: Valley) -> Bool {
-  @tours.count(tour => tour.valley == valley) < most_tours_in_a_valley
+  @tours.count(tour => tour.valley == valley and not tour.has_gone(@crowd)) < most_tours_in_a_valley
     and @tours.all(tour => tour.valley != valley or tour.stage == :sightseeing)
 }
 
@@ -84,11 +86,28 @@ pub fn World.send_surprise_tour(edit self) {
   if @rng.choice(elsewhere) is some(valley) { @send_tour(valley, underdog) }
 }
 
+pub fn World.is_sent_home(self, tour: Int) -> Bool { @sent_home.has(tour) }
+
+pub fn World.can_send_home(self, tour: Int) -> Bool {
+  not @is_sent_home(tour)
+    and @crowd.has_anyone_from(tour)
+    and @tours.all(other => other.id != tour or other.aboard == 0)
+}
+
+pub fn World.send_home(edit self, tour: Int) {
+  if @can_send_home(tour) { @sent_home[tour] = @crowd.now }
+}
+
+fn World.is_going_home(self, hiker: Hiker) -> Bool {
+  hiker.tour() is some(tour) and @is_sent_home(tour)
+}
+
 pub fn World.run(edit self, milliseconds: Int) {
   for done in 0..milliseconds by longest_tick { @step(min(longest_tick, milliseconds - done)) }
 }
 
 fn World.step(edit self, tick: Tick) {
+  @see_off()
   @crowd.advance(tick, edit @rng)
   @count_fumbles(tick)
   for edit tour in @tours { tour.advance(tick, edit @crowd) }
@@ -96,9 +115,25 @@ fn World.step(edit self, tick: Tick) {
     if @crowd.walkers[index].gait == :choosing { @direct(index) }
   }
 
+  @tours.retain(tour => not (tour.is_over() and tour.has_gone(@crowd)))
   @crowd.set_off(edit @rng)
   @stain_planks(tick)
   @work_on_bridges(tick)
+}
+
+// No meeting is broken off for this. Someone who is in one goes at the tick after it ends.
+fn World.see_off(edit self) {
+  for index in reverse 0..@crowd.walkers.size {
+    if @is_going_home(@crowd.walkers[index].hiker) { @take_off_the_map(index) }
+  }
+}
+
+fn World.take_off_the_map(edit self, index: Size) {
+  id = @crowd.walkers[index].hiker.id
+  @stains.wipe_boots(id)
+  @traffic.forget(id)
+  _ = @detouring.swap_remove(id)
+  @crowd.depart(index)
 }
 
 fn World.count_fumbles(edit self, tick: Tick) {
@@ -142,13 +177,13 @@ fn World.direct(edit self, index: Size) {
   walker = @crowd.walkers[index]
   @stains.tread(walker.hiker.id, walker.at)
   @traffic.note_step(walker)
+
+  // They stay where they are, so as not to begin another meeting.
+  if @is_going_home(walker.hiker) { return }
   if @next_spot(walker) is some(spot) {
     @crowd.steer(index, spot)
   } else {
-    @stains.wipe_boots(walker.hiker.id)
-    _ = @detouring.swap_remove(walker.hiker.id)
-    @crowd.depart(index)
-    @tours.retain(tour => not tour.has_gone_to_bed(@crowd))
+    @take_off_the_map(index)
   }
 }
 

@@ -80,6 +80,11 @@ pub fn Crowd.whereabouts(self) -> List<(Hiker, Spot)> {
 
 pub fn Crowd.hikers(self) -> List<Hiker> { @whereabouts().map(((hiker, _)) => hiker) }
 
+pub fn Crowd.has_anyone_from(self, tour: Int) -> Bool {
+  @walkers.any(walker => walker.hiker.tour() == tour)
+    or @meetings.any(meeting => meeting.has_anyone_from(tour))
+}
+
 pub fn Crowd.is_free(self, spot: Spot) -> Bool {
   claim result == (holders(@walkers, @meetings, spot) == 0)
 

@@ -66,6 +66,10 @@ pub fn Meeting.has_just_fumbled(self, tick: Tick) -> Bool { @clock < tick }
 
 pub fn Meeting.holds(self, spot: Int) -> Bool { spot == @first.spot or spot == @second.spot }
 
+pub fn Meeting.has_anyone_from(self, tour: Int) -> Bool {
+  @first.hiker.tour() == tour or @second.hiker.tour() == tour
+}
+
 // A meeting ends with the first round in which the two take the same side.
 pub spec fn Meeting.ends_within(self, tick: Tick) -> Bool {
   @first.side == @second.side and @clock + tick >= round_time
