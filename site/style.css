@@ -55,6 +55,7 @@ canvas { position: absolute; width: 100%; height: 100%; touch-action: none; curs
 .notebook ol { display: grid; gap: 3px; margin: 0.5rem 0; }
 .notebook li { display: flex; gap: 0.5rem; align-items: center; }
 .notebook .odds { font-style: italic; }
+.notebook .send-home { flex: none; align-self: start; margin-top: 0.5rem; }
 .side-tag { width: 3.2em; border-radius: 1em; text-align: center; font-size: 12px; color: white; background: var(--side); }
 
 .customs { bottom: 12px; left: 12px; }
@@ -89,6 +90,15 @@ canvas { position: absolute; width: 100%; height: 100%; touch-action: none; curs
 }
 @media (max-height: 400px) {
   main:has(.notebook) .borders { display: none; }
+}
+
+/* A visitor's meetings scroll if they have to, so that the button below them stays in sight, and
+   their notebook stays clear of the list and the zoom buttons. */
+.notebook:has(.send-home) { display: flex; flex-direction: column; max-height: calc(100dvh - 200px); }
+.notebook:has(.send-home) ol { overflow-y: auto; }
+@media (max-height: 460px) {
+  .notebook:has(.send-home) { max-height: calc(100dvh - 64px); }
+  main:has(.send-home) .borders { display: none; }
 }
 
 .toasts { --toasts-inset: auto 12px 56px auto; width: 270px; }

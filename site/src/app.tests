@@ -9,7 +9,9 @@ import ./land/trails { places }
 import ./land/valley { Valley, sign_reach }
 import ./life/poses { Pose }
 import ./life/tour { Tour }
+import ./life/world { World }
 import ./rules/crowd { Crowd }
+import ./rules/hiker { Role }
 import ./rules/notebook { Notebook, Side }
 import ./scenery/landscape
 import ./visit { Hue, Visit }
@@ -226,9 +228,9 @@ test "Enter opens the notebook of the hiker who is nearest to the middle of the 
 }
 
 // Presses Tab until the control has the focus, and then Enter.
-fn use_by_keys(tab: BrowserTab, label: Str) {
+fn use_by_keys(tab: BrowserTab, label: Str, key: Str = "tab") {
   for _ in 0..80 {
-    if not tab.is_focused(role(:button, label)) { tab.press("tab") }
+    if not tab.is_focused(role(:button, label)) { tab.press(key) }
   }
 
   expect tab.is_focused(role(:button, label))
@@ -880,4 +882,168 @@ test "a balloon that has climbed has its basket in sight, clear of every sign an
       expect not pins.any(pin => pin.overlaps(basket))
     }
   }
+}
+
+const send_home = "Send this tour home"
+const left_tour_to_ibex = "Send a tour that keeps left to Ibex Ledge"
+
+// Runs on to 30 s, and sends a left tour to Ibex Ledge.
+fn tour_ibex(edit visit: Visit) {
+  run_to(edit visit, 30, is_hurrying: true)
+  visit.tab.press_in(left_tour_to_ibex, "enter")
+  visit.twin.send_tour(:ibex, :left)
+}
+
+// Shows the whole map, and taps whoever has this role and is farthest from the panels.
+fn open_notebook_of(edit visit: Visit, role: Role) {
+  if visit.tab.count(css(".notebook")) == 1 { visit.tab.click("Stop following") }
+  visit.tab.press_in(css("canvas"), "0")
+  visit.viewport.magnify(0)
+  chosen = poses.of_crowd(visit.twin.crowd)
+      .filter(pose => pose.hiker.role == role)
+      .min_by(pose => pose.at.length())
+    else panic("nobody has that role")
+  visit.click_at(chosen.at + chest)
+  expect visit.tab.texts(css(".notebook h2")) == [words.name_of(chosen.hiker.id)]
+}
+
+// What the button on the open notebook reads, and whether it's on.
+fn home_button(tab: BrowserTab) -> (Text, Bool) {
+  (tab.texts(css(".send-home")).join("|"), not tab.is_disabled(css(".send-home")))
+}
+
+test "only a visitor's notebook can send a tour home, and only once the balloon is empty" {
+  set_time_limit(480s)
+  var visit = Visit(seed: 2)
+  tour_ibex(edit visit)
+  visit.skip(8s)
+  open_notebook_of(edit visit, :guide(0))
+  expect home_button(visit.tab) == (send_home, false)
+  visit.skip(6s)
+  expect home_button(visit.tab) == (send_home, true)
+
+  open_notebook_of(edit visit, :local)
+  expect visit.tab.count(css(".notebook button")) == 1 and not visit.tab.is_visible(send_home)
+}
+
+test "the keyboard alone can send a tour home, which closes the notebook and puts off the surprise" {
+  set_time_limit(960s)
+  var visit = Visit(seed: 2)
+  run_to(edit visit, 30, is_hurrying: true)
+  use_by_keys(visit.tab, left_tour_to_ibex, key: "shift+tab")
+  run_to(edit visit, 60, is_hurrying: true)
+  for _ in 0..80 {
+    if not visit.tab.is_focused(css("canvas")) { visit.tab.press("shift+tab") }
+  }
+
+  for _ in 0..114 {
+    visit.tab.press("enter")
+    if visit.tab.has_text(css(".notebook"), "A tourist") { break }
+  }
+
+  use_by_keys(visit.tab, send_home)
+  expect home_button(visit.tab) == ("Going home", false)
+  wait(5s)
+  expect visit.tab.count(css(".notebook")) == 0
+
+  use_by_keys(visit.tab, "Hurry", key: "shift+tab")
+  wait(14_750ms)
+  expect visit.tab.count(css(".tour-button:disabled")) == 0
+  wait(250ms)
+  expect visit.tab.count(css(".tour-button:disabled")) == 2
+}
+
+test "while it's paused nobody goes home, though each of their notebooks says that they're going" {
+  set_time_limit(480s)
+  (pace, five_seconds) = each(("Walk", 5s), ("Hurry", 1s))
+  var visit = Visit(seed: 2)
+  tour_ibex(edit visit)
+  run_to(edit visit, 60, is_hurrying: true)
+  visit.tab.click("Pause")
+  open_notebook_of(edit visit, :tourist(0))
+  visit.tab.click(send_home)
+  wait(10s)
+  expect home_button(visit.tab) == ("Going home", false)
+  open_notebook_of(edit visit, :guide(0))
+  expect home_button(visit.tab) == ("Going home", false)
+
+  visit.tab.click(pace)
+  wait(five_seconds)
+  expect visit.tab.count(css(".notebook")) == 0
+}
+
+test "sending one of a valley's two groups home turns its L and R on, and the other group stays" {
+  set_time_limit(480s)
+  var visit = Visit(seed: 11)
+  for (seconds, side) in [(30, Side.left), (45, Side.right)] {
+    run_to(edit visit, seconds, is_hurrying: true)
+    visit.tab.click("Send a tour that keeps {side.name} to Grand Cirque")
+    visit.twin.send_tour(:cirque, side)
+  }
+
+  run_to(edit visit, 80, is_hurrying: true)
+  visit.skip(4s)
+  expect visit.tab.count(css(".tour-button:disabled")) == 2
+  open_notebook_of(edit visit, :guide(0))
+  visit.tab.click(send_home)
+  visit.twin.send_home(0)
+  visit.skip(5s)
+  expect visit.tab.count(css(".tour-button:disabled, .notebook")) == 0
+  open_notebook_of(edit visit, :guide(1))
+  expect home_button(visit.tab) == (send_home, true)
+}
+
+test "Start over forgets that a tour was sent home" {
+  set_time_limit(480s)
+  var visit = Visit(seed: 2)
+  tour_ibex(edit visit)
+  run_to(edit visit, 60, is_hurrying: true)
+  open_notebook_of(edit visit, :tourist(0))
+  visit.tab.click(send_home)
+  wait(1s)
+  visit.tab.click("Start over")
+  visit.tab.click("Forget it all")
+
+  visit.twin = World(2)
+  tour_ibex(edit visit)
+  run_to(edit visit, 70, is_hurrying: true)
+  expect visit.twin.crowd.hikers().count(hiker => hiker.role != :local) == 10
+  for role in [Role.guide(0), :tourist(0)] {
+    open_notebook_of(edit visit, role)
+    expect home_button(visit.tab) == (send_home, true)
+  }
+}
+
+test "on a phone, the button that sends a tour home is in sight, covers nothing, and takes a tap" {
+  set_time_limit(480s)
+  var visit = Visit(width: 390, height: 780, seed: 2, has_touch_screen: true)
+  tour_ibex(edit visit)
+  run_to(edit visit, 60, is_hurrying: true)
+  visit.tab.click("Pause")
+  visit.tab.click(css(".borders summary"))
+  open_notebook_of(edit visit, :tourist(0))
+  visit.tab.press_in(css("canvas"), "0")
+  for (width, height) in [(667, 300), (844, 390), (932, 430), (932, 461), (390, 780)] {
+    visit.tab.resize(width, height)
+    wait(250ms)
+    (button, card) = (visit.tab.bounding_box(send_home), visit.tab.bounding_box(css(".notebook")))
+    expect button.x >= 0 and button.x + button.width <= F64(width)
+    expect button.y >= 0 and button.y + button.height <= F64(height)
+    if height == 461 {
+      expect not visit.tab.bounding_box(css(".borders")).overlaps(card)
+    }
+
+    expect visit.tab.is_visible(css(".borders")) == (height == 461)
+    if width > 390 {
+      expect not visit.tab.bounding_box("Show all").overlaps(card)
+      continue
+    }
+
+    others = visit.tab.bounding_boxes(css("button:not(.send-home), summary, .toast"))
+    expect others.size > 30 and not others.any(other => other.overlaps(button))
+    expect not visit.tab.bounding_boxes(css(".pin")).any(pin => pin.overlaps(card))
+  }
+
+  visit.tab.tap(send_home)
+  expect home_button(visit.tab) == ("Going home", false)
 }

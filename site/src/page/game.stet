@@ -107,6 +107,11 @@ pub fn send_tour(valley: Valley, side: Side) {
   put_off_surprise()
 }
 
+pub fn send_home(tour: Int) {
+  @world.send_home(tour)
+  put_off_surprise()
+}
+
 fn put_off_surprise() { @next_surprise = @world.crowd.now + surprise_interval }
 
 pub fn set_pace(chosen: Pace) { @pace = chosen }

@@ -1,5 +1,6 @@
 import icons { Icon }
 import ../rules/hiker { Hiker }
+import ./game
 import ./words
 
 // The notebook of the hiker who is being followed, with the latest meeting first.
@@ -25,5 +26,16 @@ pub view NotebookCard(hiker: Hiker, on.close) {
       }
     </ol>
     <p class="odds">{words.describe_odds(hiker.notebook)}</p>
+    if hiker.tour() is some(tour) { <SendHomeButton tour={tour}/> }
   </section>
+}
+
+view SendHomeButton(tour: Int) {
+  <button
+    class="small send-home"
+    disabled={not game.world.can_send_home(tour)}
+    on.click={game.send_home(tour)}
+  >
+    if game.world.is_sent_home(tour) { "Going home" } else { "Send this tour home" }
+  </button>
 }
