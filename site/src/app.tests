@@ -5,6 +5,7 @@ import extra/gestures { Motion }
 import ./draw/balloons { Balloon }
 import ./draw/flags
 import ./draw/gates
+import ./draw/puffs
 import ./land/trails { places }
 import ./land/valley { Valley, sign_reach }
 import ./life/poses { Pose }
@@ -991,6 +992,29 @@ test "sending one of a valley's two groups home turns its L and R on, and the ot
   expect visit.tab.count(css(".tour-button:disabled, .notebook")) == 0
   open_notebook_of(edit visit, :guide(1))
   expect home_button(visit.tab) == (send_home, true)
+}
+
+test "a group that's sent home as it lands leaves puffs of cloud, which soon clear" {
+  set_time_limit(480s)
+  var visit = Visit(seed: 2)
+  tour_ibex(edit visit)
+  while not visit.twin.can_send_home(0) { visit.skip(250ms) }
+  open_notebook_of(edit visit, :guide(0))
+  visit.tab.click(send_home)
+  visit.twin.send_home(0)
+  visit.tab.press_in(css("canvas"), "0")
+  visit.watch(250ms)
+  seconds = F32(visit.twin.crowd.now) / 1000
+  middles = visit.twin.puffs.map(puff => puffs.middle_of(puff, visit.twin.tours, seconds))
+  expect middles.size >= 5 and middles.all(middle => is_white(visit, middle))
+
+  visit.watch(4750ms)
+  expect not middles.any(middle => is_white(visit, middle))
+}
+
+fn is_white(visit: Visit, place: Vec2) -> Bool {
+  color = visit.color_at(place)
+  color.r > 250 and color.g > 250 and color.b > 250
 }
 
 test "Start over forgets that a tour was sent home" {

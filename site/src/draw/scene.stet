@@ -17,6 +17,7 @@ import ./flags
 import ./gates
 import ./lamps { Lamp }
 import ./light { Light }
+import ./puffs
 import ./spans { Spans }
 import ./strokes { Stroke }
 import ./walkways { Plank }
@@ -120,7 +121,9 @@ fn draw_people(edit pass: RenderPass, world: World, followed: Int?, shot: Shot) 
   }
 
   flights = world.tours.map(tour => Balloon.of(tour, shot.seconds))
-  lines = figures.strokes_for(everyone, followed) + flights.flat_map(balloon => balloon.rigging())
+  lines = figures.strokes_for(everyone, followed)
+    + flights.flat_map(balloon => balloon.rigging())
+    + world.puffs.flat_map(puff => puffs.strokes_for(puff, world.tours, shot.seconds))
   strokes.draw(edit pass, gpu.Buffer.of(lines), shot.light.people, shot.blur)
   balloons.draw_envelopes(edit pass, flights, shot.light.people, shot.blur)
 }

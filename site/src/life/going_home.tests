@@ -41,7 +41,15 @@ test "all ten go within five seconds, but not while time stands still, and every
   world.run(0)
   expect world.is_sent_home(0) and not world.can_send_home(0) and members(world, 0).size == 10
 
-  run_to(edit world, 65)
+  expect world.puffs.is_empty()
+
+  var puffed = Set<Int>()
+  for _ in 0..100 {
+    world.run(50)
+    for puff in world.puffs { puffed.add(puff.walker.hiker.id) }
+  }
+
+  expect puffed == Set.of(List.filled_by(10, k => 104 + Int(k))) and world.puffs.is_empty()
   expect world.crowd.hikers().map(hiker => hiker.role) == List.filled(104, Role.local)
 }
 
@@ -122,6 +130,8 @@ test "whatever the viewer does, a group that's sent home goes in five seconds, a
     }
 
     present = Set.of(world.crowd.hikers().map(hiker => hiker.id))
+    fresh = world.puffs.filter(puff => puff.clock == world.crowd.now - then)
+    var gone_home = 0
     for (hiker, spot) in before {
       (:guide(id) | :tourist(id)) = hiker.role else {
         expect present.has(hiker.id)
@@ -132,12 +142,16 @@ test "whatever the viewer does, a group that's sent home goes in five seconds, a
         longest = max(longest, world.crowd.now - time)
         if present.has(hiker.id) { continue }
         expect not meetings.any(meeting => meeting.holds(spot))
+        expect fresh.any(puff => puff.walker.hiker == hiker and puff.walker.at == spot)
+        gone_home += 1
         if places[spot].ground is :bridge(_) { from_bridges += 1 }
       } else if not present.has(hiker.id) {
         expect world.tours.all(tour => tour.id != id or tour.is_over())
         expect trails.inns.any(door => door == spot or places[door].neighbors.has(spot))
       }
     }
+
+    expect fresh.size == gone_home
   }
 
   // Some were sent home just as a meeting began that took all four rounds.

@@ -24,7 +24,7 @@ pub fn of_crowd(crowd: Crowd) -> List<Pose> {
   crowd.walkers.map(of_walker) + crowd.meetings.flat_map(of_meeting)
 }
 
-fn of_walker(walker: Walker) -> Pose {
+pub fn of_walker(walker: Walker) -> Pose {
   (at, toward) = (places[walker.at].at, places[walker.toward].at)
   facing = (toward - at).normalize() else vec2(0, 1)
   standing = Pose { hiker: walker.hiker, at, facing, doing: :standing }

@@ -10,6 +10,7 @@ import ../rules/meeting { Tick, sidestep_time }
 import ../rules/notebook { Notebook, Side }
 import ../rules/walker { Walker }
 import ./census { Census }
+import ./puff { Puff, puff_time }
 import ./routes
 import ./stains { Stains }
 import ./tour { Tour }
@@ -29,6 +30,7 @@ pub type World {
   pub readonly stains: Stains = Stains(),
   pub readonly tours: List<Tour> = [],
   pub readonly traffic: Traffic = Traffic(),
+  pub readonly puffs: List<Puff> = [],
   tours_sent: Int = 0,
   sent_home: Map<Int, Int> = Map(),
   detouring: Set<Int> = Set(),
@@ -118,14 +120,22 @@ fn World.step(edit self, tick: Tick) {
   @tours.retain(tour => not (tour.is_over() and tour.has_gone(@crowd)))
   @crowd.set_off(edit @rng)
   @stain_planks(tick)
+  @thin_puffs(tick)
   @work_on_bridges(tick)
 }
 
 // No meeting is broken off for this. Someone who is in one goes at the tick after it ends.
 fn World.see_off(edit self) {
   for index in reverse 0..@crowd.walkers.size {
-    if @is_going_home(@crowd.walkers[index].hiker) { @take_off_the_map(index) }
+    if not @is_going_home(@crowd.walkers[index].hiker) { continue }
+    @puffs.push(Puff { walker: @crowd.walkers[index] })
+    @take_off_the_map(index)
   }
+}
+
+fn World.thin_puffs(edit self, tick: Tick) {
+  for edit puff in @puffs { puff.clock += tick }
+  @puffs.retain(puff => puff.clock < puff_time)
 }
 
 fn World.take_off_the_map(edit self, index: Size) {
