@@ -72,6 +72,16 @@ pub fn Tour.advance(edit self, tick: Tick, edit crowd: Crowd) {
   // Whoever leaves the balloon joins the crowd, and nobody else does.
   claim crowd.head_count() + @aboard == (old crowd).head_count() + old @aboard
 
+  // Nobody joins a group once its balloon is empty.
+  claim @id == old @id and @aboard <= old @aboard
+  claim every tour: Int {
+    every since: Int {
+      if (tour != @id or old @aboard == 0) and (old crowd).is_seeing_off(tour, since) {
+        crowd.is_seeing_off(tour, since)
+      }
+    }
+  }
+
   // The clock keeps true time, so the nine seconds below are real ones.
   claim if @stage == old @stage { @clock == old @clock + tick }
   claim if old @stage != :flying_in { @stage != :flying_in }

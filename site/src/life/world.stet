@@ -38,6 +38,15 @@ pub type World {
 }
   // Nobody is on, or about to step onto, a bridge that has a plank missing.
   claim is_everyone_safe(@crowd, @bridges)
+  // A group that's sent home only finishes the meetings that it was in.
+  claim every tour, since in @sent_home { @crowd.is_seeing_off(tour, since) }
+  // Such a group has nobody left to land, and no later one takes its id.
+  claim every id, _ in @sent_home { id < @tours_sent }
+  claim every tour in @tours {
+    tour.id < @tours_sent and (if @sent_home.has(tour.id) { tour.aboard == 0 })
+  }
+  // Only the viewer sends a group home, and there's no undoing it.
+  claim every method except [send_home] { identical(@sent_home, old @sent_home) }
   // The crowd's neighboring spots are the map's.
   claim every here: Spot {
     every there: Spot {
@@ -48,6 +57,22 @@ pub type World {
 spec fn is_everyone_safe(crowd: Crowd, bridges: [Bridge]) -> Bool {
   every spot: Spot {
     if crowd.uses(spot) { routes.is_firm(spot, bridges) }
+  }
+}
+
+// Five seconds after a group is sent home, none of it is left, on the walkways or in a balloon.
+pub proof fn none_is_left(world: World, tour: Int, since: Int) {
+  require world.sent_home.get(tour) == since and world.crowd.now >= since + 5000
+  claim every hiker: Hiker {
+    every spot: Int {
+      if hiker.role == :guide(tour) or hiker.role == :tourist(tour) {
+        world.crowd.sightings(hiker, spot) == 0
+      }
+    }
+  }
+
+  claim every group in world.tours {
+    if group.id == tour { group.aboard == 0 }
   }
 }
 
@@ -92,15 +117,30 @@ pub fn World.is_sent_home(self, tour: Int) -> Bool { @sent_home.has(tour) }
 
 pub fn World.can_send_home(self, tour: Int) -> Bool {
   not @is_sent_home(tour)
-    and @crowd.has_anyone_from(tour)
+    and @tours.any(other => other.id == tour and not other.has_gone(@crowd))
     and @tours.all(other => other.id != tour or other.aboard == 0)
 }
 
 pub fn World.send_home(edit self, tour: Int) {
+  // It's only this group that's sent, its five seconds start now, and nobody goes until time runs.
+  claim every id: Int {
+    @sent_home.get(id)
+      == (if id == tour and (old self).can_send_home(tour) {
+        some(@crowd.now)
+      } else {
+        (old @sent_home).get(id)
+      })
+  }
+
+  claim identical(@crowd, old @crowd)
+
   if @can_send_home(tour) { @sent_home[tour] = @crowd.now }
 }
 
 fn World.is_going_home(self, hiker: Hiker) -> Bool {
+  claim result
+    == (any tour, _ in @sent_home { hiker.role == :guide(tour) or hiker.role == :tourist(tour) })
+
   hiker.tour() is some(tour) and @is_sent_home(tour)
 }
 
@@ -126,6 +166,19 @@ fn World.step(edit self, tick: Tick) {
 
 // No meeting is broken off for this. Someone who is in one goes at the tick after it ends.
 fn World.see_off(edit self) {
+  claim every walker in @crowd.walkers { not @is_going_home(walker.hiker) }
+
+  // Nobody else ever goes with them.
+  claim every hiker: Hiker {
+    every spot: Int {
+      if not @is_going_home(hiker) {
+        @crowd.sightings(hiker, spot) == (old @crowd).sightings(hiker, spot)
+      }
+    }
+  }
+
+  claim if @sent_home.is_empty() { identical(self, old self) }
+
   for index in reverse 0..@crowd.walkers.size {
     if not @is_going_home(@crowd.walkers[index].hiker) { continue }
     @puffs.push(Puff { walker: @crowd.walkers[index] })
@@ -191,6 +244,8 @@ fn World.direct(edit self, index: Size) {
   // They stay where they are, so as not to begin another meeting.
   if @is_going_home(walker.hiker) { return }
   if @next_spot(walker) is some(spot) {
+    prove @crowd.uses(@crowd.walkers[index].at)
+    prove routes.is_firm(spot, @bridges)
     @crowd.steer(index, spot)
   } else {
     @take_off_the_map(index)

@@ -7,8 +7,8 @@ import ./notebook { Notebook }
 import ./passing
 import ./paths { Paths }
 import ./roll_call {
-  copies, entries, has_on_spot, holders, is_known_by, leaves_on_spot, sightings, sightings_after,
-  users,
+  copies, entries, has_on_spot, holders, is_known_by, leaves_on_spot, lingerers, sightings,
+  sightings_after, users,
 }
 import ./walker { Walker }
 
@@ -52,6 +52,14 @@ pub type Crowd {
       if @uses(spot) { (old self).uses(spot) }
     }
   }
+  // Nobody who was sent home begins to linger, except as these three methods claim.
+  claim every method except [arrive, steer, advance] {
+    every tour: Int {
+      every since: Int {
+        if (old self).is_seeing_off(tour, since) { @is_seeing_off(tour, since) }
+      }
+    }
+  }
   // There are exactly two entries for each meeting that has finished.
   claim entries(@walkers, @meetings) + @entries_taken_home == 2 * @meetings_finished
   // Only the passing of time changes a meeting, or ends one.
@@ -67,6 +75,10 @@ pub spec fn Crowd.sightings(self, hiker: Hiker, spot: Int) -> Int {
 
 // Whether anybody is on the spot, or has chosen to go there.
 pub spec fn Crowd.uses(self, spot: Int) -> Bool { users(@walkers, @meetings, spot) > 0 }
+
+pub spec fn Crowd.is_seeing_off(self, tour: Int, since: Int) -> Bool {
+  lingerers(@walkers, @meetings, @now, tour, since) == 0
+}
 
 pub spec fn Crowd.head_count(self) -> Int { @walkers.size + 2 * @meetings.size }
 
@@ -108,6 +120,14 @@ pub fn Crowd.arrive(edit self, role: Role, notebook: Notebook, spot: Spot) -> Bo
     }
   }
 
+  claim every tour: Int {
+    every since: Int {
+      if newcomer.tour() != tour and (old self).is_seeing_off(tour, since) {
+        @is_seeing_off(tour, since)
+      }
+    }
+  }
+
   if not @is_free(spot) { return false }
   hiker = Hiker { id: @arrivals, role, notebook }
   @walkers.push(Walker { hiker, from: spot, at: spot, toward: spot, gait: :arriving })
@@ -139,6 +159,14 @@ pub fn Crowd.steer(edit self, index: Size, toward: Spot) {
     if @uses(spot) { spot == toward or (old self).uses(spot) }
   }
 
+  claim every tour: Int {
+    every since: Int {
+      if @walkers[index].hiker.tour() != tour and (old self).is_seeing_off(tour, since) {
+        @is_seeing_off(tour, since)
+      }
+    }
+  }
+
   edit walker = @walkers[index]
   (walker.toward, walker.gait, walker.clock) = (toward, :waiting, 0)
 }
@@ -155,6 +183,8 @@ pub fn Crowd.set_off(edit self, edit rng: Rng) {
 }
 
 fn Crowd.try_to_move(edit self, index: Size, edit rng: Rng) {
+  proved require index < @walkers.size and @walkers[index].gait == :waiting
+
   if @is_free(@walkers[index].toward) {
     edit walker = @walkers[index]
     (walker.gait, walker.clock) = (:stepping, 0)
@@ -209,6 +239,16 @@ pub fn Crowd.advance(edit self, tick: Tick, edit rng: Rng) {
     }
   }
 
+  // Once a tour's walkers have gone, the rest of it only finish their meetings.
+  claim every tour: Int {
+    every since: Int {
+      if (old self).is_seeing_off(tour, since)
+          and (old @walkers).all(walker => walker.hiker.tour() != tour) {
+        @is_seeing_off(tour, since)
+      }
+    }
+  }
+
   @now += tick
   for edit walker in @walkers { walker.advance(tick) }
   for index in reverse 0..@meetings.size {
@@ -237,6 +277,15 @@ pub fn Crowd.advance(edit self, tick: Tick, edit rng: Rng) {
       }
     }
 
+    invariant every tour: Int {
+      every since: Int {
+        if (old self).is_seeing_off(tour, since)
+            and (old @walkers).all(walker => walker.hiker.tour() != tour) {
+          @is_seeing_off(tour, since)
+        }
+      }
+    }
+
     @meetings[index].advance(tick, roll(edit rng))
     if not @meetings[index].is_over() { continue }
 
@@ -262,6 +311,17 @@ fn end_meeting(edit walkers: List<Walker>, edit meetings: List<Meeting>, index: 
     users(walkers, meetings, spot) == users(old walkers, old meetings, spot)
   }
 
+  claim every now: Int {
+    every tour: Int {
+      every since: Int {
+        if now <= ended.began + 4100
+            and lingerers(old walkers, old meetings, now, tour, since) == 0 {
+          lingerers(walkers, meetings, now, tour, since) == 0
+        }
+      }
+    }
+  }
+
   claim entries(walkers, meetings) == entries(old walkers, old meetings) + 2
   claim every hiker: Hiker {
     every spot: Int {
@@ -281,6 +341,7 @@ fn end_meeting(edit walkers: List<Walker>, edit meetings: List<Meeting>, index: 
 fn part(take meeting: Meeting) -> (Walker, Walker) {
   proved require meeting.is_over()
   claim result.0.hiker.id == meeting.first.hiker.id and result.0.at == meeting.second.spot
+  claim result.0.gait == :choosing and result.1.gait == :choosing
   claim result.1.hiker.id == meeting.second.hiker.id and result.1.at == meeting.first.spot
   claim every hiker: Hiker {
     (result.0.hiker == hiker) == meeting.is_written_by(meeting.first, meeting.second, hiker)

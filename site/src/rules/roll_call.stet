@@ -65,3 +65,20 @@ pub spec fn will_have_on_spot(meeting: Meeting, tick: Tick, hiker: Hiker, spot: 
 pub spec fn is_known_by(meeting: Meeting, id: Int, began: Int) -> Bool {
   meeting.first.hiker.id == id and meeting.began == began
 }
+
+// Counts the members of a tour that was sent home at `since` who have gone on as if it hadn't been:
+// by beginning a meeting, or by doing more than to stand for a tick where their last one ended.
+pub spec fn lingerers(
+  walkers: [Walker],
+  meetings: [Meeting],
+  now: Int,
+  tour: Int,
+  since: Int,
+) -> Int {
+  walkers.count(walker => walker.hiker.tour() == tour and is_late(walker, now, since))
+    + meetings.count(meeting => meeting.has_anyone_from(tour) and meeting.began > since)
+}
+
+spec fn is_late(walker: Walker, now: Int, since: Int) -> Bool {
+  now > since and (walker.gait != :choosing or now > since + 4100)
+}
