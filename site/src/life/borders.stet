@@ -112,6 +112,7 @@ fn review(
   var falls = List<Fall>()
   before = replace(edit standing, [])
   for at, border in before {
+    // A border is kept just if its valleys are still joined, and don't agree.
     invariant every pair: Pair {
       lasts = is_bridged(pair, bridges) and not agree(pair, censuses)
       count_of(pair, standing) == (if lasts { count_of(pair, before[..at]) } else { 0 })
