@@ -81,6 +81,13 @@ These proofs are about spots, and about a meeting on a straight stride. Distance
 
 **A balloon sets down ten, and doesn't linger.** It starts with ten, each of whom joins the crowd on leaving it, and it goes only once it's empty. They land in its own valley, so never on a bridge, and never on a spot that someone holds. Once it has hovered for nine seconds, it keeps someone aboard only if the valley has no free spot. That the world moves it on at every tick, that the way down takes under a second, that the guide is first, and which spots they choose, are only tested.
 
+**A tour that's sent home is gone in five seconds, and goes alone.**
+- Five seconds of the world's time after a group is sent home, none of it is on the walkways or in a balloon, then or later.
+- Sending one group home marks no other, and moves nobody until time runs. Nothing else marks a group, and nothing takes the mark off.
+- When they vanish, everyone who isn't a guide or a tourist of a group that was sent home stays where they are, with their notebook as it was. With no group sent home, that part of a tick changes nothing.
+
+When the button is on, that it sends the group whose notebook it's on, the puffs, the room that's left in the valley, and that vanishing is no crossing, are only tested. So is that nobody else goes into an inn before their time.
+
 **The news is true.** When a valley is said to keep to a side, or all seven are, the count at that moment has at least four locals there, and four in five of them on that side. The chart's word for a count goes by the same measure. Taking the count, giving the same one to both, and that news does come and isn't repeated, are only tested.
 
 **The borders agree with the chart, and each ends once.**
@@ -100,11 +107,11 @@ No proof says that the program never panics. Indexes, sums and a few conditions,
 - On the real map, with its bends and junctions, no two hikers come within 0.56 of a stride of each other. That's tried for every link between spots, at each hundredth of a second of a round, and in running worlds too. A body is 0.6 wide, so shoulders can just brush at a junction, and in the picture a nearer hiker does cover part of one who is behind.
 - Neighboring spots are about a stride apart, and hikers glide between them without a jump.
 - Even a full walkway keeps moving, and nobody stands on one spot for a minute, even when valleys get every tour that they have room for. Nothing enforces that limit. In 240 such runs of twenty minutes, measured once by hand, the longest standstill was 44 seconds, and the slowest visitor took just over seven minutes to reach an inn. With all 17 bridges gated, the longest standstill in 60 runs of ten minutes was 36 seconds, and every visitor had gone in within three and a half minutes of the end.
-- With no gate, three seeds run exactly as they did before there were gates.
+- With no gate and no tour sent home, three seeds run exactly as they did before there were gates.
 - Customs form, borders hold and fall, gates guard them, and tours convert, about as often as is said above. Those tests count over a few dozen seeds at most. In 280 worlds, measured once by hand, one group turned a valley 101 times, and two groups 243 times.
-- Tourists make for their guide's track if they land away from it, follow it unless they run out of patience, and all find an inn in the end. Nobody leaves in any other way. A valley is never sent a third group while two are about.
-- The stains, the chart, the camera and the seed in a link. The keyboard can build, put up a gate, choose a border, send a tour, pause and open any notebook. No button on the map covers another, and while the whole map shows, the Borders list covers none. A tap does one thing at most, and finds the nearest small button. That's been tried in Chromium, with a mouse and a simulated finger, but not on a real phone.
-- What the page shows. app.tests runs a twin of the page's world from the same seed (`/?seed=4`), and looks in the picture for the land, the hikers, their fumbles, the stains, a bridge, the flags, a gate, the balloons and the night.
+- Tourists make for their guide's track if they land away from it, follow it unless they run out of patience, and all find an inn in the end, unless they're sent home. Nobody leaves in any other way. A valley is never sent a third group while two are about.
+- The stains, the chart, the camera and the seed in a link. The keyboard can build, put up a gate, choose a border, send a tour, send one home, pause and open any notebook. No button on the map covers another, and while the whole map shows, the Borders list covers none. A tap does one thing at most, and finds the nearest small button. That's been tried in Chromium, with a mouse and a simulated finger, but not on a real phone.
+- What the page shows. app.tests runs a twin of the page's world from the same seed (`/?seed=4`), and looks in the picture for the land, the hikers, their fumbles, the stains, a bridge, the flags, a gate, the balloons, the puffs and the night.
 
 The smoke, the geese and the other panels on a phone have only been looked at. The page has been drawn only by Chromium's software GPU, so its speed on a real one hasn't been measured.
 
@@ -115,6 +122,7 @@ The smoke, the geese and the other panels on a phone have only been looked at. T
 - A balloon that's kept waiting climbs above the valley's far rim, so that its passengers come down to any spot from above. Its basket stays in sight, below the valley's sign, and it drifts clear of the sign as it leaves.
 - No meeting is broken off to send a tour home. Whoever is in one finishes it, both write it down, and then they vanish. The rest go as soon as time runs, even in mid-stride or on the way down from the balloon. If that last meeting takes someone off a bridge into the other valley, they have crossed, and they vanish from the rim.
 - The empty balloon of a group that's sent home flies off as it would have.
+- In a low window, a visitor's meetings scroll so that the button below them stays in sight. If it's 460 pixels high or less, the Borders list makes way for their notebook.
 - Tourists arrive remembering five meetings from home. After that they learn as anyone does.
 - While L and R are under 16 pixels wide, a tap on the map within 22 pixels of the middle of an L, an R, a bridge's button or a gate's presses the nearest of them, once, and follows no hiker. If that one is off, nothing happens.
 - A link with a seed, such as `/?seed=4`, always begins the same way, and so does Start over. The seed may stand anywhere in the query. Only the first counts, and if that isn't a whole number the world begins at random.
@@ -140,7 +148,7 @@ It's all in site/src.
 |-|-|
 | rules/ | Notebooks, meetings, the crowd, bridges and gates, in whole numbers, with their claims. roll_call.stet and passing.stet are only for the proofs |
 | land/ | The valleys, and the map of spots |
-| life/ | The world, which steers the crowd: routes, tours, stains and traffic. The chronicle and the borders are judged from it |
+| life/ | The world, which steers the crowd: routes, tours, stains, puffs and traffic. The chronicle and the borders are judged from it |
 | scenery/ | The mountains, woods and inns, as flat triangles |
 | draw/ | The shaders, and the order of the layers in scene.stet |
 | page/ | The page's state, its camera, its panels and the buttons on the map |
