@@ -47,7 +47,9 @@ This was measured once by hand, in seeds 0 to 199 with no tours. At 150 s, 198 o
 
 ## What's proved
 
-The first four rules are proved of site/src/rules, whatever the map is. A hiker can only be steered to a neighboring spot. Every caller has to prove that, and it's checked on every call as well.
+The walkways are divided into spots, a stride apart, with room for one hiker on each. Time moves in ticks of at most a twentieth of a second. The first four rules below hold on any map.
+
+The proofs are about the world, and stop short of the page. So it's only tested that a tap or a key does what it should, that the picture matches the world, and that the news, the notebooks and the Borders list are put into the right words.
 
 **Each hiker chooses alone, from their own last few meetings.**
 - A notebook holds five meetings at most.
@@ -71,36 +73,50 @@ That hikers who face each other do begin a meeting is only tested.
 - Two hikers trade spots, or change order along a row of spots, only by finishing a meeting with each other, which both write down.
 - Throughout a meeting the two are at least a body's width apart, and they can only get past once they have taken the same side. They begin on their own spots, and end on each other's.
 
-These proofs are about spots, and about a meeting on a straight stride. Distances on the real map are only tested.
+These proofs take a meeting to be on a straight stretch. Distances on the real map, with its bends and junctions, are only tested.
 
 **Someone always yields.**
 - After three fumbles one of the two yields, and they pass. A meeting is over by the first tick that reaches four seconds.
 - A guide yields only to another guide. Among the rest, a hiker never yields to one who is less sure.
 
-**Nobody stands on thin air.** This is proved of the whole world, in life/world.stet, whatever bridges are built or closed and whatever tours are sent. A bridge has all its planks while anybody is on it, or has chosen to step onto it. That a bridge does go up, and that a closed one empties and comes down, is only tested, at all 17 crossings.
+**Nobody stands on thin air.** Whatever bridges are built or closed, and whatever tours are sent, a bridge has all its planks while anybody is on it, or has chosen to step onto it.
 
-**A balloon sets down ten, and doesn't linger.** It starts with ten, each of whom joins the crowd on leaving it, and it goes only once it's empty. They land in its own valley, so never on a bridge, and never on a spot that someone holds. Once it has hovered for nine seconds, it keeps someone aboard only if the valley has no free spot. That the world moves it on at every tick, that the way down takes under a second, that the guide is first, and which spots they choose, are only tested.
+That a bridge does go up, and that a closed one empties and comes down, is only tested, at all 17 crossings.
+
+**A balloon sets down ten, and doesn't linger.**
+- It starts with ten aboard. Each who leaves it comes onto the walkways, and it flies off only once it's empty.
+- They land in its own valley, so never on a bridge, and never on a spot that someone holds.
+- Once it has hovered for nine seconds, it keeps someone aboard only if the valley has no free spot.
+
+It's only tested that the balloon arrives and keeps the world's time, and that the ten are a guide and nine tourists of that tour, with its habit. So are their order, the spots that they choose, and that the way down takes under a second.
 
 **A tour that's sent home is gone in five seconds, and goes alone.**
 - Five seconds of the world's time after a group is sent home, none of it is on the walkways or in a balloon, then or later.
-- Sending one group home marks no other, and moves nobody until time runs. Nothing else marks a group, and nothing takes the mark off.
-- When they vanish, everyone who isn't a guide or a tourist of a group that was sent home stays where they are, with their notebook as it was. With no group sent home, that part of a tick changes nothing.
+- Sending one group home sends no other, and moves nobody until time runs. The world never sends a group home by itself, and never calls one back.
+- Their vanishing leaves everyone else where they are, with their notebook as it was.
 
-When the button is on, that it sends the group whose notebook it's on, the puffs, the room that's left in the valley, and that vanishing is no crossing, are only tested. So is that nobody else goes into an inn before their time.
+It's only tested that the button is on when it should be, that the valley gets its room back, and that vanishing is no crossing. So is that other hikers leave only by an inn, once their tour is over.
 
-**The news is true.** When a valley is said to keep to a side, or all seven are, the count at that moment has at least four locals there, and four in five of them on that side. The chart's word for a count goes by the same measure. Taking the count, giving the same one to both, and that news does come and isn't repeated, are only tested.
+**The news agrees with the count.** There's news that a valley keeps to a side, or that all seven do, only if the count has at least four locals in each, and four in five of them on that side. The chart says "left" or "right" by the same measure.
+
+It's only tested that the count is right, that the news, the chart and the borders all get the same one, and that news does come and isn't repeated.
 
 **The borders agree with the chart, and each ends once.**
-- A pair has one border at most. After a count it has one just if it's joined, and either its customs are opposite, or it had a border and its customs aren't the same.
-- A fall is told once, exactly when a border's valleys are still joined and have the same custom, and it names that side. A border is wavering just when the two aren't opposite. All of these go by the chart's measure of a custom.
-- The bridges that are given a flag are exactly the open bridges of the borders that stand.
-- A meeting is reported as a fumble at just the ticks when it has one, and each report adds one to every pair that it belongs to. A step off a bridge adds one crossing to that pair if it's into the other valley, and can't be counted again.
+- A pair of valleys has one border at most. It begins at the first count when they're joined and have opposite customs, and lasts until a count when they have the same custom or are no longer joined.
+- Its fall is told once, when its valleys are still joined and have the same custom, and names that side.
+- A border is wavering whenever the last count didn't find the two opposite, and only then.
+- Every open bridge of a standing border is given a flag, and no other bridge is.
 
-That the world reports every step and fumble, and remembers where each hiker came from, is only tested, against an onlooker who counts for themselves. So are the ages, the order, the longest, that a border's figures start from nothing, and that the page gives the chart and the borders the same count.
+The figures in the Borders list are only tested: the crossings, the seconds lost, the ages, the order and the longest. All that's proved of them is that a meeting signals each of its fumbles once, and that counting a fumble or a crossing adds no more than one to a border.
 
-**A gate lets one local through at a time.** It lets nobody else through until that one has stepped on or given up, nor for ten seconds after the step, and otherwise it lets through whoever asks. A local who turns onto a gated bridge has been let through by it. A guide's or a tourist's choice of way changes no gate, and only an open bridge has one. That a gate hears of the step when it happens is only tested, by timing the steps in running worlds. So is that visitors, and anyone leaving a bridge, are never refused.
+**A gate lets one local through at a time.**
+- Once it has let a local through, it refuses the rest until that one has stepped on or given up, and for ten seconds after the step. Otherwise it lets through whoever asks.
+- A guide's or a tourist's choice of way uses up nobody's turn.
+- Only an open bridge has a gate.
 
-No proof says that the program never panics. Indexes, sums and a few conditions, such as that only a hiker who is choosing is steered, are checked at run time.
+That much is proved of the gate itself. It's only tested that every local has to ask it, that it stays up and keeps its count, and that it hears of the step when it happens. So is that visitors, and anyone leaving a bridge, are never refused.
+
+No proof says that the program never stops with an error. Its indexes, its sums and a few other conditions are checked as it runs.
 
 ## What else is only tested
 
