@@ -16,11 +16,13 @@ import ./rules/hiker { Role }
 import ./rules/notebook { Notebook, Side }
 import ./scenery/landscape
 import ./visit { Hue, Visit }
+import ./steps {
+  Pointer, bridge_button, chest, every_crossing, home_button, is_inside, left_tour_to_ibex,
+  middle_of, open_notebook_of, run_to, send_home, stroke, toggle_bridges, tour_ibex, whole_map,
+}
 import ./page/words
 
 with test_tabs
-
-const chest = vec2(0, -0.8)
 
 table hue_of(side: Side?) -> Hue {
   some(:left)  => :red
@@ -36,10 +38,6 @@ fn hikers_near(visit: Visit, at: Vec2) -> Int {
 fn in_plain_sight(visit: Visit) -> List<Pose> {
   poses.of_crowd(visit.twin.crowd)
     .filter(pose => hikers_near(visit, pose.at) == 1 and pose.facing.y > -0.3)
-}
-
-fn bridge_button(crossing: Size) -> Text {
-  css(".pin:nth-of-type({Valley.all.size + crossing + 1}) .bridge-button")
 }
 
 test "a browser with no GPU is told so" {
@@ -390,38 +388,6 @@ test "with the whole map on a phone, a tap on a valley's R sends a tour and buil
   expect tab.count(css(".tour-button:disabled")) == 2
 }
 
-// A touch screen that shows the whole map, with time paused.
-fn whole_map(width: Int) -> Visit {
-  var visit = Visit(width: width, height: 780, has_touch_screen: true)
-  visit.tab.click("Pause")
-  visit.tab.click("Show all")
-  visit.viewport.magnify(0)
-  visit
-}
-
-fn middle_of(box: BoundingBox) -> Vec2 {
-  vec2(F32(box.x + box.width / 2), F32(box.y + box.height / 2))
-}
-
-type Pointer = finger | mouse
-
-// Presses on whatever is at this pixel, and lets go at another.
-fn stroke(tab: BrowserTab, pointer: Pointer, from: Vec2, to: Vec2) {
-  match pointer {
-    :finger => {
-      tab.finger_down(css(".map"), F64(from.x), F64(from.y))
-      if to != from { tab.finger_move(css(".map"), F64(to.x), F64(to.y)) }
-      tab.finger_up()
-    }
-    :mouse => {
-      tab.point_at(css(".map"), F64(from.x), F64(from.y))
-      tab.pointer_down()
-      if to != from { tab.point_at(css(".map"), F64(to.x), F64(to.y)) }
-      tab.pointer_up()
-    }
-  }
-}
-
 test "with the whole map on a phone, a tap just above a valley's R sends one tour, and no more" {
   set_time_limit(480s)
   pointer = each(Pointer.all)
@@ -475,11 +441,6 @@ test "a pinch by a small button or a drag along its sign sends no tour, but a ta
   following = visit.tab.texts(css(".notebook h2"))
   stroke(visit.tab, :finger, left - vec2(0, 8), left - vec2(0, 8))
   expect following.size == 1 and visit.tab.texts(css(".notebook h2")) == following
-}
-
-fn is_inside(box: BoundingBox, pixel: Vec2, margin: F64) -> Bool {
-  box.x - margin < F64(pixel.x) < box.x + box.width + margin
-    and box.y - margin < F64(pixel.y) < box.y + box.height + margin
 }
 
 // Does to the twin what the map's nth button does. Each valley's L and R come before the bridges.
@@ -580,34 +541,6 @@ test "no button on the map covers another, whatever the window, the zoom and the
   expect tab.count(css(".bridge-button[aria-label^=Reopen]")) == trails.crossings.size
   expect_buttons_apart_at_any_size(tab)
 }
-
-// Runs on to this second of the world's time, with no surprise tour. Hurrying takes fewer frames,
-// but only walking takes each count exactly when it's due.
-fn run_to(edit visit: Visit, seconds: Int, is_hurrying: Bool = false) {
-  (pace, speed) = if is_hurrying { ("Hurry", 5) } else { ("Walk", 1) }
-  visit.tab.press_in(pace, "enter")
-  while visit.twin.crowd.now < 1000 * seconds {
-    // A bridge that's built and closed in the same moment changes nothing else.
-    if not visit.twin.bridges[11].is_wanted {
-      for _ in 0..2 { visit.tab.press_in(bridge_button(11), "enter") }
-    }
-
-    stretch = min(75_000, 1000 * seconds - visit.twin.crowd.now)
-    wait(Duration.from_ms(stretch / speed))
-    visit.twin.run(stretch)
-  }
-
-  visit.tab.press_in("Walk", "enter")
-}
-
-fn toggle_bridges(edit visit: Visit, crossings: [Size]) {
-  for crossing in crossings {
-    visit.tab.press_in(bridge_button(crossing), "enter")
-    visit.twin.toggle_bridge(crossing)
-  }
-}
-
-const every_crossing = List.filled_by(trails.crossings.size, index => Size(index))
 
 const how_to_make_one =
   "To make a border, build a bridge between a valley that keeps left and one that keeps right."
@@ -883,34 +816,6 @@ test "a balloon that has climbed has its basket in sight, clear of every sign an
       expect not pins.any(pin => pin.overlaps(basket))
     }
   }
-}
-
-const send_home = "Send this tour home"
-const left_tour_to_ibex = "Send a tour that keeps left to Ibex Ledge"
-
-// Runs on to 30 s, and sends a left tour to Ibex Ledge.
-fn tour_ibex(edit visit: Visit) {
-  run_to(edit visit, 30, is_hurrying: true)
-  visit.tab.press_in(left_tour_to_ibex, "enter")
-  visit.twin.send_tour(:ibex, :left)
-}
-
-// Shows the whole map, and taps whoever has this role and is farthest from the panels.
-fn open_notebook_of(edit visit: Visit, role: Role) {
-  if visit.tab.count(css(".notebook")) == 1 { visit.tab.click("Stop following") }
-  visit.tab.press_in(css("canvas"), "0")
-  visit.viewport.magnify(0)
-  chosen = poses.of_crowd(visit.twin.crowd)
-      .filter(pose => pose.hiker.role == role)
-      .min_by(pose => pose.at.length())
-    else panic("nobody has that role")
-  visit.click_at(chosen.at + chest)
-  expect visit.tab.texts(css(".notebook h2")) == [words.name_of(chosen.hiker.id)]
-}
-
-// What the button on the open notebook reads, and whether it's on.
-fn home_button(tab: BrowserTab) -> (Text, Bool) {
-  (tab.texts(css(".send-home")).join("|"), not tab.is_disabled(css(".send-home")))
 }
 
 test "only a visitor's notebook can send a tour home, and only once the balloon is empty" {
