@@ -1,8 +1,13 @@
 // What a tap, a drag or a pinch does, and all that it mustn't.
-import shading { vec2 }
-import test_tabs { css }
+import shading { Vec2, vec2 }
+import test_tabs { BoundingBox, BrowserTab, css }
 import ./land/valley { Valley }
-import ./steps { Pointer, home_button, run_to, send_home, stroke }
+import ./life/poses
+import ./page/words
+import ./steps {
+  Pointer, chest, every_crossing, home_button, is_inside, middle_of, open_notebook_of, run_to,
+  send_home, stroke, tour_ibex,
+}
 import ./visit { Visit }
 
 with test_tabs
@@ -30,4 +35,133 @@ test "a finger on a tourist only opens her notebook, and it takes a second tap t
   expect home_button(visit.tab) == ("Going home", false)
   visit.skip(5s)
   expect visit.tab.count(css(".notebook")) == 0
+}
+
+fn followed(tab: BrowserTab) -> List<Text> { tab.texts(css(".notebook h2")) }
+
+test "a tap that opens a notebook presses none of the buttons that come up under it" {
+  set_time_limit(480s)
+  (width, height) = each((390, 780), (844, 390))
+  var visit = Visit(width: width, height: height, seed: 2, has_touch_screen: true)
+  tour(edit visit, :cirque)
+  run_to(edit visit, 45, is_hurrying: true)
+  visit.tab.click("Pause")
+  for _ in 0..2 { visit.tab.click("Zoom in") }
+  visit.viewport.magnify(4)
+  tourist = poses.of_crowd(visit.twin.crowd).first_where(pose => pose.hiker.role == :tourist(0))
+    else panic("they have landed")
+  name = words.name_of(tourist.hiker.id)
+
+  // No frame passes, so the view moves only when it's dragged.
+  var pixel = visit.viewport.to_window(tourist.at + chest), taps = 0
+  middle = visit.viewport.window / 2
+  stroke(visit.tab, :mouse, middle, 2 * middle - pixel)
+  pixel = middle
+  stroke(visit.tab, :mouse, pixel, pixel)
+  buttons = visit.tab.bounding_boxes(css(".notebook button"))
+  visit.tab.click("Stop following")
+  panels = visit.tab.bounding_boxes(css(".panel"))
+  for button in buttons {
+    for across in [F32(-0.4), 0, 0.4] {
+      for down in [F32(-0.4), 0.4] {
+        goal = middle_of(button) + vec2(across * F32(button.width), down * F32(button.height))
+        if panels.any(panel => is_inside(panel, goal, 2)) { continue }
+        stroke(visit.tab, :mouse, middle, middle + goal - pixel + vec2(0, 30))
+        stroke(visit.tab, :mouse, middle, middle - vec2(0, 30))
+        pixel = goal
+        for pointer in Pointer.all {
+          stroke(visit.tab, pointer, pixel, pixel)
+          expect followed(visit.tab) == [name] and home_button(visit.tab) == (send_home, true)
+          visit.tab.click("Stop following")
+          taps += 1
+        }
+      }
+    }
+  }
+
+  expect taps >= 12
+}
+
+fn hold(tab: BrowserTab, pixel: Vec2) { tab.finger_down(css("main"), F64(pixel.x), F64(pixel.y)) }
+
+test "a tap presses nothing that was uncovered while the finger was down" {
+  set_time_limit(480s)
+  var visit = Visit(width: 390, height: 780, seed: 2, has_touch_screen: true)
+  tour_ibex(edit visit)
+  run_to(edit visit, 60, is_hurrying: true)
+  visit.tab.click("Pause")
+  for covered in [css(".borders summary"), css(".customs summary"), "Zoom in"] {
+    pixel = middle_of(visit.tab.bounding_box(covered)) + vec2(0, -8)
+    open_notebook_of(edit visit, :tourist(0))
+    before = visit.tab.bounding_boxes(css(".pin"))
+    expect is_inside(visit.tab.bounding_box(css(".notebook")), pixel, 0)
+    hold(visit.tab, pixel)
+    visit.tab.press_in("Stop following", "enter")
+    visit.tab.finger_up()
+    expect visit.tab.count(css(".borders[open], .customs[open], .notebook")) == 0
+    expect visit.tab.bounding_boxes(css(".pin")) == before
+  }
+}
+
+test "a tap follows the hiker who was there when it began, though they have walked on since" {
+  set_time_limit(480s)
+  var visit = Visit(has_touch_screen: true)
+  for _ in 0..5 {
+    visit.skip(2s)
+    chosen = poses.of_crowd(visit.twin.crowd)
+        .filter(pose => pose.doing == :walking)
+        .min_by(pose => pose.at.length())
+      else panic("somebody is walking")
+    hold(visit.tab, visit.viewport.to_window(chosen.at + chest))
+    visit.skip(2s)
+    visit.tab.finger_up()
+    expect followed(visit.tab) == [words.name_of(chosen.hiker.id)]
+    visit.tab.click("Stop following")
+  }
+}
+
+fn is_under(panel: BoundingBox, middle: Vec2, radius: F32) -> Bool {
+  is_inside(panel, middle, F64(-radius))
+}
+
+test "a tap beside a panel reaches no button and no hiker that the panel hides" {
+  set_time_limit(480s)
+  var visit = Visit(width: 667, height: 375)
+  visit.tab.click("Pause")
+  visit.tab.click("Show all")
+  visit.viewport.magnify(0)
+  panel = visit.tab.bounding_box(css(".title"))
+  (right, bottom) = (F32(panel.x + panel.width) + 1, F32(panel.y + panel.height) + 1)
+  hidden_hikers = poses.of_crowd(visit.twin.crowd)
+    .filter(pose => is_under(panel, visit.viewport.to_window(pose.at + chest), 5))
+    .map(pose => words.name_of(pose.hiker.id))
+  is_hidden = visit.tab.bounding_boxes(css(".pin button"))
+    .map(box => is_under(panel, middle_of(box), F32(box.width / 2)))
+  expect hidden_hikers.size > 10 and is_hidden.count(it => it) > 3
+
+  along_the_edge = List.filled_by(16, k => vec2(right, bottom - 12 * F32(k)))
+    + List.filled_by(16, k => vec2(right - 12 * F32(k), bottom))
+  var notebooks = 0
+  for pixel in along_the_edge {
+    stroke(visit.tab, :mouse, pixel, pixel)
+    for name in followed(visit.tab) {
+      expect not hidden_hikers.has(name)
+      visit.tab.click("Stop following")
+      notebooks += 1
+    }
+
+    for index, crossing in every_crossing {
+      if is_hidden[2 * Valley.all.size + index] {
+        expect visit.tab.count(css(".built[data-control=bridge-{crossing}]")) == 0
+      }
+    }
+
+    for index, valley in Valley.all {
+      if is_hidden[2 * index] and is_hidden[2 * index + 1] {
+        expect visit.tab.is_enabled("Send a tour that keeps left to {valley.title}")
+      }
+    }
+  }
+
+  expect notebooks > 3
 }
