@@ -2,6 +2,7 @@
 import browser
 import gpu
 import graphics
+import shading { vec2 }
 import extra/gestures
 import extra/zoomable/buttons
 import widgets/dialog { ConfirmDialog }
@@ -13,8 +14,9 @@ import ./land/valley { Valley }
 import ./page/borders_panel { BordersPanel }
 import ./page/customs_panel { CustomsPanel }
 import ./page/game
-import ./page/markers { BridgeButton, GateButton, Signpost }
+import ./page/markers { BridgeButton, Control, GateButton, Signpost }
 import ./page/notebook_card { NotebookCard }
+import ./page/presses
 import ./page/title_panel { TitlePanel }
 
 // A hidden tab gets no frames, so a longer gap than this isn't made up for.
@@ -51,7 +53,7 @@ task play {
 }
 
 view Page() {
-  <main class="light">
+  <main class="light" on.mount={presses.stop_stray_clicks()}>
     if @has_gpu == false {
       <p class="alert no-gpu">"This page needs a browser that has WebGPU."</p>
     } else {
@@ -69,16 +71,33 @@ view Page() {
   </main>
 }
 
+// What a press on the map will do if it turns out to be a tap. That's settled as it begins.
+type Aim = button(Control) | hiker(Int?) | nothing
+
+fn aim_of(event: PointerEvent) -> Aim {
+  pixel = vec2(F32(event.client_x), F32(event.client_y))
+  button = markers.button_near(pixel) else return :hiker(game.hiker_at(pixel))
+  if button.is_on() { :button(button) } else { :nothing }
+}
+
 view Mountains() {
   var pointers = gestures.Pointers()
 
-  // A phone may turn a near miss into a click on the button, which would press it a second time.
-  var has_pressed_button = false
+  var aim = Aim.nothing
+
+  fn handle_press(event: PointerEvent) {
+    if event.button != 0 { return }
+    @pointers.press(event)
+    @aim = aim_of(event)
+  }
 
   fn handle_lift(event: PointerEvent) {
-    is_tap = @pointers.lift(event)
-    @has_pressed_button = is_tap and markers.press_nearest(event.client_x, event.client_y)
-    if is_tap and not @has_pressed_button { game.tap(event.x, event.y) }
+    if not @pointers.lift(event) { return }
+    match @aim {
+      :button(control) => control.press()
+      :hiker(id) => game.follow(id)
+      :nothing => {}
+    }
   }
 
   <div class="map" on.wheel.prevent={game.move_view(gestures.wheel(event, always_zooms: true))}>
@@ -89,10 +108,9 @@ view Mountains() {
       tabindex="0"
       aria-describedby="keys"
       on.keydown={handle_key(event)}
-      on.pointerdown={if event.button == 0 { @pointers.press(event) }}
+      on.pointerdown={handle_press(event)}
       on.pointermove={if @pointers.move(event) is some(motion) { game.move_view(motion) }}
       on.pointerup={handle_lift(event)}
-      on.touchend={if @has_pressed_button { event.prevent_default() }}
       on.pointercancel={@pointers.cancel(event)}
     ></canvas>
     for valley in Valley.all { <Signpost valley={valley}/> }

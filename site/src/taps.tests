@@ -1,6 +1,6 @@
 // What a tap, a drag or a pinch does, and all that it mustn't.
 import shading { Vec2, vec2 }
-import test_tabs { BoundingBox, BrowserTab, css }
+import test_tabs { BoundingBox, BrowserTab, css, wait }
 import ./land/valley { Valley }
 import ./life/poses
 import ./page/words
@@ -39,6 +39,19 @@ test "a finger on a tourist only opens her notebook, and it takes a second tap t
 
 fn followed(tab: BrowserTab) -> List<Text> { tab.texts(css(".notebook h2")) }
 
+// Moves the map by two drags from the middle, each of which first goes far enough not to be a tap.
+fn drag_by(visit: Visit, offset: Vec2) {
+  middle = visit.viewport.window / 2
+  for _ in 0..2 {
+    for step, pixel in [middle, middle + vec2(30, 0), middle + offset / 2] {
+      visit.tab.point_at(css("main"), F64(pixel.x), F64(pixel.y))
+      if step == 0 { visit.tab.pointer_down() }
+    }
+
+    visit.tab.pointer_up()
+  }
+}
+
 test "a tap that opens a notebook presses none of the buttons that come up under it" {
   set_time_limit(480s)
   (width, height) = each((390, 780), (844, 390))
@@ -46,6 +59,7 @@ test "a tap that opens a notebook presses none of the buttons that come up under
   tour(edit visit, :cirque)
   run_to(edit visit, 45, is_hurrying: true)
   visit.tab.click("Pause")
+  while visit.tab.count(css(".toast")) > 0 { wait(1s) }
   for _ in 0..2 { visit.tab.click("Zoom in") }
   visit.viewport.magnify(4)
   tourist = poses.of_crowd(visit.twin.crowd).first_where(pose => pose.hiker.role == :tourist(0))
@@ -53,10 +67,8 @@ test "a tap that opens a notebook presses none of the buttons that come up under
   name = words.name_of(tourist.hiker.id)
 
   // No frame passes, so the view moves only when it's dragged.
-  var pixel = visit.viewport.to_window(tourist.at + chest), taps = 0
-  middle = visit.viewport.window / 2
-  stroke(visit.tab, :mouse, middle, 2 * middle - pixel)
-  pixel = middle
+  var pixel = visit.viewport.window / 2, taps = 0
+  drag_by(visit, pixel - visit.viewport.to_window(tourist.at + chest))
   stroke(visit.tab, :mouse, pixel, pixel)
   buttons = visit.tab.bounding_boxes(css(".notebook button"))
   visit.tab.click("Stop following")
@@ -66,8 +78,7 @@ test "a tap that opens a notebook presses none of the buttons that come up under
       for down in [F32(-0.4), 0.4] {
         goal = middle_of(button) + vec2(across * F32(button.width), down * F32(button.height))
         if panels.any(panel => is_inside(panel, goal, 2)) { continue }
-        stroke(visit.tab, :mouse, middle, middle + goal - pixel + vec2(0, 30))
-        stroke(visit.tab, :mouse, middle, middle - vec2(0, 30))
+        drag_by(visit, goal - pixel)
         pixel = goal
         for pointer in Pointer.all {
           stroke(visit.tab, pointer, pixel, pixel)

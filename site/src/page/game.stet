@@ -10,6 +10,7 @@ import ../life/poses { Pose }
 import ../life/world { World }
 import ../rules/notebook { Side }
 import ./link
+import ./presses
 import ./viewport { Viewport }
 import ./words
 
@@ -21,6 +22,10 @@ const border_view_size: F32 = 40
 
 // How far from a hiker a tap may land, in pixels.
 const tap_reach: F32 = 36
+
+// Where a hiker's middle is from their feet, and how far they reach from there, in strides.
+const chest = vec2(0, -0.8)
+const body_reach = vec2(0.3, 0.8)
 
 // If the viewer only watches for this long, a tour turns up by itself.
 const surprise_interval = 80_000
@@ -136,12 +141,21 @@ pub fn magnify(factor: F64) {
   if @tracking == :closing_in { @tracking = :keeping_up }
 }
 
-// Follows the hiker who is nearest to this point of the window, or nobody if none is near.
-pub fn tap(x: F64, y: F64) {
-  feet = @viewport.to_map(vec2(F32(x), F32(y))) + vec2(0, 0.8)
+// Of the hikers who are in sight, finds the nearest to this pixel, or nobody if none is near.
+pub fn hiker_at(pixel: Vec2) -> Int? {
+  feet = @viewport.to_map(pixel) - chest
   reach = max(1, tap_reach / @viewport.scale())
-  near = poses.of_crowd(@world.crowd).filter(pose => (pose.at - feet).length() < reach)
-  @followed_id = near.min_by(pose => (pose.at - feet).length())?.hiker.id
+  poses.of_crowd(@world.crowd)
+    .filter(pose => (pose.at - feet).length() < reach and is_in_sight(pose))
+    .min_by(pose => (pose.at - feet).length())?.hiker.id
+}
+
+fn is_in_sight(pose: Pose) -> Bool {
+  presses.is_in_sight(@viewport.to_window(pose.at + chest), body_reach * @viewport.scale())
+}
+
+pub fn follow(id: Int?) {
+  @followed_id = id
   @tracking = :closing_in
 }
 
@@ -150,13 +164,13 @@ pub fn tap(x: F64, y: F64) {
 pub fn follow_another() {
   everyone = poses.of_crowd(@world.crowd)
   middle = @viewport.to_map(@viewport.window / 2)
-  @followed_id = if @tracking != :off and @followed is some(current) {
+  next = if @tracking != :off and @followed is some(current) {
     everyone.min_by(pose => (pose.hiker.id <= current.hiker.id, pose.hiker.id))?.hiker.id
   } else {
     everyone.min_by(pose => (pose.at - middle).length())?.hiker.id
   }
 
-  @tracking = :closing_in
+  follow(next)
 }
 
 pub fn stop_following() { @followed_id = none }

@@ -6,14 +6,15 @@ import ../land/trails { crossings, places }
 import ../land/valley { Valley }
 import ../rules/notebook { Side }
 import ./game
+import ./presses
 
 // While L and R are narrower than this, a tap may miss a button's middle by `reach`. A pointer that
 // moves as far as `drag_distance` isn't tapping. All three are in pixels.
 const least_easy_width = 16.0
-const reach = 22.0
+const reach: F32 = 22
 const drag_distance = 5.0
 
-type Control = tour(Valley, Side) | bridge(Size) | gate(Size)
+pub type Control = tour(Valley, Side) | bridge(Size) | gate(Size)
 
 fn Control.id(self) -> Text {
   match self {
@@ -28,14 +29,29 @@ fn Control.box(self) -> page.Rect {
   page.rect("[data-control={@id()}]") else panic("only buttons on the map are measured")
 }
 
-fn Control.distance_from(self, x: F64, y: F64) -> F64 {
+fn Control.middle(self) -> Vec2 {
   box = @box()
-  (box.x + box.width / 2 - x).hypot(box.y + box.height / 2 - y)
+  vec2(F32(box.x + box.width / 2), F32(box.y + box.height / 2))
 }
 
-// Presses the button that a tap at this point of the window was meant for, if they're hard to hit.
-// Returns whether there was one, even if it's off.
-pub fn press_nearest(x: F64, y: F64) -> Bool {
+fn Control.is_in_sight(self) -> Bool {
+  presses.is_in_sight(@middle(), vec2(1, 1) * F32(@box().width / 2))
+}
+
+pub fn Control.is_on(self) -> Bool {
+  if self is :tour(valley, _) { game.world.has_room_for_tour(valley) } else { true }
+}
+
+pub fn Control.press(self) {
+  match self {
+    :tour(valley, side) => game.send_tour(valley, side)
+    :bridge(index) => game.toggle_bridge(index)
+    :gate(index) => game.toggle_gate(index)
+  }
+}
+
+// The button that a tap at this pixel is meant for, if they're hard to hit. It may be one that's off.
+pub fn button_near(pixel: Vec2) -> Control? {
   tours = Valley.all.flat_map(valley => Side.all.map(side => Control.tour(valley, side)))
   bridges = List.filled_by(crossings.size, index => Control.bridge(index))
   gates = List
@@ -44,18 +60,11 @@ pub fn press_nearest(x: F64, y: F64) -> Bool {
     .map(index => Control.gate(index))
 
   // One that's under the mouse, or has the focus, is wider than the rest.
-  if tours.all(control => control.box().width >= least_easy_width) { return false }
+  if tours.all(control => control.box().width >= least_easy_width) { return none }
 
-  nearest =
-    (tours + bridges + gates).min_by(control => control.distance_from(x, y)) else return false
-  if nearest.distance_from(x, y) > reach { return false }
-  match nearest {
-    :tour(valley, side) => if game.world.has_room_for_tour(valley) { game.send_tour(valley, side) }
-    :bridge(index) => game.toggle_bridge(index)
-    :gate(index) => game.toggle_gate(index)
-  }
-
-  true
+  (tours + bridges + gates)
+    .filter(control => (control.middle() - pixel).length() <= reach and control.is_in_sight())
+    .min_by(control => (control.middle() - pixel).length())
 }
 
 // A pin shrinks with the map, however small that gets, or it would cover its neighbors. A tap on it
@@ -74,7 +83,7 @@ view Pin(at: Vec2, children: view()) {
     on.pointerdown={@pressed_at = (event.client_x, event.client_y)}
     on.click={
       (x, y) = @pressed_at
-      if (event.client_x - x).hypot(event.client_y - y) < drag_distance { _ = press_nearest(x, y) }
+      if (event.client_x - x).hypot(event.client_y - y) < drag_distance and button_near(vec2(F32(x), F32(y))) is some(button) and button.is_on() { button.press() }
     }
   >
     children()
