@@ -176,3 +176,21 @@ test "a tap beside a panel reaches no button and no hiker that the panel hides" 
 
   expect notebooks > 3
 }
+
+test "a click on a tourist who is coming down from the balloon opens that tourist's notebook" {
+  set_time_limit(480s)
+  var visit = Visit(seed: 2)
+  tour(edit visit, :cirque)
+  for (time, pixel, name) in [
+    (4s, vec2(559, 413), "Femi H."),
+    (1500ms, vec2(578, 417), "Juno J."),
+    (0s, vec2(592, 411), "Oona T."),
+  ] {
+    visit.skip(time)
+    visit.tab.click("Pause")
+    stroke(visit.tab, :mouse, pixel, pixel)
+    expect followed(visit.tab) == [name]
+    visit.tab.click("Stop following")
+    visit.tab.click("Walk")
+  }
+}
