@@ -1,8 +1,10 @@
 // What a tap, a drag or a pinch does, and all that it mustn't.
-import shading { Vec2, vec2 }
+import random
+import shading { Vec2, direction, floor, vec2 }
 import test_tabs { BoundingBox, BrowserTab, css, wait }
+import ./draw/balloons
 import ./land/valley { Valley }
-import ./life/poses
+import ./life/poses { Pose }
 import ./page/words
 import ./steps {
   Pointer, chest, every_crossing, home_button, is_inside, middle_of, open_notebook_of, run_to,
@@ -193,4 +195,55 @@ test "a click on a tourist who is coming down from the balloon opens that touris
     visit.tab.click("Stop following")
     visit.tab.click("Walk")
   }
+}
+
+// Everyone, where the picture has them.
+fn as_drawn(visit: Visit) -> List<Pose> {
+  var everyone = poses.of_crowd(visit.twin.crowd)
+  for edit pose in everyone {
+    balloons.lift_if_landing(edit pose, visit.twin.tours, F32(visit.twin.crowd.now) / 1000)
+  }
+
+  everyone
+}
+
+test "all through a landing, a tap near a visitor finds whoever is drawn nearest, if they're in reach" {
+  set_time_limit(480s)
+  var visit = Visit(seed: 2), whim = random.new(1), in_the_air = 0
+  tour(edit visit, :cirque)
+  while not visit.twin.can_send_home(0) {
+    visit.skip(250ms)
+    everyone = as_drawn(visit)
+    for visitor in everyone.filter(pose => pose.doing == :arriving) {
+      miss = direction(F32(whim.float() * 6.28)) * F32(whim.between(0, 45))
+      pixel = (visit.viewport.to_window(visitor.at + chest) + miss).map(floor)
+      gaps = everyone.map(pose => (visit.viewport.to_window(pose.at + chest) - pixel).length())
+      gap = gaps.min() else panic("there are hikers")
+      nearest = everyone[gaps.find(gap) else panic("it's one of them")]
+      stroke(visit.tab, Pointer.all[whim.below(2)], pixel, pixel)
+      expect followed(visit.tab) == if gap < 36 { [words.name_of(nearest.hiker.id)] } else { [] }
+      if gap < 36 { visit.tab.click("Stop following") }
+      if nearest.doing == :arriving { in_the_air += 1 }
+    }
+  }
+
+  expect in_the_air >= 10
+}
+
+test "the view closes in on a visitor who is in the air, and not on the planks below" {
+  set_time_limit(480s)
+  var visit = Visit(seed: 2)
+  tour(edit visit, :cirque)
+  visit.skip(4s)
+  visit.tab.click("Pause")
+  for _ in 0..poses.of_crowd(visit.twin.crowd).size {
+    if followed(visit.tab) != ["Femi H."] { visit.tab.press_in(css("canvas"), "enter") }
+  }
+
+  wait(3s)
+  visit.find_viewport()
+  femi = as_drawn(visit).first_where(pose => words.name_of(pose.hiker.id) == "Femi H.")
+    else panic("Femi is landing")
+  expect femi.doing == :arriving
+  expect (visit.viewport.to_window(femi.at) - visit.viewport.window / 2).length() < 2
 }
