@@ -5,7 +5,6 @@ import graphics { Frame, Mesh, RenderPass, Texture }
 import shading { Camera2d, transparent }
 import ../land/trails { crossings }
 import ../life/borders { Borders }
-import ../life/poses
 import ../life/world { World }
 import ../scenery/landscape
 import ./ambience
@@ -115,13 +114,8 @@ fn draw_gates_and_flags(edit pass: RenderPass, world: World, borders: Borders, s
 }
 
 fn draw_people(edit pass: RenderPass, world: World, followed: Int?, shot: Shot) {
-  var everyone = poses.of_crowd(world.crowd)
-  for edit pose in everyone {
-    balloons.lift_if_landing(edit pose, world.tours, shot.seconds)
-  }
-
   flights = world.tours.map(tour => Balloon.of(tour, shot.seconds))
-  lines = figures.strokes_for(everyone, followed)
+  lines = figures.strokes_for(balloons.poses_as_drawn(world), followed)
     + flights.flat_map(balloon => balloon.rigging())
     + world.puffs.flat_map(puff => puffs.strokes_for(puff, world.tours, shot.seconds))
   strokes.draw(edit pass, gpu.Buffer.of(lines), shot.light.people, shot.blur)

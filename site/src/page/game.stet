@@ -2,6 +2,7 @@
 import shading { Vec2, exp, vec2 }
 import extra/gestures { Motion }
 import widgets/toasts
+import ../draw/balloons
 import ../land/trails { Pair }
 import ../land/valley { Valley }
 import ../life/borders { Borders }
@@ -52,7 +53,7 @@ pub live followed = pose_of(@world, @followed_id)
 
 fn pose_of(world: World, id: Int?) -> Pose? {
   wanted = try id
-  poses.of_crowd(world.crowd).first_where(pose => pose.hiker.id == wanted)
+  balloons.poses_as_drawn(world).first_where(pose => pose.hiker.id == wanted)
 }
 
 fn seed() -> Int { link.seed_in(Window.address()) else Random.below(1_000_000) }
@@ -145,7 +146,7 @@ pub fn magnify(factor: F64) {
 pub fn hiker_at(pixel: Vec2) -> Int? {
   feet = @viewport.to_map(pixel) - chest
   reach = max(1, tap_reach / @viewport.scale())
-  poses.of_crowd(@world.crowd)
+  balloons.poses_as_drawn(@world)
     .filter(pose => (pose.at - feet).length() < reach and is_in_sight(pose))
     .min_by(pose => (pose.at - feet).length())?.hiker.id
 }
@@ -162,7 +163,7 @@ pub fn follow(id: Int?) {
 // Follows the hiker who is nearest to the middle of the window. If the view is already following
 // someone, it moves on to the next by id, so that everyone has a turn.
 pub fn follow_another() {
-  everyone = poses.of_crowd(@world.crowd)
+  everyone = balloons.poses_as_drawn(@world)
   middle = @viewport.to_map(@viewport.window / 2)
   next = if @tracking != :off and @followed is some(current) {
     everyone.min_by(pose => (pose.hiker.id <= current.hiker.id, pose.hiker.id))?.hiker.id
