@@ -247,3 +247,47 @@ test "the view closes in on a visitor who is in the air, and not on the planks b
   expect femi.doing == :arriving
   expect (visit.viewport.to_window(femi.at) - visit.viewport.window / 2).length() < 2
 }
+
+fn first_pin(tab: BrowserTab) -> Vec2 { middle_of(tab.bounding_boxes(css(".pin"))[0]) }
+
+// Expects a drag from this pixel to move the map by just that much, and to change nothing else.
+fn expect_drag(tab: BrowserTab, pointer: Pointer, from: Vec2, offset: Vec2) {
+  (pin, screen) = (first_pin(tab), tab.screen())
+  stroke(tab, pointer, from, from + offset)
+  expect (first_pin(tab) - pin - offset).length() < 0.1
+  expect tab.screen() == screen
+}
+
+// Expects two fingers that spread from either side of this pixel to enlarge the map and not the
+// page, and to press nothing. They then close again.
+fn expect_pinch(tab: BrowserTab, middle: Vec2) {
+  (pin, screen, panels) = (first_pin(tab), tab.screen(), tab.bounding_boxes(css(".panel")))
+  (x, y) = (F64(middle.x), F64(middle.y))
+  tab.finger_down(css("main"), x - 4, y)
+  tab.finger_down(css("main"), x + 4, y, finger: 2)
+  for gap in [16.0, 4.0] {
+    tab.finger_move(css("main"), x - gap, y)
+    tab.finger_move(css("main"), x + gap, y, finger: 2)
+    expect (first_pin(tab) - middle - (pin - middle) * F32(gap / 4)).length() < 1
+    expect tab.bounding_boxes(css(".panel")) == panels
+  }
+
+  tab.finger_up()
+  tab.finger_up(finger: 2)
+  expect tab.screen() == screen
+}
+
+test "a drag from a sign or a bridge's button moves the map, and a pinch on a sign zooms it" {
+  set_time_limit(480s)
+  var visit = Visit(width: 390, height: 780, has_touch_screen: true)
+  visit.skip(5s)
+  visit.tab.click("Pause")
+  name = css(".signpost span", text: "Grand Cirque")
+  for start in [name, "Build the bridge from Larch Hollow to Ibex Ledge"] {
+    from = middle_of(visit.tab.bounding_box(start))
+    expect_drag(visit.tab, :finger, from, vec2(60, 40))
+    expect_drag(visit.tab, :finger, from + vec2(60, 40), vec2(-60, -40))
+  }
+
+  expect_pinch(visit.tab, middle_of(visit.tab.bounding_box(name)))
+}
