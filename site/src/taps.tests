@@ -8,7 +8,7 @@ import ./life/poses { Pose }
 import ./page/words
 import ./steps {
   Pointer, chest, every_crossing, home_button, is_inside, middle_of, open_notebook_of, run_to,
-  send_home, stroke, tour_ibex,
+  send_home, stroke, toggle_bridges, tour_ibex,
 }
 import ./visit { Visit }
 
@@ -290,4 +290,31 @@ test "a drag from a sign or a bridge's button moves the map, and a pinch on a si
   }
 
   expect_pinch(visit.tab, middle_of(visit.tab.bounding_box(name)))
+}
+
+test "a drag or a pinch from anything that's pinned to the map moves the map, and presses nothing" {
+  set_time_limit(480s)
+  var visit = Visit(width: 390, height: 780, has_touch_screen: true)
+  toggle_bridges(edit visit, every_crossing.filter(crossing => crossing % 2 == 0))
+  visit.tab.click("Send a tour that keeps left to Grand Cirque")
+  visit.skip(2s)
+  visit.tab.click("Pause")
+  panels = visit.tab.bounding_boxes(css(".panel"))
+  for kind in [
+    ".signpost span", ".tour-button:enabled", ".tour-button:disabled", ".bridge-button.built",
+    ".bridge-button:not(.built)", ".gate-button",
+  ] {
+    from = visit.tab.bounding_boxes(css(kind))
+        .map(box => middle_of(box).map(floor))
+        .first_where(pixel => 40 < pixel.x < 350 and not panels.any(p => is_inside(p, pixel, 40)))
+      else panic("one of each kind is in sight")
+
+    // The shorter drag would end on the button where it began, even if the map stuck.
+    for (pointer, offset) in [(Pointer.finger, vec2(30, 20)), (Pointer.mouse, vec2(0, 7))] {
+      expect_drag(visit.tab, pointer, from, offset)
+      expect_drag(visit.tab, pointer, from + offset, -offset)
+    }
+
+    expect_pinch(visit.tab, from)
+  }
 }
