@@ -17,7 +17,8 @@
 html, body { height: 100%; overflow: hidden; }
 main { position: fixed; inset: 0; color: var(--ink); background: #cfd8e8; }
 .map { position: absolute; inset: 0; overflow: clip; user-select: none; }
-canvas { position: absolute; width: 100%; height: 100%; touch-action: none; cursor: grab; }
+.ground { position: absolute; inset: 0; touch-action: none; cursor: grab; }
+canvas { position: absolute; width: 100%; height: 100%; }
 .no-gpu { position: absolute; top: 45%; left: 50%; translate: -50%; }
 
 /* Things that are pinned to the map */

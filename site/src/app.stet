@@ -76,8 +76,11 @@ type Aim = button(Control) | hiker(Int?) | nothing
 
 fn aim_of(event: PointerEvent) -> Aim {
   pixel = vec2(F32(event.client_x), F32(event.client_y))
-  button = markers.button_near(pixel) else return :hiker(game.hiker_at(pixel))
-  if button.is_on() { :button(button) } else { :nothing }
+  target = browser.event_of(event.handle)?.target_element else panic("a press is on an element")
+  match markers.button_for(target, pixel) {
+    some(button) => if button.is_on() { :button(button) } else { :nothing }
+    none => if target.matches("canvas") { :hiker(game.hiker_at(pixel)) } else { :nothing }
+  }
 }
 
 view Mountains() {
@@ -92,7 +95,7 @@ view Mountains() {
   }
 
   fn handle_lift(event: PointerEvent) {
-    if not @pointers.lift(event) { return }
+    if not @pointers.lift(event) or presses.is_pinch() { return }
     match @aim {
       :button(control) => control.press()
       :hiker(id) => game.follow(id)
@@ -101,21 +104,26 @@ view Mountains() {
   }
 
   <div class="map" on.wheel.prevent={game.move_view(gestures.wheel(event, always_zooms: true))}>
-    <canvas
-      role="img"
-      aria-label="Seven mountain valleys above the clouds, where hikers meet on narrow walkways."
-      on.mount={@screen = element}
-      tabindex="0"
-      aria-describedby="keys"
-      on.keydown={handle_key(event)}
+    <div
+      class="ground"
+      role="presentation"
       on.pointerdown={handle_press(event)}
       on.pointermove={if @pointers.move(event) is some(motion) { game.move_view(motion) }}
       on.pointerup={handle_lift(event)}
       on.pointercancel={@pointers.cancel(event)}
-    ></canvas>
-    for valley in Valley.all { <Signpost valley={valley}/> }
-    for index in 0..trails.crossings.size { <BridgeButton index={index}/> }
-    for index in 0..trails.crossings.size { <GateButton index={index}/> }
+    >
+      <canvas
+        role="img"
+        aria-label="Seven mountain valleys above the clouds, where hikers meet on narrow walkways."
+        on.mount={@screen = element}
+        tabindex="0"
+        aria-describedby="keys"
+        on.keydown={handle_key(event)}
+      ></canvas>
+      for valley in Valley.all { <Signpost valley={valley}/> }
+      for index in 0..trails.crossings.size { <BridgeButton index={index}/> }
+      for index in 0..trails.crossings.size { <GateButton index={index}/> }
+    </div>
     <buttons.Buttons
       can_zoom_in={game.viewport.can_zoom_in()}
       can_zoom_out={game.viewport.can_zoom_out()}

@@ -318,3 +318,19 @@ test "a drag or a pinch from anything that's pinned to the map moves the map, an
     expect_pinch(visit.tab, from)
   }
 }
+
+test "a pinch that has one finger on a panel presses nothing under the other" {
+  set_time_limit(480s)
+  tab = Visit(width: 390, height: 780, has_touch_screen: true).tab
+  tab.click("Pause")
+  screen = tab.screen()
+  button = middle_of(tab.bounding_box("Send a tour that keeps left to Grand Cirque"))
+  for (first, second) in [(button, vec2(200, 90)), (vec2(200, 90), button)] {
+    hold(tab, first)
+    tab.finger_down(css("main"), F64(second.x), F64(second.y), finger: 2)
+    tab.finger_move(css("main"), 200, 40, finger: if first == button { 2 } else { 1 })
+    tab.finger_up()
+    tab.finger_up(finger: 2)
+    expect tab.screen() == screen
+  }
+}

@@ -1,4 +1,5 @@
 // The controls that are pinned to places on the map.
+import browser
 import icons { Icon }
 import page
 import shading { Vec2, vec2 }
@@ -8,11 +9,10 @@ import ../rules/notebook { Side }
 import ./game
 import ./presses
 
-// While L and R are narrower than this, a tap may miss a button's middle by `reach`. A pointer that
-// moves as far as `drag_distance` isn't tapping. All three are in pixels.
+// While L and R are narrower than this, a tap may miss a button's middle by `reach`. Both are in
+// pixels.
 const least_easy_width = 16.0
 const reach: F32 = 22
-const drag_distance = 5.0
 
 pub type Control = tour(Valley, Side) | bridge(Size) | gate(Size)
 
@@ -50,41 +50,38 @@ pub fn Control.press(self) {
   }
 }
 
-// The button that a tap at this pixel is meant for, if they're hard to hit. It may be one that's off.
-pub fn button_near(pixel: Vec2) -> Control? {
+// The button that a press on this element, at this pixel, is meant for. It may be one that's off.
+pub fn button_for(target: Element, pixel: Vec2) -> Control? {
   tours = Valley.all.flat_map(valley => Side.all.map(side => Control.tour(valley, side)))
   bridges = List.filled_by(crossings.size, index => Control.bridge(index))
   gates = List
     .filled_by(crossings.size, index => Size(index))
     .filter(index => game.world.bridges[index].is_open())
     .map(index => Control.gate(index))
+  controls = tours + bridges + gates
+  if target.closest("button") is some(button) {
+    return controls.first_where(control => button.get_attribute("data-control") == control.id())
+  }
 
   // One that's under the mouse, or has the focus, is wider than the rest.
   if tours.all(control => control.box().width >= least_easy_width) { return none }
 
-  (tours + bridges + gates)
+  controls
     .filter(control => (control.middle() - pixel).length() <= reach and control.is_in_sight())
     .min_by(control => (control.middle() - pixel).length())
 }
 
-// A pin shrinks with the map, however small that gets, or it would cover its neighbors. A tap on it
-// that misses its buttons never reaches the canvas, so it's heard here.
+// A pin shrinks with the map, however small that gets, or it would cover its neighbors. The map
+// answers a pointer's press on it, so its buttons get only the clicks that keys make.
 view Pin(at: Vec2, children: view()) {
-  var pressed_at = (0.0, 0.0)
   live pixel = game.viewport.to_window(at)
   live size = min(game.viewport.scale() / 10, 1.15)
 
   <div
     class="pin"
-    role="presentation"
     style.left="{F64(@pixel.x)}px"
     style.top="{F64(@pixel.y)}px"
     style.scale="{F64(@size)}"
-    on.pointerdown={@pressed_at = (event.client_x, event.client_y)}
-    on.click={
-      (x, y) = @pressed_at
-      if (event.client_x - x).hypot(event.client_y - y) < drag_distance and button_near(vec2(F32(x), F32(y))) is some(button) and button.is_on() { button.press() }
-    }
   >
     children()
   </div>
@@ -103,10 +100,7 @@ pub view BridgeButton(index: Size) {
       aria-label={@label}
       data-tip={@label}
       data-control={Control.bridge(index).id()}
-      on.click={
-        event.stop_propagation()
-        game.toggle_bridge(index)
-      }
+      on.click={game.toggle_bridge(index)}
     >
       <Icon
         name={
@@ -134,10 +128,7 @@ pub view GateButton(index: Size) {
         aria-label={@label}
         data-tip={@label}
         data-control={Control.gate(index).id()}
-        on.click={
-          event.stop_propagation()
-          game.toggle_gate(index)
-        }
+        on.click={game.toggle_gate(index)}
       >
         <Icon name={icons.fence}/>
       </button>
@@ -178,10 +169,7 @@ view TourButton(valley: Valley, side: Side) {
     data-tip={label}
     disabled={not game.world.has_room_for_tour(valley)}
     data-control={Control.tour(valley, side).id()}
-    on.click={
-      event.stop_propagation()
-      game.send_tour(valley, side)
-    }
+    on.click={game.send_tour(valley, side)}
   >
     if side == :left { "L" } else { "R" }
   </button>

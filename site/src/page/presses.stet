@@ -2,10 +2,10 @@
 import browser
 import shading { Vec2, vec2 }
 
-const on_the_map = "canvas, .pin"
+const on_the_map = ".ground"
 
 // `found` is what was at that pixel of the window when the pointer went down.
-data Press { pixel: Vec2, found: Element?, is_on_map: Bool }
+data Press { pixel: Vec2, found: Element?, is_on_map: Bool, is_alone: Bool }
 
 var latest: Press? = none
 
@@ -16,8 +16,8 @@ pub fn stop_stray_clicks() {
   document.on_pointerdown(
     event => {
       pixel = vec2(F32(event.client_x), F32(event.client_y))
-      is_on_map = event.target_element?.closest("canvas") is not none
-      @latest = Press { pixel, found: thing_at(pixel), is_on_map }
+      is_on_map = event.target_element?.closest(on_the_map) is not none
+      @latest = Press { pixel, found: thing_at(pixel), is_on_map, is_alone: event.is_primary }
     },
     capture: true,
   )
@@ -36,6 +36,9 @@ pub fn stop_stray_clicks() {
     capture: true,
   )
 }
+
+// Whether a second finger has come down, even on a panel, where the map doesn't hear of it.
+pub fn is_pinch() -> Bool { @latest is some(press) and not press.is_alone }
 
 fn Press.is_stale(self) -> Bool { thing_at(@pixel) != @found }
 
