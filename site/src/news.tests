@@ -1,0 +1,143 @@
+// Reads the news off the page, as someone would who never looked away.
+import test_tabs { BoundingBox, css, wait }
+import ./life/borders { Borders }
+import ./life/chronicle { Chronicle }
+import ./page/words
+import ./steps { every_crossing, toggle_bridges }
+import ./visit { Visit }
+
+with test_tabs
+
+// An unbroken time for which a notice was wholly in the window.
+data Spell { text: Text, from: Duration, to: Duration }
+
+// `told` is the news of the twin's world, and `now` is the real time.
+data Reader {
+  visit: Visit,
+  history: Chronicle = Chronicle(),
+  borders: Borders = Borders(),
+  told: List<Text> = [],
+  spells: List<Spell> = [],
+  now: Duration = 0s,
+}
+
+fn is_in_window(box: BoundingBox, visit: Visit) -> Bool {
+  window = visit.viewport.window.to_f64()
+  0 <= box.x <= window.x - box.width and 0 <= box.y <= window.y - box.height
+}
+
+// The notices that are wholly in the window, oldest first.
+fn in_sight(visit: Visit) -> List<Text> {
+  texts = visit.tab.texts(css(".toast"))
+  if texts.is_empty() { return [] }
+  var seen = List<Text>()
+  for index, box in reverse visit.tab.bounding_boxes(css(".toast")) {
+    if is_in_window(box, visit) { seen.push(texts[index].replace(" ×", "")) }
+  }
+
+  seen
+}
+
+// Looks at the page, and then lets some time pass on it.
+fn Reader.glance(edit self, time: Duration) {
+  for text in in_sight(@visit) {
+    if @spells.find_where(spell => spell.text == text and spell.to == @now) is some(index) {
+      @spells[index].to += time
+    } else {
+      @spells.push(Spell { text, from: @now, to: @now + time })
+    }
+  }
+
+  wait(time)
+  @now += time
+}
+
+// Reads on at Walk, to this second of the world's time.
+fn Reader.read_to(edit self, seconds: Int) {
+  while @visit.twin.crowd.now < 1000 * seconds {
+    @glance(1s)
+    @visit.twin.run(1000)
+    twin = @visit.twin
+    if twin.crowd.now % chronicle.interval != 0 { continue }
+    @told += @history.record(twin.censuses()).map(words.describe_news)
+    @told += @borders.judge(twin.censuses(), twin.bridges, twin.traffic, twin.crowd.now)
+      .map(words.describe_fall)
+  }
+}
+
+// Pauses the world, and reads until there's no more news.
+fn Reader.read_the_rest(edit self) {
+  @visit.tab.press_in("Pause", "enter")
+  while @visit.tab.count(css(".toast")) > 0 { @glance(1s) }
+}
+
+fn Reader.expect_each_seen_once(self) {
+  expect @spells.map(spell => spell.text) == @told
+  expect @spells.all(spell => spell.to - spell.from == 5s)
+}
+
+test "an upright phone shows all eight notices in order, the last that all seven agree" {
+  set_time_limit(480s)
+  var reader = Reader { visit: Visit(width: 390, height: 780, seed: 275) }
+  toggle_bridges(edit reader.visit, every_crossing)
+  reader.read_to(45)
+  reader.read_the_rest()
+  valleys = [
+    "Echo Corrie", "Marmot Meadow", "Larch Hollow", "Cowbell Alp", "Ibex Ledge", "Grand Cirque",
+    "Juniper Combe",
+  ]
+  expect reader.told
+    == valleys.map(valley => "{valley} has settled on keeping left.")
+      + ["All seven valleys have come to keep left. Can you turn one back?"]
+  reader.expect_each_seen_once()
+}
+
+test "a low window shows the valleys' news and then six falls, none of them off its edge" {
+  set_time_limit(960s)
+  (width, height) = each((844, 390), (1366, 650))
+  var reader = Reader {
+    visit: Visit(width: width, height: height, seed: 71, has_touch_screen: width == 844),
+  }
+
+  reader.read_to(75)
+  toggle_bridges(edit reader.visit, every_crossing)
+  reader.read_to(101)
+  earlier = reader.told.size
+  reader.read_to(102)
+  expect reader.told[earlier..earlier + 2] == [
+    "Grand Cirque has given way, and now keeps left.",
+    "All seven valleys have come to keep left. Can you turn one back?",
+  ]
+  expect reader.told.size == earlier + 8
+  expect reader.told[earlier + 2..].all(text => text.ends_with("fell after 0:24. Both keep left."))
+  reader.read_to(150)
+  reader.expect_each_seen_once()
+}
+
+test "four valleys that settle at once are all announced at once, on a desktop" {
+  set_time_limit(480s)
+  var reader = Reader { visit: Visit(width: 1366, height: 768, seed: 79) }
+  reader.read_to(18)
+  for valley in ["Marmot Meadow", "Echo Corrie", "Cowbell Alp", "Juniper Combe"] {
+    expect in_sight(reader.visit).any(text => text.starts_with("{valley} has settled"))
+  }
+
+  reader.read_the_rest()
+  reader.expect_each_seen_once()
+}
+
+test "Start over drops the old world's notices, shown or waiting" {
+  set_time_limit(480s)
+  (width, height) = each((1366, 768), (390, 780))
+  var visit = Visit(width: width, height: height, seed: 79)
+  visit.skip(19s)
+  expect not in_sight(visit).is_empty()
+  visit.tab.click("Start over")
+  visit.tab.click("Forget it all")
+  for _ in 0..12 {
+    expect visit.tab.count(css(".toast")) == 0
+    wait(1s)
+  }
+
+  expect in_sight(visit).size == 1 and in_sight(visit)[0].starts_with("Larch Hollow has settled")
+}
