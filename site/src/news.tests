@@ -1,4 +1,6 @@
 // Reads the news off the page, as someone would who never looked away.
+import random { Rng }
+import shading { vec2 }
 import test_tabs { BoundingBox, css, wait }
 import ./life/borders { Borders }
 import ./life/chronicle { Chronicle }
@@ -140,4 +142,91 @@ test "Start over drops the old world's notices, shown or waiting" {
   }
 
   expect in_sight(visit).size == 1 and in_sight(visit)[0].starts_with("Larch Hollow has settled")
+}
+
+// Nothing that the viewer does here changes the world, or takes any of its time.
+fn Reader.fidget(self, edit whim: Rng) {
+  tab = @visit.tab
+  match whim.below(8) {
+    0 => tab.press_in(css("canvas"), "enter")
+    1 => if tab.count(css(".notebook")) == 1 { tab.press_in("Stop following", "enter") }
+    2 | 3 => {
+      summary = css(if whim.below(2) == 0 { ".borders summary" } else { ".customs summary" })
+      if tab.is_visible(summary) { tab.press_in(summary, "enter") }
+    }
+    4 => {
+      tab.hide()
+      wait(10s)
+      tab.show()
+    }
+    else => {}
+  }
+}
+
+test "in any window, whatever the viewer opens or looks away from, all news is seen once, in order" {
+  set_time_limit(960s)
+  (width, height) = each((360, 640), (640, 360), (768, 560), (1366, 768))
+  var whim = random.new(width)
+  var reader = Reader {
+    visit: Visit(
+      width: width,
+      height: height,
+      seed: whim.below(1000),
+      has_touch_screen: width < 800,
+    ),
+  }
+
+  for seconds in 12..=84 by 3 {
+    if seconds == 63 { toggle_bridges(edit reader.visit, every_crossing) }
+    reader.read_to(seconds)
+    reader.fidget(edit whim)
+  }
+
+  reader.read_the_rest()
+  expect reader.told.size >= 6
+  reader.expect_each_seen_once()
+}
+
+// At 18 s four valleys have just settled.
+fn four_notices(width: Int, height: Int) -> Reader {
+  var reader = Reader { visit: Visit(width: width, height: height, seed: 79) }
+  reader.read_to(18)
+  reader.visit.tab.click("Pause")
+  reader
+}
+
+test "a notice has five seconds of real time at any pace, and dismissing it brings on the next" {
+  set_time_limit(480s)
+  reader = four_notices(390, 780)
+  (tab, told) = (reader.visit.tab, reader.told[reader.told.size - 4..])
+  expect in_sight(reader.visit) == [told[0]]
+  tab.tap("Dismiss")
+  for index, pace in ["Pause", "Hurry"] {
+    tab.press_in(pace, "enter")
+    wait(4950ms)
+    expect in_sight(reader.visit) == [told[1 + index]]
+    wait(50ms)
+  }
+
+  expect in_sight(reader.visit) == [told[3]]
+}
+
+test "a notice's time doesn't run behind a question, under the mouse, or in a window that's too low" {
+  set_time_limit(480s)
+  var reader = four_notices(1366, 768)
+  (tab, told) = (reader.visit.tab, reader.told[reader.told.size - 4..].list())
+  tab.click("Start over")
+  wait(10s)
+  tab.click("Cancel")
+  expect in_sight(reader.visit) == told
+
+  tab.resize(844, 390)
+  reader.visit.viewport.resize(vec2(844, 390))
+  tab.hover(css(".toast", showing: told[0]))
+  wait(10s)
+  tab.hover("Pause")
+  for text in told {
+    expect in_sight(reader.visit) == [text]
+    wait(5s)
+  }
 }
