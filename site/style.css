@@ -87,7 +87,7 @@ canvas { position: absolute; width: 100%; height: 100%; }
 /* A notebook takes the list's corner, so the list takes that of the news. */
 @media (min-width: 641px) {
   main:has(.notebook) .borders { top: auto; bottom: 56px; --room: calc(30dvh - 100px); }
-  main:has(.notebook) .toasts { --toasts-inset: auto 294px 56px auto; }
+  main:has(.notebook) .news { right: 294px; }
 }
 @media (max-height: 400px) {
   main:has(.notebook) .borders { display: none; }
@@ -102,8 +102,14 @@ canvas { position: absolute; width: 100%; height: 100%; }
   main:has(.send-home) .borders { display: none; }
 }
 
-.toasts { --toasts-inset: auto 12px 56px auto; width: 270px; }
-.toast { background: var(--paper); }
+/* The news has the same room whatever is open, so that a notice never has to go and come back. Its
+   oldest shows even if there's no room. notices.stet has the same gap. */
+.news {
+  position: absolute; right: 12px; bottom: 56px; width: 270px; height: calc(50dvh - 100px); outline: 0;
+  display: flex; flex-direction: column; justify-content: flex-end; gap: 8px; pointer-events: none;
+}
+.toast { flex: none; width: 100%; background: var(--paper); pointer-events: auto; }
+.toast.waiting { position: absolute; visibility: hidden; }
 
 .title { top: 12px; left: 12px; }
 .title details { margin: 0; padding: 0; border: 0; }
@@ -124,9 +130,6 @@ main:not(:has(canvas:focus-visible)) #keys { display: none; }
   .borders { inset: auto 12px 56px; --room: calc(50dvh - 28vw - 100px); width: auto; }
   .borders:not([open]) { width: calc(100% - 170px); }
   main:has(.notebook, .customs[open]) .borders { display: none; }
-  .toasts { --toasts-inset: auto 12px 100px auto; }
-  main:has(.borders[open]) .toasts { --toasts-inset: 12px 12px auto auto; }
-
-  /* The valleys' news shows one at a time, oldest first, but a border's fall always shows. */
-  .toast[data-kind=info]:has(~ [data-kind=info]) { display: none; }
+  .news { bottom: 100px; height: 0; }
+  main:has(.borders[open]) .news { top: 12px; justify-content: flex-start; }
 }

@@ -6,7 +6,6 @@ import shading { vec2 }
 import extra/gestures
 import extra/zoomable/buttons
 import widgets/dialog { ConfirmDialog }
-import widgets/toasts { ToastList }
 import widgets/tooltips { Tooltips }
 import ./draw/scene { Scene }
 import ./land/trails
@@ -15,6 +14,7 @@ import ./page/borders_panel { BordersPanel }
 import ./page/customs_panel { CustomsPanel }
 import ./page/game
 import ./page/markers { BridgeButton, Control, GateButton, Signpost }
+import ./page/news_list { NewsList }
 import ./page/notebook_card { NotebookCard }
 import ./page/presses
 import ./page/title_panel { TitlePanel }
@@ -65,8 +65,8 @@ view Page() {
         <NotebookCard hiker={pose.hiker} on.close={game.stop_following()}/>
       }
     }
+    <NewsList is_covered={title_panel.ask_to_start_over.running}/>
     <ConfirmDialog/>
-    <ToastList/>
     <Tooltips/>
   </main>
 }

@@ -271,7 +271,7 @@ test "the customs are listed, and announced as they form" {
   expect visit.tab.texts(css(".customs li span")) == Valley.all.map(valley => "{valley.title}")
   expect visit.tab.texts(css(".customs li b")) == List.filled(7, "unsure")
   while visit.twin.censuses()[Int(Valley.echo)].custom() is none { visit.skip(3s) }
-  expect visit.tab.has_text(css(".toasts"), "Echo Corrie has settled on keeping right.")
+  expect visit.tab.has_text(css(".news"), "Echo Corrie has settled on keeping right.")
 
   visit.skip(Duration.from_ms(60_000 - visit.twin.crowd.now))
   expect visit.tab.texts(css(".customs li b")) == customs_after_a_minute
@@ -292,7 +292,7 @@ test "a valley that has one local left is said to have too few, and makes no new
 
   for _ in 0..5 {
     visit.skip(3s)
-    expect not visit.tab.has_text(css(".toasts"), "Grand Cirque")
+    expect not visit.tab.has_text(css(".news"), "Grand Cirque")
   }
 
   expect visit.twin.censuses()[Int(Valley.cirque)].total() == 1
@@ -572,15 +572,19 @@ test "a border is listed while it stands, and its fall is told after the valley'
 
   run_to(edit visit, 258)
 
-  // The newest is on top.
-  expect visit.tab.texts(css(".toast")).reversed() == [
+  // The newest is on top, and a phone shows one at a time.
+  news: List<Text> = [
     "Larch Hollow has given way, and now keeps left. ×",
     "The border between Larch Hollow and Grand Cirque fell after 1:45. Both keep left. ×",
   ]
-  expect visit.tab.bounding_boxes(css(".toast")).count(box => box.height > 0) == 2
+  at_once = if width == 390 { 1 } else { 2 }
   expect border_cells(visit.tab) == []
+  for shown in news.chunks(at_once) {
+    expect visit.tab.texts(css(".toast")).reversed() == shown
+    expect visit.tab.bounding_boxes(css(".toast")).count(box => box.height > 0) == at_once
+    visit.skip(5s)
+  }
 
-  run_to(edit visit, 264)
   expect visit.tab.count(css(".toast")) == 0
   expect visit.tab.texts(css(".borders p")) == ["Longest so far: {names}, 1:45", how_to_make_one]
 }

@@ -155,9 +155,13 @@ fn Reader.fidget(self, edit whim: Rng) {
       if tab.is_visible(summary) { tab.press_in(summary, "enter") }
     }
     4 => {
+      // A tab gets a frame as soon as it's shown, which would put its world ahead of the twin.
+      tab.press_in("Pause", "enter")
       tab.hide()
       wait(10s)
       tab.show()
+      wait(0s)
+      tab.press_in("Walk", "enter")
     }
     else => {}
   }

@@ -1,7 +1,6 @@
 // The page's state, and all that the viewer can do to it.
 import shading { Vec2, exp, vec2 }
 import extra/gestures { Motion }
-import widgets/toasts
 import ../draw/balloons
 import ../land/trails { Pair }
 import ../land/valley { Valley }
@@ -11,6 +10,7 @@ import ../life/poses { Pose }
 import ../life/world { World }
 import ../rules/notebook { Side }
 import ./link
+import ./notices { Notices }
 import ./presses
 import ./viewport { Viewport }
 import ./words
@@ -43,6 +43,7 @@ type Tracking = off | closing_in | keeping_up
 pub var world = World(seed())
 pub var history = Chronicle()
 pub var borders = Borders()
+pub var notices = Notices()
 pub var viewport = Viewport(window_size())
 pub var pace = Pace.walking
 var next_surprise = surprise_interval
@@ -79,10 +80,9 @@ fn run_world(milliseconds: Int) {
 
   if before / chronicle.interval == @world.crowd.now / chronicle.interval { return }
   censuses = @world.censuses()
-  for news in @history.record(censuses) { toasts.show(words.describe_news(news)) }
+  for news in @history.record(censuses) { @notices.tell(words.describe_news(news)) }
   for fall in @borders.judge(censuses, @world.bridges, @world.traffic, @world.crowd.now) {
-    // A warning neither pushes out other news nor is pushed out, however many borders fall at once.
-    toasts.show(words.describe_fall(fall), kind: :warning)
+    @notices.tell(words.describe_fall(fall))
   }
 }
 
@@ -124,8 +124,13 @@ pub fn set_pace(chosen: Pace) { @pace = chosen }
 
 pub fn start_over() {
   (@world, @history, @borders, @followed_id) = (World(seed()), Chronicle(), Borders(), none)
+  @notices = Notices()
   put_off_surprise()
 }
+
+pub fn fit_notices(heights: [Size], room: Size) { @notices.fit(heights, room) }
+
+pub fn take_down_notice(id: Int) { @notices.take_down(id) }
 
 pub fn move_view(motion: Motion) {
   @viewport.follow(motion)

@@ -42,7 +42,7 @@ pub view TitlePanel() {
   </div>
 }
 
-action ask_to_start_over() {
+pub action ask_to_start_over() {
   skip if running
 
   detail = "The bridges will come down, and everyone will forget what they have learned."
