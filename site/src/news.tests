@@ -1,11 +1,10 @@
 // Reads the news off the page, as someone would who never looked away.
 import random { Rng }
-import shading { vec2 }
-import test_tabs { BoundingBox, css, wait }
+import test_tabs { css, wait }
 import ./life/borders { Borders }
 import ./life/chronicle { Chronicle }
 import ./page/words
-import ./steps { every_crossing, toggle_bridges }
+import ./steps { every_crossing, is_within, toggle_bridges }
 import ./visit { Visit }
 
 with test_tabs
@@ -23,18 +22,13 @@ data Reader {
   now: Duration = 0s,
 }
 
-fn is_in_window(box: BoundingBox, visit: Visit) -> Bool {
-  window = visit.viewport.window.to_f64()
-  0 <= box.x <= window.x - box.width and 0 <= box.y <= window.y - box.height
-}
-
 // The notices that are wholly in the window, oldest first.
 fn in_sight(visit: Visit) -> List<Text> {
   texts = visit.tab.texts(css(".toast"))
   if texts.is_empty() { return [] }
   var seen = List<Text>()
   for index, box in reverse visit.tab.bounding_boxes(css(".toast")) {
-    if is_in_window(box, visit) { seen.push(texts[index].replace(" ×", "")) }
+    if is_within(box, visit.tab.bounding_box(css("main"))) { seen.push(texts[index].replace(" ×", "")) }
   }
 
   seen
@@ -217,7 +211,7 @@ test "a notice has five seconds of real time at any pace, and dismissing it brin
 
 test "a notice's time doesn't run behind a question, under the mouse, or in a window that's too low" {
   set_time_limit(480s)
-  var reader = four_notices(1366, 768)
+  reader = four_notices(1366, 768)
   (tab, told) = (reader.visit.tab, reader.told[reader.told.size - 4..].list())
   tab.click("Start over")
   wait(10s)
@@ -225,7 +219,6 @@ test "a notice's time doesn't run behind a question, under the mouse, or in a wi
   expect in_sight(reader.visit) == told
 
   tab.resize(844, 390)
-  reader.visit.viewport.resize(vec2(844, 390))
   tab.hover(css(".toast", showing: told[0]))
   wait(10s)
   tab.hover("Pause")

@@ -42,6 +42,11 @@ pub fn is_inside(box: BoundingBox, pixel: Vec2, margin: F64) -> Bool {
     and box.y - margin < F64(pixel.y) < box.y + box.height + margin
 }
 
+pub fn is_within(box: BoundingBox, outer: BoundingBox) -> Bool {
+  0 <= box.x - outer.x <= outer.width - box.width
+    and 0 <= box.y - outer.y <= outer.height - box.height
+}
+
 // Runs on to this second of the world's time, with no surprise tour. Hurrying takes fewer frames,
 // but only walking takes each count exactly when it's due.
 pub fn run_to(edit visit: Visit, seconds: Int, is_hurrying: Bool = false) {
