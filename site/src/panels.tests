@@ -1,10 +1,13 @@
 // What the panels and the news mustn't hide.
+import random { Rng }
 import shading { vec2 }
 import test_tabs { BoundingBox, BrowserTab, css, role, wait }
 import ./land/valley { Valley }
 import ./life/poses
 import ./page/words
-import ./steps { is_within, middle_of, run_to, send_home, tour_ibex }
+import ./steps {
+  chest, every_crossing, is_within, middle_of, run_to, send_home, toggle_bridges, tour_ibex,
+}
 import ./visit { Visit }
 
 with test_tabs
@@ -95,5 +98,81 @@ test "on an upright phone, news covers neither a notebook nor the controls for t
     expect visit.tab.has_text(css(".toast"), "{valley} has settled")
     expect_controls_in_sight(visit.tab)
     visit.skip(5s)
+  }
+}
+
+// The smallest windows, those on each side of where style.css changes the layout, and a few more.
+fn windows(edit whim: Rng) -> List<(Int, Int)> {
+  edges: List<(Int, Int)> = [
+    (640, 360), (360, 640), (639, 640), (640, 401), (640, 461), (640, 559), (640, 560), (1120, 600),
+  ]
+  edges + [
+    (whim.between(360, 640), whim.between(640, 1000)),
+    (whim.between(640, 1000), whim.between(360, 560)),
+    (whim.between(640, 1400), whim.between(560, 1000)),
+  ]
+}
+
+test "in any window that's large enough, nothing that's open hides the controls or the hiker" {
+  set_time_limit(960s)
+  var visit = Visit(seed: 71, has_touch_screen: each(true, false)), whim = random.new(1)
+  tab = visit.tab
+  run_to(edit visit, 75, is_hurrying: true)
+  toggle_bridges(edit visit, every_crossing)
+  run_to(edit visit, 95, is_hurrying: true)
+  tab.press_in("Send a tour that keeps left to Ibex Ledge", "enter")
+  visit.twin.send_tour(:ibex, :left)
+  run_to(edit visit, 102)
+  tab.click("Pause")
+
+  // A tourist's notebook is the longest, and so is the news of a fall.
+  follow(tab, "A tourist")
+  wait(3s)
+  while not tab.texts(css(".toast")).all(text => text.contains("fell after")) { wait(1s) }
+  for has_notebook in [true, false] {
+    if not has_notebook { tab.press_in("Stop following", "enter") }
+
+    // Between them, these leave the chart and the list open and folded in all four ways.
+    for panels in [["borders"][..], ["borders"], ["customs"], ["borders", "title"]] {
+      tab.resize(1120, 760)
+      for panel in panels { tab.press_in(css(".{panel} summary"), "enter") }
+
+      // The question keeps the news up.
+      tab.press_in("Start over", "enter")
+      for (width, height) in windows(edit whim) {
+        tab.resize(width, height)
+        wait(250ms)
+        expect tab.is_visible(css(".toast"))
+        for notice in boxes(tab, ".toast") {
+          expect is_within(notice, tab.bounding_box(css("main")))
+        }
+
+        expect_controls_in_sight(tab)
+        if has_notebook { expect_hiker_in_sight(visit) }
+      }
+
+      tab.click("Cancel")
+    }
+  }
+}
+
+test "no panel covers a hiker who is followed at the edge of the map, however fast they go" {
+  set_time_limit(480s)
+  east = each(F32(-1), 1)
+  var visit = Visit()
+  visit.skip(1s)
+  outermost =
+    poses.of_crowd(visit.twin.crowd).max_by(pose => east * pose.at.x) else panic("there are hikers")
+  visit.click_at(outermost.at + chest)
+  for (width, height) in [(700, 480), (640, 360), (360, 640)] {
+    visit.tab.resize(width, height)
+    visit.tab.press_in("Pause", "enter")
+    wait(3s)
+    visit.tab.press_in("Hurry", "enter")
+    for _ in 0..16 {
+      expect_hiker_in_sight(visit)
+      wait(250ms)
+      visit.twin.run(1250)
+    }
   }
 }
