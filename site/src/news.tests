@@ -28,7 +28,9 @@ fn in_sight(visit: Visit) -> List<Text> {
   if texts.is_empty() { return [] }
   var seen = List<Text>()
   for index, box in reverse visit.tab.bounding_boxes(css(".toast")) {
-    if is_within(box, visit.tab.bounding_box(css("main"))) { seen.push(texts[index].replace(" ×", "")) }
+    if is_within(box, visit.tab.bounding_box(css("main"))) {
+      seen.push(texts[index].replace(" ×", ""))
+    }
   }
 
   seen

@@ -44,8 +44,8 @@ fn height_of(selector: Str) -> Size {
   Size(box.height.ceil().to_int() else panic("a height is a number"))
 }
 
-// It stays for as long as the mouse or the focus is on it. One that comes up under a mouse that's at
-// rest doesn't, or it would hold up the rest.
+// It stays for as long as the mouse or the focus is on it. One that comes up under a mouse that's
+// at rest doesn't, or it would hold up the rest.
 view NoticeCard(notice: Notice, is_waiting: Bool, is_in_sight: Bool) {
   var time_left = reading_time
   var is_pointed_at = false

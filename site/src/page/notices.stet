@@ -6,7 +6,11 @@ const gap = 8
 pub data Notice { key id: Int, text: Text }
 
 // The first `shown` of the queue are in sight, and the rest wait their turn.
-pub type Notices { pub readonly queue: List<Notice> = [], pub readonly shown: Size = 0, told: Int = 0 }
+pub type Notices {
+  pub readonly queue: List<Notice> = [],
+  pub readonly shown: Size = 0,
+  told: Int = 0,
+}
   claim @shown <= @queue.size
 
   // They keep their order, and none is there twice.
@@ -32,6 +36,7 @@ pub fn Notices.take_down(edit self, id: Int) {
       @queue == (old @queue)[..index] + (old @queue)[index + 1..] and @shown == old @shown - 1
     }
   }
+
   claim if (old @queue)[..old @shown].all(notice => notice.id != id) { identical(self, old self) }
 
   index = @queue[..@shown].find_where(notice => notice.id == id) else return
