@@ -42,9 +42,10 @@ canvas { position: absolute; width: 100%; height: 100%; }
 .tour-button:enabled:is(:hover, :focus-visible) { scale: 1.25; }
 .tour-button:disabled { opacity: 0.3; cursor: default; }
 
-/* Panels */
+/* Panels keep to a column at each side, which leaves the middle to a hiker who is being followed. */
+main { --column: clamp(236px, 50vw - 84px, 270px); }
 .panel {
-  position: absolute; width: 270px; padding: 10px 14px; border: 0; border-radius: 12px;
+  position: absolute; width: var(--column); padding: 10px 14px; border: 0; border-radius: 12px;
   background: var(--paper); box-shadow: 0 2px 12px #2b223833;
 }
 .panel :where(h1, h2, p, ol, ul) { margin: 0; padding: 0; list-style: none; }
@@ -52,8 +53,10 @@ canvas { position: absolute; width: 100%; height: 100%; }
 .panel summary { display: flex; gap: 0.5rem; align-items: center; min-height: 0; padding: 0; }
 .panel header { display: flex; justify-content: space-between; align-items: start; }
 
-.notebook { top: 12px; right: 12px; }
-.notebook ol { display: grid; gap: 3px; margin: 0.5rem 0; }
+/* The meetings scroll if they have to, so that the button below them stays in sight, and the
+   notebook stays clear of the list and the zoom buttons. */
+.notebook { top: 12px; right: 12px; display: flex; flex-direction: column; max-height: calc(100dvh - 200px); }
+.notebook ol { display: grid; gap: 3px; margin: 0.5rem 0; overflow-y: auto; }
 .notebook li { display: flex; gap: 0.5rem; align-items: center; }
 .notebook .odds { font-style: italic; }
 .notebook .send-home { flex: none; align-self: start; margin-top: 0.5rem; }
@@ -84,31 +87,14 @@ canvas { position: absolute; width: 100%; height: 100%; }
 .borders li button:hover { box-shadow: inset 0 0 0 1px #2b223866; }
 .borders li button > :nth-child(even) { text-align: right; }
 
-/* A notebook takes the list's corner, so the list takes that of the news. */
-@media (min-width: 641px) {
-  main:has(.notebook) .borders { top: auto; bottom: 56px; --room: calc(30dvh - 100px); }
-  main:has(.notebook) .news { right: 294px; }
-}
-@media (max-height: 400px) {
-  main:has(.notebook) .borders { display: none; }
-}
-
-/* A visitor's meetings scroll if they have to, so that the button below them stays in sight, and
-   their notebook stays clear of the list and the zoom buttons. */
-.notebook:has(.send-home) { display: flex; flex-direction: column; max-height: calc(100dvh - 200px); }
-.notebook:has(.send-home) ol { overflow-y: auto; }
-@media (max-height: 460px) {
-  .notebook:has(.send-home) { max-height: calc(100dvh - 64px); }
-  main:has(.send-home) .borders { display: none; }
-}
-
 /* The news has the same room whatever is open, so that a notice never has to go and come back. Its
    oldest shows even if there's no room. notices.stet has the same gap. */
 .news {
-  position: absolute; right: 12px; bottom: 56px; width: 270px; height: calc(50dvh - 100px); outline: 0;
+  position: absolute; right: 12px; bottom: 56px; width: var(--column); height: calc(50dvh - 112px); outline: 0;
   display: flex; flex-direction: column; justify-content: flex-end; gap: 8px; pointer-events: none;
 }
-.toast { flex: none; width: 100%; background: var(--paper); pointer-events: auto; }
+.toast { flex: none; width: 100%; margin: 0; background: var(--paper); pointer-events: auto; }
+.toast button { font-size: 18px; }
 .toast.waiting { position: absolute; visibility: hidden; }
 
 .title { top: 12px; left: 12px; }
@@ -120,16 +106,42 @@ canvas { position: absolute; width: 100%; height: 100%; }
 main:not(:has(canvas:focus-visible)) #keys { display: none; }
 .title footer { display: flex; justify-content: space-between; align-items: center; margin-top: 0.5rem; }
 
-/* A phone has room for only one open panel at the top and one at the bottom. */
-@media (max-width: 640px) {
+/* A notebook takes the list's corner, so the list takes that of the news. */
+@media (min-width: 640px) {
+  main:has(.notebook) .borders { top: auto; bottom: 56px; --room: calc(30dvh - 100px); }
+  main:has(.notebook) .news { right: calc(var(--column) + 24px); }
+}
+
+/* Where a column is narrow, so is the print. */
+@media (max-width: 707px) {
+  .notebook, .toast { font-size: 14px; line-height: 1.35; }
+  .customs small { display: none; }
+}
+
+/* In a low window or on a phone, the title makes way for an open panel, all but its controls for
+   time. The news then goes below those. */
+@media (max-height: 559px), (max-width: 639px) {
+  main:has(.notebook, .customs[open]) .title :is(details, #keys) { display: none; }
+  main:has(.notebook, .customs[open]) .title footer { margin: 0; }
+  main:has(.notebook) .news { inset: 76px auto auto 12px; justify-content: flex-start; }
+}
+@media (max-height: 460px) {
+  .notebook { max-height: calc(100dvh - 64px); }
+  main:has(.notebook) .borders { display: none; }
+}
+
+/* A phone has room for only one open panel, in its lower half, and for one notice. */
+@media (max-width: 639px) {
   .title { width: calc(100% - 24px); }
   .customs { width: calc(100% - 170px); }
-  .customs small { display: none; }
   .customs[open], .notebook { inset: auto 12px 12px; width: auto; }
+  .notebook { max-height: max(50dvh - 64px, 220px); }
   main:has(.notebook) .customs { display: none; }
   .borders { inset: auto 12px 56px; --room: calc(50dvh - 28vw - 100px); width: auto; }
   .borders:not([open]) { width: calc(100% - 170px); }
   main:has(.notebook, .customs[open]) .borders { display: none; }
-  .news { bottom: 100px; height: 0; }
-  main:has(.borders[open]) .news { top: 12px; justify-content: flex-start; }
+  main:has(.borders[open]) .title :is(details, #keys) { display: none; }
+  main:has(.borders[open]) .title footer { margin: 0; }
+  .news { bottom: 100px; width: calc(100% - 24px); height: 0; }
+  main:has(.customs[open], .borders[open]) .news { inset: 76px auto auto 12px; justify-content: flex-start; }
 }

@@ -142,11 +142,11 @@ test "in any window that's large enough, nothing that's open hides the controls 
       for (width, height) in windows(edit whim) {
         tab.resize(width, height)
         wait(250ms)
-        expect tab.is_visible(css(".toast"))
-        for notice in boxes(tab, ".toast") {
-          expect is_within(notice, tab.bounding_box(css("main")))
-        }
 
+        // Only a notice that's alone may take more room than the news has.
+        notices = tab.bounding_boxes(css(".toast"))
+        room = tab.bounding_box(css(if notices.size == 1 { "main" } else { ".news" }))
+        expect notices.all(notice => is_within(notice, room))
         expect_controls_in_sight(tab)
         if has_notebook { expect_hiker_in_sight(visit) }
       }

@@ -12,11 +12,8 @@ import ../rules/notebook { Side }
 import ./link
 import ./notices { Notices }
 import ./presses
-import ./viewport { Viewport }
+import ./viewport { Viewport, close_up_scale }
 import ./words
-
-// Following a hiker zooms in until a stride is this many pixels long.
-const close_up_scale: F32 = 30
 
 // Choosing a border shows at least this many strides each way, which takes in its bridges' ends.
 const border_view_size: F32 = 40
@@ -95,7 +92,8 @@ fn track(place: Vec2, seconds: F32) {
     @viewport.magnify((1.05 * close_up_scale / @viewport.scale()).pow(share))
   }
 
-  @viewport.drift_toward(place, share)
+  // The view hurries when the hiker does, or they would get ahead of it and go under a panel.
+  @viewport.drift_toward(place, 1 - (1 - share).powi(max(@pace.speed, 1)))
 }
 
 pub fn toggle_bridge(crossing: Size) {

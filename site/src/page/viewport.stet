@@ -1,5 +1,5 @@
 // Which part of the map the window shows.
-import shading { Camera2d, Vec2, vec2 }
+import shading { Camera2d, Vec2, saturate, vec2 }
 import extra/gestures { Motion }
 
 // The valleys and their peaks all fit in a rectangle of this size.
@@ -10,6 +10,12 @@ const map_center = vec2(-2, -0.5)
 // out.
 const least_starting_scale: F32 = 8
 const greatest_scale: F32 = 64
+
+// Following a hiker zooms in this far.
+pub const close_up_scale: F32 = 30
+
+// No walkway is farther than this from the map's center.
+const walkways_reach = vec2(53, 31)
 
 // `window` is in CSS pixels, and `center` is the place on the map that's in its middle. At a `zoom`
 // of 1, the whole map just fits.
@@ -65,8 +71,11 @@ pub fn Viewport.drift_toward(edit self, place: Vec2, share: F32) {
   @look_at(@center.mix(place, share))
 }
 
-// The farther out the view is, the less it may stray from the middle, so the map can't be lost.
+// The farther out the view is, the less it may stray from the middle, so the map can't be lost. A
+// close-up can have any hiker in its middle, clear of the panels.
 fn Viewport.look_at(edit self, place: Vec2) {
-  slack = map_size * 0.55 * (1 - 1 / @zoom)
+  whole_map_scale = @scale() / @zoom
+  closeness = saturate((@scale() - whole_map_scale) / max(close_up_scale - whole_map_scale, 1))
+  slack = (map_size * 0.55 * (1 - 1 / @zoom)).max(walkways_reach * closeness)
   @center = place.max(map_center - slack).min(map_center + slack)
 }

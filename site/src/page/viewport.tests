@@ -58,3 +58,12 @@ test "framing a pair shows the whole of its bridges, from any view and in any wi
     }
   }
 }
+
+test "a close-up can have any spot in its middle" {
+  var viewport = Viewport(each(vec2(640, 360), vec2(360, 640), vec2(1120, 760), vec2(2560, 1440)))
+  viewport.magnify(close_up_scale / viewport.scale())
+  for place in places {
+    viewport.drift_toward(place.at, 1)
+    expect (viewport.to_window(place.at) - viewport.window / 2).length() < 0.1
+  }
+}
