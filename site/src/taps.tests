@@ -116,6 +116,20 @@ test "a tap presses nothing that was uncovered while the finger was down" {
   }
 }
 
+test "a tap that begins on a button that's off does nothing, though it's on when the finger lifts" {
+  set_time_limit(480s)
+  var visit = Visit(seed: 2, has_touch_screen: true)
+  tour_ibex(edit visit)
+  visit.skip(8s)
+  open_notebook_of(edit visit, :guide(0))
+  visit.tab.press_in(css("canvas"), "0")
+  expect home_button(visit.tab) == (send_home, false)
+  hold(visit.tab, middle_of(visit.tab.bounding_box(send_home)))
+  while not visit.twin.can_send_home(0) { visit.skip(250ms) }
+  visit.tab.finger_up()
+  expect home_button(visit.tab) == (send_home, true)
+}
+
 test "a tap follows the hiker who was there when it began, though they have walked on since" {
   set_time_limit(480s)
   var visit = Visit(has_touch_screen: true)
