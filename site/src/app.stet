@@ -85,7 +85,6 @@ fn aim_of(event: PointerEvent) -> Aim {
 
 view Mountains() {
   var pointers = gestures.Pointers()
-
   var aim = Aim.nothing
 
   fn handle_press(event: PointerEvent) {

@@ -4,34 +4,37 @@ import shading { Vec2, vec2 }
 
 const on_the_map = ".ground"
 
-// `found` is what was at that pixel of the window when the pointer went down.
-data Press { pixel: Vec2, found: Element?, is_on_map: Bool, is_alone: Bool }
+// `found` is what was at that pixel of the window when the pointer went down. A press on a button
+// that's off may not click, and nor may one on the map, which answers for itself.
+data Press { pixel: Vec2, found: Element?, may_click: Bool, is_alone: Bool }
 
 var latest: Press? = none
 
 // A browser makes a click of a finger only once it has lifted, and sends that to whatever is there
 // by then. So this stops the click, and the change of focus before it, if that's something else.
-// It also stops a click that began on the map, which has had its answer already.
 pub fn stop_stray_clicks() {
-  document.on_pointerdown(event => {
-    pixel = vec2(F32(event.client_x), F32(event.client_y))
-    is_on_map = event.target_element?.closest(on_the_map) is not none
-    @latest = Press { pixel, found: thing_at(pixel), is_on_map, is_alone: event.is_primary }
-  }, capture: true)
+  document.on_pointerdown(event => note_press(event), capture: true)
+  document.on_mousedown(event => stop_stray_focus(event), capture: true)
+  document.on_click(event => stop_stray_click(event), capture: true)
+}
 
-  document.on_mousedown(
-    event => if @latest is some(press) and press.is_stale() { event.prevent_default() },
-    capture: true,
-  )
-  document.on_click(event => {
-    // A click that a key made has no count.
-    if event.detail > 0
-        and @latest.take() is some(press)
-        and (press.is_on_map or press.is_stale()) {
-      event.prevent_default()
-      event.stop_propagation()
-    }
-  }, capture: true)
+fn note_press(event: browser.PointerEvent) {
+  pixel = vec2(F32(event.client_x), F32(event.client_y))
+  may_click = event.target_element?.closest("{on_the_map}, :disabled") is none
+  @latest = Press { pixel, found: thing_at(pixel), may_click, is_alone: event.is_primary }
+}
+
+fn stop_stray_focus(event: MouseEvent) {
+  if @latest is some(press) and press.is_stale() { event.prevent_default() }
+}
+
+fn stop_stray_click(event: MouseEvent) {
+  // A click that a key made has no count.
+  if event.detail == 0 { return }
+  press = @latest.take() else return
+  if press.may_click and not press.is_stale() { return }
+  event.prevent_default()
+  event.stop_propagation()
 }
 
 // Whether a second finger has come down, even on a panel, where the map doesn't hear of it.
