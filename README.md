@@ -10,7 +10,7 @@ Seven valleys stand above the clouds, each ringed by a narrow walkway. Nobody ha
 - **Tap a hiker** to follow them and read their notebook. With the keyboard on the map, **Enter** follows whoever is nearest the middle, and then each of the others in turn. A jacket shows its wearer's habit.
 - **Look around** by dragging, scrolling or pinching, and pause or hurry time.
 
-It's written in Stet, and needs a browser that has WebGPU.
+It's written in Stet, and needs a browser that has WebGPU, with a window of at least 640 by 360, or 360 by 640.
 
     stet run      # serves it at http://127.0.0.1:8080
     stet prove    # proves the claims
@@ -45,11 +45,25 @@ This was measured once by hand, in seeds 0 to 199 with no tours. At 150 s, 198 o
 - The group stops counting against its valley when its last member has gone. Vanishing from a bridge isn't a crossing.
 - Pressing it puts off the surprise tour, as building does. Start over forgets that any group was sent home.
 
+## Taps, news and panels
+
+- A tap does one thing at most, and only to what was in sight when it began. So it never presses what it opens or uncovers, a button that was off, or anything that a panel hides.
+- A tap finds the hiker who is drawn nearest, within 36 pixels, in the air as on the planks. The view follows them where they're drawn too.
+- A drag or a pinch moves the map wherever on it it begins, on a sign or one of its buttons too. It presses nothing, and doesn't enlarge the page.
+- Each notice is wholly in sight for five seconds of real time, once, unless it's dismissed sooner. Those that don't fit wait their turn, in the order in which they were told, and keep their words. Start over drops them all, shown or waiting.
+- In a window of at least 640 by 360, or 360 by 640, Pause, Walk, Hurry and Start over are in sight and take a tap, whichever panels are open. Once the view has closed in on a hiker, no panel or notice covers them, and "Send this tour home" stays in sight. News covers neither those four controls nor a notebook.
+
+## Limits
+
+- After its beginning, a seed's story depends on the frame rate, so a link may play out differently on another screen.
+- Tab can reach a button on the map that's outside the window, and the view doesn't move to it.
+- A tour whose balloon is kept waiting can't be sent home meanwhile.
+
 ## What's proved
 
 The walkways are divided into spots, a stride apart, with room for one hiker on each. Time moves in ticks of at most a twentieth of a second. The first four rules below hold on any map.
 
-The proofs are about the world, and stop short of the page. So it's only tested that a tap or a key does what it should, that the picture matches the world, and that the news, the notebooks and the Borders list are put into the right words.
+Apart from the queue of notices, the proofs are about the world, and stop short of the page. So it's only tested that a tap or a key does what it should, that the picture matches the world, and that the news, the notebooks and the Borders list are put into the right words.
 
 **Each hiker chooses alone, from their own last few meetings.**
 - A notebook holds five meetings at most.
@@ -101,6 +115,12 @@ It's only tested that the button is on when it should be, that the valley gets i
 
 It's only tested that the count is right, that the news, the chart and the borders all get the same one, and that news does come and isn't repeated.
 
+**Notices wait their turn.**
+- A new one goes to the back of the queue and pushes out no other. They keep their order, and taking one down removes only that one, and only if it was among those shown.
+- Given their heights and the room, the oldest is shown, and after it as many as fit.
+
+It's only tested that all news joins the queue, that the page measures and draws the notices rightly, that each has its five seconds, and that only Start over empties the queue.
+
 **The borders agree with the chart, and each ends once.**
 - A pair of valleys has one border at most. It begins at the first count when they're joined and have opposite customs, and lasts until a count when they have the same custom or are no longer joined.
 - Its fall is told once, when its valleys are still joined and have the same custom, and names that side.
@@ -126,10 +146,11 @@ No proof says that the program never stops with an error. Its indexes, its sums 
 - With no gate and no tour sent home, three seeds run exactly as they did before there were gates.
 - Customs form, borders hold and fall, gates guard them, and tours convert, about as often as is said above. Those tests count over a few dozen seeds at most. In 280 worlds, measured once by hand, one group turned a valley 101 times, and two groups 243 times.
 - Tourists make for their guide's track if they land away from it, follow it unless they run out of patience, and all find an inn in the end, unless they're sent home. Nobody leaves in any other way. A valley is never sent a third group while two are about.
-- The stains, the chart, the camera and the seed in a link. The keyboard can build, put up a gate, choose a border, send a tour, send one home, pause and open any notebook. No button on the map covers another, and while the whole map shows, the Borders list covers none. A tap does one thing at most, and finds the nearest small button. That's been tried in Chromium, with a mouse and a simulated finger, but not on a real phone.
+- The stains, the chart, the camera and the seed in a link. The keyboard can build, put up a gate, choose a border, send a tour, send one home, pause and open any notebook. No button on the map covers another, and while the whole map shows, the Borders list covers none. The rules above for taps, drags and pinches hold, and a tap finds the nearest small button. That's been tried in Chromium, with a mouse and a simulated finger, but not on a real phone.
+- What the panels and the news leave in sight, with every mix of open panels, in the two smallest windows, in six more where the layout changes, and in some drawn at random.
 - What the page shows. app.tests runs a twin of the page's world from the same seed (`/?seed=4`), and looks in the picture for the land, the hikers, their fumbles, the stains, a bridge, the flags, a gate, the balloons, the puffs and the night.
 
-The smoke, the geese and the other panels on a phone have only been looked at. The page has been drawn only by Chromium's software GPU, so its speed on a real one hasn't been measured.
+The smoke and the geese have only been looked at. The page has been drawn only by Chromium's software GPU, so its speed on a real one hasn't been measured.
 
 ## Where the spec was silent
 
@@ -138,7 +159,9 @@ The smoke, the geese and the other panels on a phone have only been looked at. T
 - A balloon that's kept waiting climbs above the valley's far rim, so that its passengers come down to any spot from above. Its basket stays in sight, below the valley's sign, and it drifts clear of the sign as it leaves.
 - No meeting is broken off to send a tour home. Whoever is in one finishes it, both write it down, and then they vanish. The rest go as soon as time runs, even in mid-stride or on the way down from the balloon. If that last meeting takes someone off a bridge into the other valley, they have crossed, and they vanish from the rim.
 - The empty balloon of a group that's sent home flies off as it would have.
-- In a low window, a visitor's meetings scroll so that the button below them stays in sight. If it's 460 pixels high or less, the Borders list makes way for their notebook.
+- In a small window, a notebook's meetings scroll so that what's below them stays in sight. If it's 460 pixels high or less, the Borders list makes way for a notebook.
+- On a phone, which is any window under 640 pixels wide, or in one under 560 high, the title makes way for a notebook or the open chart, all but its controls for time. On a phone it does so for the open Borders list too.
+- A close-up can have any hiker in its middle, even at the map's edge.
 - Tourists arrive remembering five meetings from home. After that they learn as anyone does.
 - While L and R are under 16 pixels wide, a tap on the map within 22 pixels of the middle of an L, an R, a bridge's button or a gate's presses the nearest of them, once, and follows no hiker. If that one is off, nothing happens.
 - A link with a seed, such as `/?seed=4`, always begins the same way, and so does Start over. The seed may stand anywhere in the query. Only the first counts, and if that isn't a whole number the world begins at random.
@@ -154,7 +177,9 @@ The smoke, the geese and the other panels on a phone have only been looked at. T
 - A closed bridge loses its flag at once, though its border lasts until the next count.
 - Of two borders that begin at the same count, the one that's listed first counts as the earlier.
 - Choosing a row stops the view from following a hiker, but leaves their notebook open.
-- The Borders list starts folded in a small window. On a phone it makes way for a notebook or the open chart. A phone shows the valleys' news one at a time, but always shows a border's fall as well.
+- The Borders list starts folded in a small window. On a phone it makes way for a notebook or the open chart.
+- The news has less than half the window's height, whatever is open, and a phone shows one notice at a time. With a notebook open, a notice may cover part of the chart.
+- A notice's time stops while the tab is hidden, while Start over's question is up, and while the mouse has been moved onto it or its × has the focus. If the window shrinks so that it no longer fits, it waits again, and has the rest of its time later.
 
 ## The code
 
@@ -167,6 +192,6 @@ It's all in site/src.
 | life/ | The world, which steers the crowd: routes, tours, stains, puffs and traffic. The chronicle and the borders are judged from it |
 | scenery/ | The mountains, woods and inns, as flat triangles |
 | draw/ | The shaders, and the order of the layers in scene.stet |
-| page/ | The page's state, its camera, its panels and the buttons on the map |
+| page/ | The page's state, its camera, its panels, the news, the buttons on the map, and what a press may do |
 
-The page uses Stet's look, icons, tooltips, toasts, dialog, gestures and zoom buttons. It leaves three parts that might have fit. `Zoomable` enlarges markup, where this canvas has to be drawn afresh at each scale. extra/data_table is for rows to sort and filter, but the customs are a chart of seven ribbons, and the borders are a list of two-line buttons in a fixed order, with no room for headers. widgets/shortcuts isn't needed, since the only keys belong to the map: Enter, and those for the view, which extra/gestures reads.
+The page uses Stet's look, icons, tooltips, dialog, gestures and zoom buttons. It leaves four parts that might have fit. widgets/toasts shows a notice and starts its time at once, with no way to learn first whether it will fit, or to take back one that has no button. So the news has a list of its own, in the look's style for a toast. `Zoomable` enlarges markup, where this canvas has to be drawn afresh at each scale. extra/data_table is for rows to sort and filter, but the customs are a chart of seven ribbons, and the borders are a list of two-line buttons in a fixed order, with no room for headers. widgets/shortcuts isn't needed, since the only keys belong to the map: Enter, and those for the view, which extra/gestures reads.
