@@ -1,44 +1,29 @@
 import random
 import shading { Vec2, direction, floor, sign, vec2 }
-import test_tabs { BoundingBox, BrowserTab, css, open_tab, role, wait }
+import test_tabs { BoundingBox, BrowserTab, css, open_tab, wait }
 import extra/gestures { Motion }
 import ./draw/balloons { Balloon }
 import ./draw/flags
 import ./draw/gates
 import ./draw/puffs
+import ./helpers/sights {
+  Hue, bridge_button, chart, followed, gate_button, home_button, hue_of, hue_of_pixel, is_inside,
+  middle_of, send_home, tour_button, tour_buttons_off, view_of,
+}
+import ./helpers/steps { Pointer, drag, start_over, tab_to, tap, use_by_keys }
+import ./helpers/visit { Visit, chest, every_crossing }
 import ./land/trails { places }
 import ./land/valley { Valley, sign_reach }
-import ./life/poses { Pose }
+import ./life/poses
 import ./life/tour { Tour }
 import ./life/world { World }
+import ./page/words
 import ./rules/crowd { Crowd }
 import ./rules/hiker { Role }
 import ./rules/notebook { Notebook, Side }
 import ./scenery/landscape
-import ./visit { Hue, Visit }
-import ./steps {
-  Pointer, bridge_button, chest, every_crossing, home_button, is_inside, left_tour_to_ibex,
-  middle_of, open_notebook_of, run_to, send_home, stroke, toggle_bridges, tour_ibex, whole_map,
-}
-import ./page/words
 
 with test_tabs
-
-table hue_of(side: Side?) -> Hue {
-  some(:left)  => :red
-  some(:right) => :blue
-  none         => :pale
-}
-
-fn hikers_near(visit: Visit, at: Vec2) -> Int {
-  poses.of_crowd(visit.twin.crowd).count(pose => (pose.at - at).length() < 3)
-}
-
-// These are hikers whose jackets aren't hidden by anybody else, or by their own packs.
-fn in_plain_sight(visit: Visit) -> List<Pose> {
-  poses.of_crowd(visit.twin.crowd)
-    .filter(pose => hikers_near(visit, pose.at) == 1 and pose.facing.y > -0.3)
-}
 
 test "a browser with no GPU is told so" {
   tab = open_tab("/")
@@ -55,7 +40,7 @@ test "it opens on meadows, inns, cliffs and bare walkways, above the clouds" {
   expect visit.hue_at(vec2(0, 10)) == :gray
   expect visit.color_at(landscape.brink(:juniper) + vec2(0, 3)).g > 200
 
-  empty = trails.ledges.filter(ledge => ledge.spot % 9 == 0 and hikers_near(visit, ledge.at) == 0)
+  empty = trails.ledges.filter(ledge => ledge.spot % 9 == 0 and visit.hikers_near(ledge.at) == 0)
   expect empty.size > 5
   for ledge in empty { expect visit.hue_at(plank_beside(ledge.spot)) == :wood }
 }
@@ -69,7 +54,7 @@ test "hikers wear the color of their habit, and a fumble shows over their heads"
   set_time_limit(480s)
   var visit = Visit()
   visit.watch(6s)
-  seen = in_plain_sight(visit)
+  seen = visit.in_plain_sight()
   expect Set.of(seen.map(pose => hue_of(pose.hiker.notebook.habit()))).size == 3
   for pose in seen {
     expect visit.hue_at(pose.at + chest) == hue_of(pose.hiker.notebook.habit())
@@ -93,7 +78,7 @@ test "the world carries on from where it was when a lost GPU comes back" {
   expect visit.tab.is_visible("This page needs a browser that has WebGPU.")
   wait(1250ms)
   visit.watch(1s)
-  seen = in_plain_sight(visit)
+  seen = visit.in_plain_sight()
   expect seen.size > 5
   for pose in seen {
     expect visit.hue_at(pose.at + chest) == hue_of(pose.hiker.notebook.habit())
@@ -104,7 +89,7 @@ test "the planks take the color of the choices that were made on them" {
   set_time_limit(480s)
   var visit = Visit()
   visit.watch(60s)
-  empty = trails.ledges.filter(ledge => hikers_near(visit, ledge.at) == 0)
+  empty = trails.ledges.filter(ledge => visit.hikers_near(ledge.at) == 0)
   for side in Side.all {
     painted = empty.filter(ledge => is_all_one_color(visit, ledge.spot, side))
     expect painted.size > 2
@@ -144,12 +129,12 @@ test "a tour comes in a balloon of its color, and lands behind a guide with a fl
   set_time_limit(480s)
   var visit = Visit()
   for (valley, side) in [(Valley.marmot, Side.left), (Valley.juniper, Side.right)] {
-    visit.tab.click("Send a tour that keeps {side.name} to {valley.title}")
+    visit.tab.click(tour_button(valley, side))
     visit.twin.send_tour(valley, side)
-    expect visit.tab.is_disabled("Send a tour that keeps left to {valley.title}")
+    expect visit.tab.is_disabled(tour_button(valley, :left))
   }
 
-  expect not visit.tab.is_disabled("Send a tour that keeps left to Grand Cirque")
+  expect not visit.tab.is_disabled(tour_button(:cirque, :left))
   visit.watch(6500ms)
   for tour in visit.twin.tours {
     expect visit.hue_at(places[tour.landing()[5]].at + vec2(0, -11)) == hue_of(tour.side)
@@ -163,36 +148,35 @@ test "zooming and dragging move the picture and the buttons on it together" {
   set_time_limit(480s)
   var visit = Visit()
   visit.tab.click("Zoom in")
-  visit.tab.point_at(css("canvas"), 560, 380)
-  visit.tab.pointer_down()
-  visit.tab.point_at(css("canvas"), 660, 280)
-  visit.tab.pointer_up()
+  drag(visit.tab, :mouse, vec2(560, 380), vec2(660, 280))
   visit.viewport.magnify(2)
   visit.viewport.follow(Motion { x: 660, y: 280, dx: 100, dy: -100 })
   visit.watch(500ms)
   expect visit.hue_at(landscape.doorstep(:cirque) + vec2(1.65, -2.5)) == :dark
 
   expected = visit.viewport.to_window(vec2(30, 20))
-  visit.find_viewport()
-  expect (visit.viewport.to_window(vec2(30, 20)) - expected).length() < 1
+  expect (view_of(visit.tab).to_window(vec2(30, 20)) - expected).length() < 1
+  for index, box in visit.tab.bounding_boxes(css(".bridge-button")) {
+    spots = trails.crossings[index].spots
+    middle = places[spots[spots.size / 2]].at
+    expect (middle_of(box) - visit.viewport.to_window(middle)).length() < 1
+  }
 
   visit.tab.press_in(css("canvas"), "0")
-  visit.find_viewport()
-  expect visit.viewport.scale() < 10.1
+  expect view_of(visit.tab).scale < 10.1
   visit.tab.scroll_by(css("canvas"), 0, -200)
-  visit.find_viewport()
-  expect visit.viewport.scale() > 11
+  expect view_of(visit.tab).scale > 11
 }
 
 test "tapping a hiker opens their notebook, and the view closes in on them" {
   set_time_limit(480s)
   var visit = Visit()
   visit.skip(20s)
-  chosen = in_plain_sight(visit).min_by(pose => pose.at.length()) else panic("nobody is alone")
-  visit.click_at(chosen.at + chest)
+  chosen = visit.in_plain_sight().min_by(pose => pose.at.length()) else panic("nobody is alone")
+  tap(visit.tab, :mouse, visit.pixel_of(chosen))
   entries = chosen.hiker.notebook.recent.reversed()
   expect entries.size > 1
-  expect visit.tab.texts(css(".notebook h2")) == [words.name_of(chosen.hiker.id)]
+  expect followed(visit.tab) == [words.name_of(chosen.hiker.id)]
   expect visit.tab.is_visible("A local, with {chosen.hiker.notebook.total} meetings here")
   expect visit.tab.texts(css(".notebook li b")) == entries.map(entry => "{entry.side.name}")
   expect visit.tab.texts(css(".notebook li span"))
@@ -200,12 +184,11 @@ test "tapping a hiker opens their notebook, and the view closes in on them" {
   expect visit.tab.is_visible(words.describe_odds(chosen.hiker.notebook))
 
   visit.watch(2s)
-  visit.find_viewport()
+  shown = view_of(visit.tab)
   now = poses.of_crowd(visit.twin.crowd).first_where(pose => pose.hiker.id == chosen.hiker.id)
     else panic("locals never leave")
-  expect visit.viewport.scale() > 29
-    and (visit.viewport.to_map(vec2(560, 380)) - now.at).length() < 1.5
-  expect visit.hue_at(now.at + vec2(0, -2.95)) == :pale
+  expect shown.scale > 29 and (shown.to_map(vec2(560, 380)) - now.at).length() < 1.5
+  expect hue_of_pixel(visit.tab, shown.to_window(now.at + vec2(0, -2.95))) == :pale
 
   visit.tab.click("Stop following")
   expect visit.tab.count(css(".notebook")) == 0
@@ -216,24 +199,13 @@ test "Enter opens the notebook of the hiker who is nearest to the middle of the 
   var visit = Visit()
   visit.skip(2s)
   for key in ["+", "left", "left", "up"] { visit.tab.press_in(css("canvas"), key) }
-  visit.find_viewport()
-  middle = visit.viewport.to_map(vec2(560, 380))
+  middle = view_of(visit.tab).to_map(vec2(560, 380))
   expect middle.x < -10 and middle.y < -3
 
   nearest = poses.of_crowd(visit.twin.crowd).min_by(pose => (pose.at - middle).length())
     else panic("there are hikers")
   visit.tab.press("enter")
-  expect visit.tab.texts(css(".notebook h2")) == [words.name_of(nearest.hiker.id)]
-}
-
-// Presses Tab until the control has the focus, and then Enter.
-fn use_by_keys(tab: BrowserTab, label: Str, key: Str = "tab") {
-  for _ in 0..80 {
-    if not tab.is_focused(role(:button, label)) { tab.press(key) }
-  }
-
-  expect tab.is_focused(role(:button, label))
-  tab.press("enter")
+  expect followed(visit.tab) == [words.name_of(nearest.hiker.id)]
 }
 
 test "the keyboard alone can build, send a tour, pause and read anyone's notebook" {
@@ -241,7 +213,7 @@ test "the keyboard alone can build, send a tour, pause and read anyone's noteboo
   var visit = Visit()
   use_by_keys(visit.tab, "Build the bridge from Grand Cirque to Cowbell Alp")
   expect visit.tab.is_visible("Close the bridge from Grand Cirque to Cowbell Alp")
-  use_by_keys(visit.tab, "Send a tour that keeps left to Echo Corrie")
+  use_by_keys(visit.tab, tour_button(:echo, :left))
   visit.twin.toggle_bridge(0)
   visit.twin.send_tour(:echo, :left)
   visit.skip(6s)
@@ -252,7 +224,7 @@ test "the keyboard alone can build, send a tour, pause and read anyone's noteboo
   var names = List<Text>()
   for _ in everyone {
     visit.tab.press_in(css("canvas"), "enter")
-    names += visit.tab.texts(css(".notebook h2"))
+    names += followed(visit.tab)
   }
 
   expect names.size == everyone.size
@@ -269,12 +241,12 @@ test "the customs are listed, and announced as they form" {
   set_time_limit(480s)
   var visit = Visit()
   expect visit.tab.texts(css(".customs li span")) == Valley.all.map(valley => "{valley.title}")
-  expect visit.tab.texts(css(".customs li b")) == List.filled(7, "unsure")
+  expect chart(visit.tab) == List.filled(7, "unsure")
   while visit.twin.censuses()[Int(Valley.echo)].custom() is none { visit.skip(3s) }
   expect visit.tab.has_text(css(".news"), "Echo Corrie has settled on keeping right.")
 
   visit.skip(Duration.from_ms(60_000 - visit.twin.crowd.now))
-  expect visit.tab.texts(css(".customs li b")) == customs_after_a_minute
+  expect chart(visit.tab) == customs_after_a_minute
 
   // Grand Cirque's ribbon ends all in the color of the left.
   band = visit.tab.attribute(css(".customs li:nth-child(4) .side-left"), "points")
@@ -285,18 +257,14 @@ test "the customs are listed, and announced as they form" {
 test "a valley that has one local left is said to have too few, and makes no news" {
   set_time_limit(480s)
   var visit = Visit(seed: 5)
-  for crossing in 0..trails.crossings.size {
-    visit.tab.press_in(bridge_button(crossing), "enter")
-    visit.twin.toggle_bridge(crossing)
-  }
-
+  visit.toggle_bridges(every_crossing)
   for _ in 0..5 {
     visit.skip(3s)
     expect not visit.tab.has_text(css(".news"), "Grand Cirque")
   }
 
   expect visit.twin.censuses()[Int(Valley.cirque)].total() == 1
-  expect visit.tab.texts(css(".customs li b"))[Int(Valley.cirque)] == "too few"
+  expect chart(visit.tab)[Int(Valley.cirque)] == "too few"
 }
 
 test "time can be paused and hurried, a tour comes unasked, and it can all start over" {
@@ -304,19 +272,18 @@ test "time can be paused and hurried, a tour comes unasked, and it can all start
   tab = Visit().tab
   tab.click("Pause")
   wait(20s)
-  expect tab.texts(css(".customs li b")) == List.filled(7, "unsure")
+  expect chart(tab) == List.filled(7, "unsure")
 
   tab.click("Hurry")
   wait(12s)
-  expect tab.texts(css(".customs li b")) == customs_after_a_minute
-  expect tab.count(css(".tour-button:disabled")) == 0
+  expect chart(tab) == customs_after_a_minute
+  expect tour_buttons_off(tab) == 0
   wait(4s)
-  expect tab.count(css(".tour-button:disabled")) == 2
+  expect tour_buttons_off(tab) == 2
 
-  tab.click("Start over")
-  tab.click("Forget it all")
-  expect tab.texts(css(".customs li b")) == List.filled(7, "unsure")
-  expect tab.count(css(".tour-button:disabled")) == 0
+  start_over(tab)
+  expect chart(tab) == List.filled(7, "unsure")
+  expect tour_buttons_off(tab) == 0
 }
 
 // The names and first meetings of a few hikers, which tell one world from another.
@@ -339,16 +306,14 @@ test "a link begins as its seed says, whatever else is in it, and so does Start 
   for rest in ["?seed=4&from=mail", "?from=mail&seed=4", "?seed=4#top", "?seed=4&seed=5"] {
     tab.visit("/{rest}")
     expect beginning(tab) == fourth
-    tab.click("Start over")
-    tab.click("Forget it all")
+    start_over(tab)
     expect beginning(tab) == fourth
   }
 
   for rest in ["?reseed=4", "?seed=four"] {
     tab.visit("/{rest}")
     first = beginning(tab)
-    tab.click("Start over")
-    tab.click("Forget it all")
+    start_over(tab)
     expect first != fourth and beginning(tab) != first
   }
 }
@@ -368,7 +333,7 @@ test "at night the clouds are dark and the inns are lit, but habits can still be
   visit.watch(15s)
   expect visit.color_at(vec2(0, 30)).r < 100
   expect visit.hue_at(landscape.doorstep(:cirque) + vec2(0, -2.15)) is :yellow | :wood
-  seen = in_plain_sight(visit)
+  seen = visit.in_plain_sight()
   expect Set.of(seen.map(pose => pose.hiker.notebook.habit())).size == 2
   for pose in seen {
     expect visit.hue_at(pose.at + chest) == hue_of(pose.hiker.notebook.habit())
@@ -379,28 +344,28 @@ test "with the whole map on a phone, a tap on a valley's R sends a tour and buil
   set_time_limit(480s)
   tab = Visit(width: 390, height: 700).tab
   tab.click("Show all")
-  label = "Send a tour that keeps right to Marmot Meadow"
+  label = tour_button(:marmot, :right)
   button = tab.bounding_box(label)
   tab.point_at(label, button.width / 2, button.height / 2)
   tab.pointer_down()
   tab.pointer_up()
   expect tab.count(css(".bridge-button.built")) == 0
-  expect tab.count(css(".tour-button:disabled")) == 2
+  expect tour_buttons_off(tab) == 2
 }
 
 test "with the whole map on a phone, a tap just above a valley's R sends one tour, and no more" {
   set_time_limit(480s)
   pointer = each(Pointer.all)
-  var visit = whole_map(390)
-  label = "Send a tour that keeps right to Marmot Meadow"
+  var visit = Visit.of_whole_map(390)
+  label = tour_button(:marmot, :right)
   above = middle_of(visit.tab.bounding_box(label)) - vec2(0, 8)
-  stroke(visit.tab, pointer, above, above + vec2(0, -30))
-  expect visit.tab.count(css(".tour-button:disabled")) == 0
+  drag(visit.tab, pointer, above, above + vec2(0, -30))
+  expect tour_buttons_off(visit.tab) == 0
 
   visit.tab.click("Walk")
   for _ in 0..2 {
-    stroke(visit.tab, pointer, above, above)
-    expect visit.tab.is_disabled(label) and visit.tab.count(css(".tour-button:disabled")) == 2
+    tap(visit.tab, pointer, above)
+    expect visit.tab.is_disabled(label) and tour_buttons_off(visit.tab) == 2
     expect visit.tab.count(css(".bridge-button.built")) == 0
     expect visit.tab.count(css(".notebook")) == 0
     if visit.twin.tours.is_empty() { visit.twin.send_tour(:marmot, :right) }
@@ -417,20 +382,20 @@ test "with the whole map on a phone, a tap just above a valley's R sends one tou
 
 test "a pinch by a small button or a drag along its sign sends no tour, but a tap on the name does" {
   set_time_limit(480s)
-  var visit = whole_map(390)
-  left = middle_of(visit.tab.bounding_box("Send a tour that keeps left to Marmot Meadow"))
+  var visit = Visit.of_whole_map(390)
+  left = middle_of(visit.tab.bounding_box(tour_button(:marmot, :left)))
   on_the_name = left + vec2(15, 0)
-  stroke(visit.tab, :mouse, on_the_name, on_the_name + vec2(12, 0))
+  drag(visit.tab, :mouse, on_the_name, on_the_name + vec2(12, 0))
   visit.tab.finger_down(css(".map"), F64(left.x), F64(left.y) - 8)
   visit.tab.finger_down(css(".map"), 200, 400, finger: 2)
   visit.tab.finger_move(css(".map"), 220, 410, finger: 2)
   visit.tab.finger_up(finger: 2)
   visit.tab.finger_up()
-  expect visit.tab.count(css(".tour-button:disabled")) == 0
+  expect tour_buttons_off(visit.tab) == 0
   expect not visit.tab.is_disabled("Show all")
 
   visit.tab.click("Show all")
-  stroke(visit.tab, :finger, on_the_name, on_the_name)
+  tap(visit.tab, :finger, on_the_name)
   visit.tab.click("Walk")
   visit.watch(4s)
   landing = trails.landings[Int(Valley.marmot)]
@@ -438,9 +403,9 @@ test "a pinch by a small button or a drag along its sign sends no tour, but a ta
 
   // A tap that's meant for a button that's off doesn't even close a notebook.
   visit.tab.press_in(css("canvas"), "enter")
-  following = visit.tab.texts(css(".notebook h2"))
-  stroke(visit.tab, :finger, left - vec2(0, 8), left - vec2(0, 8))
-  expect following.size == 1 and visit.tab.texts(css(".notebook h2")) == following
+  following = followed(visit.tab)
+  tap(visit.tab, :finger, left - vec2(0, 8))
+  expect following.size == 1 and followed(visit.tab) == following
 }
 
 // Does to the twin what the map's nth button does. Each valley's L and R come before the bridges.
@@ -464,7 +429,7 @@ fn expect_buttons_as_in_twin(visit: Visit) {
 test "a tap does one thing, and presses the nearest button in reach only while they're small" {
   set_time_limit(480s)
   (width, pointer) = each((390, Pointer.finger), (810, Pointer.mouse), (820, Pointer.finger))
-  var visit = whole_map(width), whim = random.new(width), presses = 0, misses = 0
+  var visit = Visit.of_whole_map(width), whim = random.new(width), presses = 0, misses = 0
   middles = visit.tab.bounding_boxes(css(".pin button")).map(middle_of)
   pins = visit.tab.bounding_boxes(css(".pin"))
   panels = visit.tab.bounding_boxes(css(".panel"))
@@ -481,7 +446,7 @@ test "a tap does one thing, and presses the nearest button in reach only while t
     if (gap - reach).abs() < doubt or gaps.count(other => other < gap + 1) > 1 { continue }
     if pixel.x >= F32(width) or panels.any(panel => is_inside(panel, pixel, 15)) { continue }
 
-    stroke(visit.tab, pointer, pixel, pixel)
+    tap(visit.tab, pointer, pixel)
     is_following = visit.tab.count(css(".notebook")) == 1
     if gap < reach {
       press_in_twin(edit visit, gaps.find(gap) else panic("it's one of them"))
@@ -532,7 +497,7 @@ test "no button on the map covers another, whatever the window, the zoom and the
   expect_buttons_apart_at_any_size(tab)
 
   // A bridge's button moves aside once it stands, and is at its largest there when it's closed.
-  buttons = List.filled_by(trails.crossings.size, bridge_button)
+  buttons = every_crossing.map(bridge_button)
   for button in buttons { tab.press_in(button, "enter") }
   wait(3s)
   tab.press_in("Pause", "enter")
@@ -552,25 +517,25 @@ test "a border is listed while it stands, and its fall is told after the valley'
   (width, height) = each((1366, 768), (390, 780))
   var visit = Visit(width: width, height: height, seed: 17)
   if width == 390 { visit.tab.click(css(".borders summary")) }
-  run_to(edit visit, 150, is_hurrying: true)
+  visit.run_to(150, is_hurrying: true)
   expect visit.tab.texts(css(".borders p")) == [how_to_make_one]
-  toggle_bridges(edit visit, [1])
-  run_to(edit visit, 153)
+  visit.toggle_bridges([1])
+  visit.run_to(153)
   names = "Larch Hollow and Grand Cirque"
   expect border_cells(visit.tab) == [names, "0:00", "0 crossings, 0 seconds lost", "holding"]
   expect visit.tab.texts(css(".borders p")) == ["Longest so far: {names}, 0:00"]
 
   pair = trails.crossings[1].pair()
   at_first = visit.twin.traffic.between(pair).fumbles
-  run_to(edit visit, 228)
+  visit.run_to(228)
   lost = 2 * (visit.twin.traffic.between(pair).fumbles - at_first)
   expect border_cells(visit.tab) == [names, "1:15", "18 crossings, {lost} seconds lost", "wavering"]
-  words_on_chart = visit.tab.texts(css(".customs li b"))
+  words_on_chart = chart(visit.tab)
   if width > 390 {
     expect (words_on_chart[0], words_on_chart[3]) == ("divided", "left")
   }
 
-  run_to(edit visit, 258)
+  visit.run_to(258)
 
   // The newest is on top, and a phone shows one at a time.
   news: List<Text> = [
@@ -602,9 +567,9 @@ test "a long list covers no control, and each of its rows brings that border int
   set_time_limit(480s)
   (width, height) = each((1366, 768), (390, 780))
   var visit = Visit(width: width, height: height, seed: 19)
-  run_to(edit visit, 150, is_hurrying: true)
-  toggle_bridges(edit visit, every_crossing)
-  run_to(edit visit, 153)
+  visit.run_to(150, is_hurrying: true)
+  visit.toggle_bridges(every_crossing)
+  visit.run_to(153)
   visit.tab.click("Pause")
   visit.tab.press_in(css("canvas"), "0")
   expect_list_clear_of_controls(visit.tab, width, height)
@@ -656,25 +621,23 @@ fn flags_seen(visit: Visit) -> List<Size> {
 test "two bridges of a border have one row and two flags, and closing one takes only its flag" {
   set_time_limit(480s)
   var visit = Visit(seed: 17)
-  run_to(edit visit, 150, is_hurrying: true)
-  toggle_bridges(edit visit, [1, 13])
+  visit.run_to(150, is_hurrying: true)
+  visit.toggle_bridges([1, 13])
   visit.watch(2500ms)
   expect flags_seen(visit) == []
   visit.watch(1s)
   expect flags_seen(visit) == [1, 13] and visit.tab.count(css(".borders li")) == 1
 
-  toggle_bridges(edit visit, [1])
+  visit.toggle_bridges([1])
   visit.watch(3s)
   expect flags_seen(visit) == [13] and border_cells(visit.tab)[1] == "0:03"
 
-  toggle_bridges(edit visit, [13])
+  visit.toggle_bridges([13])
   visit.watch(3s)
   expect flags_seen(visit) == [] and border_cells(visit.tab) == []
   expect not visit.tab.has_text(css("body"), "fell after")
   expect visit.tab.is_visible("Longest so far: Larch Hollow and Grand Cirque, 0:06")
 }
-
-fn gate_button(crossing: Size) -> Text { css("[data-control=gate-{crossing}]") }
 
 fn gate_lamps(visit: Visit, crossing: Size) -> List<Hue> {
   gates.lamps_of(trails.crossings[crossing]).map(lamp => visit.hue_at(lamp))
@@ -694,7 +657,7 @@ test "a gate shows at both ends, open and then shut, and goes when its bridge is
   set_time_limit(480s)
   var visit = Visit()
   name = "bridge from Grand Cirque to Cowbell Alp"
-  toggle_bridges(edit visit, [0])
+  visit.toggle_bridges([0])
   visit.skip(1750ms)
   expect visit.tab.count(css(".gate-button")) == 0
   visit.skip(250ms)
@@ -715,9 +678,9 @@ test "a gate shows at both ends, open and then shut, and goes when its bridge is
     expect gate_lamps(visit, 0) == [hue, hue]
   }
 
-  toggle_bridges(edit visit, [0])
+  visit.toggle_bridges([0])
   expect visit.tab.count(css(".gate-button")) == 0
-  toggle_bridges(edit visit, [0])
+  visit.toggle_bridges([0])
   expect visit.tab.is_visible("Put up a gate on the {name}")
   visit.watch(250ms)
   expect not gate_lamps(visit, 0).has(:yellow)
@@ -735,18 +698,18 @@ test "putting up a gate puts off the surprise tour, and so does taking it away" 
     wait(3s)
     tab.press_in(gate_button(0), "enter")
     wait(7s)
-    expect tab.count(css(".tour-button:disabled")) == 0
+    expect tour_buttons_off(tab) == 0
   }
 
   wait(9s)
-  expect tab.count(css(".tour-button:disabled")) == 2
+  expect tour_buttons_off(tab) == 2
 }
 
 test "on a phone, a tap that just misses a gate's button puts up that gate and does nothing else" {
   set_time_limit(480s)
-  var visit = whole_map(390)
-  toggle_bridges(edit visit, every_crossing)
-  run_to(edit visit, 2)
+  var visit = Visit.of_whole_map(390)
+  visit.toggle_bridges(every_crossing)
+  visit.run_to(2)
   visit.tab.click("Pause")
   middles = visit.tab.bounding_boxes(css(".pin button")).map(middle_of)
   for index, box in visit.tab.bounding_boxes(css(".gate-button")) {
@@ -757,7 +720,7 @@ test "on a phone, a tap that just misses a gate's button puts up that gate and d
         .filled_by(8, k => middle + direction(F32(k) * 0.785) * 7)
         .max_by(at => others.map(other => (other - at).length()).min() else 0)
       else panic("there are eight")
-    stroke(visit.tab, Pointer.all[index % 2], miss, miss)
+    tap(visit.tab, Pointer.all[index % 2], miss)
     expect visit.tab.count(css(".gate-button.up")) == index + 1
     expect visit.tab.count(css(".gate-button.up[data-control=gate-{index}]")) == 1
   }
@@ -769,19 +732,15 @@ test "on a phone, a tap that just misses a gate's button puts up that gate and d
 test "the keyboard alone can put up a gate and choose a border, and Start over clears both" {
   set_time_limit(480s)
   var visit = Visit(seed: 17)
-  run_to(edit visit, 150, is_hurrying: true)
-  toggle_bridges(edit visit, [1])
-  run_to(edit visit, 153)
+  visit.run_to(150, is_hurrying: true)
+  visit.toggle_bridges([1])
+  visit.run_to(153)
   use_by_keys(visit.tab, "Put up a gate on the bridge from Larch Hollow to Grand Cirque")
   expect visit.tab.count(css(".gate-button.up")) == 1
 
   // The view would go back to a hiker if it were still following them.
   visit.tab.press_in(css("canvas"), "enter")
-  row = css(".borders li button")
-  for _ in 0..80 {
-    if not visit.tab.is_focused(row) { visit.tab.press("tab") }
-  }
-
+  tab_to(visit.tab, css(".borders li button"))
   visit.tab.press("enter")
   visit.viewport.frame(trails.crossings[1].pair().middle(), 40)
   visit.watch(2s)
@@ -800,8 +759,8 @@ test "the keyboard alone can put up a gate and choose a border, and Start over c
 test "a balloon that has climbed has its basket in sight, clear of every sign and button" {
   set_time_limit(480s)
   var visit = Visit(width: 1366, height: 768, seed: 1)
-  toggle_bridges(edit visit, every_crossing)
-  run_to(edit visit, 5, is_hurrying: true)
+  visit.toggle_bridges(every_crossing)
+  visit.run_to(5, is_hurrying: true)
   pins = visit.tab.bounding_boxes(css(".pin"))
   scale = visit.viewport.scale()
   for valley in Valley.all {
@@ -825,27 +784,24 @@ test "a balloon that has climbed has its basket in sight, clear of every sign an
 test "only a visitor's notebook can send a tour home, and only once the balloon is empty" {
   set_time_limit(480s)
   var visit = Visit(seed: 2)
-  tour_ibex(edit visit)
+  visit.send_tour_at(30, :ibex, :left)
   visit.skip(8s)
-  open_notebook_of(edit visit, :guide(0))
+  visit.open_notebook_of(:guide(0))
   expect home_button(visit.tab) == (send_home, false)
   visit.skip(6s)
   expect home_button(visit.tab) == (send_home, true)
 
-  open_notebook_of(edit visit, :local)
+  visit.open_notebook_of(:local)
   expect visit.tab.count(css(".notebook button")) == 1 and not visit.tab.is_visible(send_home)
 }
 
 test "the keyboard alone can send a tour home, which closes the notebook and puts off the surprise" {
   set_time_limit(960s)
   var visit = Visit(seed: 2)
-  run_to(edit visit, 30, is_hurrying: true)
-  use_by_keys(visit.tab, left_tour_to_ibex, key: "shift+tab")
-  run_to(edit visit, 60, is_hurrying: true)
-  for _ in 0..80 {
-    if not visit.tab.is_focused(css("canvas")) { visit.tab.press("shift+tab") }
-  }
-
+  visit.run_to(30, is_hurrying: true)
+  use_by_keys(visit.tab, tour_button(:ibex, :left), key: "shift+tab")
+  visit.run_to(60, is_hurrying: true)
+  tab_to(visit.tab, css("canvas"), key: "shift+tab")
   for _ in 0..114 {
     visit.tab.press("enter")
     if visit.tab.has_text(css(".notebook"), "A tourist") { break }
@@ -858,23 +814,23 @@ test "the keyboard alone can send a tour home, which closes the notebook and put
 
   use_by_keys(visit.tab, "Hurry", key: "shift+tab")
   wait(14_750ms)
-  expect visit.tab.count(css(".tour-button:disabled")) == 0
+  expect tour_buttons_off(visit.tab) == 0
   wait(250ms)
-  expect visit.tab.count(css(".tour-button:disabled")) == 2
+  expect tour_buttons_off(visit.tab) == 2
 }
 
 test "while it's paused nobody goes home, though each of their notebooks says that they're going" {
   set_time_limit(480s)
   (pace, five_seconds) = each(("Walk", 5s), ("Hurry", 1s))
   var visit = Visit(seed: 2)
-  tour_ibex(edit visit)
-  run_to(edit visit, 60, is_hurrying: true)
+  visit.send_tour_at(30, :ibex, :left)
+  visit.run_to(60, is_hurrying: true)
   visit.tab.click("Pause")
-  open_notebook_of(edit visit, :tourist(0))
+  visit.open_notebook_of(:tourist(0))
   visit.tab.click(send_home)
   wait(10s)
   expect home_button(visit.tab) == ("Going home", false)
-  open_notebook_of(edit visit, :guide(0))
+  visit.open_notebook_of(:guide(0))
   expect home_button(visit.tab) == ("Going home", false)
 
   visit.tab.click(pace)
@@ -886,29 +842,29 @@ test "sending one of a valley's two groups home turns its L and R on, and the ot
   set_time_limit(480s)
   var visit = Visit(seed: 11)
   for (seconds, side) in [(30, Side.left), (45, Side.right)] {
-    run_to(edit visit, seconds, is_hurrying: true)
-    visit.tab.click("Send a tour that keeps {side.name} to Grand Cirque")
+    visit.run_to(seconds, is_hurrying: true)
+    visit.tab.click(tour_button(:cirque, side))
     visit.twin.send_tour(:cirque, side)
   }
 
-  run_to(edit visit, 80, is_hurrying: true)
+  visit.run_to(80, is_hurrying: true)
   visit.skip(4s)
-  expect visit.tab.count(css(".tour-button:disabled")) == 2
-  open_notebook_of(edit visit, :guide(0))
+  expect tour_buttons_off(visit.tab) == 2
+  visit.open_notebook_of(:guide(0))
   visit.tab.click(send_home)
   visit.twin.send_home(0)
   visit.skip(5s)
   expect visit.tab.count(css(".tour-button:disabled, .notebook")) == 0
-  open_notebook_of(edit visit, :guide(1))
+  visit.open_notebook_of(:guide(1))
   expect home_button(visit.tab) == (send_home, true)
 }
 
 test "a group that's sent home as it lands leaves puffs of cloud, which soon clear" {
   set_time_limit(480s)
   var visit = Visit(seed: 2)
-  tour_ibex(edit visit)
+  visit.send_tour_at(30, :ibex, :left)
   while not visit.twin.can_send_home(0) { visit.skip(250ms) }
-  open_notebook_of(edit visit, :guide(0))
+  visit.open_notebook_of(:guide(0))
   visit.tab.click(send_home)
   visit.twin.send_home(0)
   visit.tab.press_in(css("canvas"), "0")
@@ -929,20 +885,19 @@ fn is_white(visit: Visit, place: Vec2) -> Bool {
 test "Start over forgets that a tour was sent home" {
   set_time_limit(480s)
   var visit = Visit(seed: 2)
-  tour_ibex(edit visit)
-  run_to(edit visit, 60, is_hurrying: true)
-  open_notebook_of(edit visit, :tourist(0))
+  visit.send_tour_at(30, :ibex, :left)
+  visit.run_to(60, is_hurrying: true)
+  visit.open_notebook_of(:tourist(0))
   visit.tab.click(send_home)
   wait(1s)
-  visit.tab.click("Start over")
-  visit.tab.click("Forget it all")
+  start_over(visit.tab)
 
   visit.twin = World(2)
-  tour_ibex(edit visit)
-  run_to(edit visit, 70, is_hurrying: true)
+  visit.send_tour_at(30, :ibex, :left)
+  visit.run_to(70, is_hurrying: true)
   expect visit.twin.crowd.hikers().count(hiker => hiker.role != :local) == 10
   for role in [Role.guide(0), :tourist(0)] {
-    open_notebook_of(edit visit, role)
+    visit.open_notebook_of(role)
     expect home_button(visit.tab) == (send_home, true)
   }
 }
@@ -950,11 +905,11 @@ test "Start over forgets that a tour was sent home" {
 test "on a phone, the button that sends a tour home is in sight, covers nothing, and takes a tap" {
   set_time_limit(480s)
   var visit = Visit(width: 390, height: 780, seed: 2, has_touch_screen: true)
-  tour_ibex(edit visit)
-  run_to(edit visit, 60, is_hurrying: true)
+  visit.send_tour_at(30, :ibex, :left)
+  visit.run_to(60, is_hurrying: true)
   visit.tab.click("Pause")
   visit.tab.click(css(".borders summary"))
-  open_notebook_of(edit visit, :tourist(0))
+  visit.open_notebook_of(:tourist(0))
   visit.tab.press_in(css("canvas"), "0")
   for (width, height) in [(667, 300), (844, 390), (932, 430), (932, 461), (390, 780)] {
     visit.tab.resize(width, height)

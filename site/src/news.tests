@@ -1,11 +1,12 @@
 // Reads the news off the page, as someone would who never looked away.
 import random { Rng }
 import test_tabs { css, wait }
+import ./helpers/sights { is_within }
+import ./helpers/steps { start_over }
+import ./helpers/visit { Visit, every_crossing }
 import ./life/borders { Borders }
 import ./life/chronicle { Chronicle }
 import ./page/words
-import ./steps { every_crossing, is_within, toggle_bridges }
-import ./visit { Visit }
 
 with test_tabs
 
@@ -77,7 +78,7 @@ fn Reader.expect_each_seen_once(self) {
 test "an upright phone shows all eight notices in order, the last that all seven agree" {
   set_time_limit(480s)
   var reader = Reader { visit: Visit(width: 390, height: 780, seed: 275) }
-  toggle_bridges(edit reader.visit, every_crossing)
+  reader.visit.toggle_bridges(every_crossing)
   reader.read_to(45)
   reader.read_the_rest()
   valleys = [
@@ -98,7 +99,7 @@ test "a low window shows the valleys' news and then six falls, none of them off 
   }
 
   reader.read_to(75)
-  toggle_bridges(edit reader.visit, every_crossing)
+  reader.visit.toggle_bridges(every_crossing)
   reader.read_to(101)
   earlier = reader.told.size
   reader.read_to(102)
@@ -130,8 +131,7 @@ test "Start over drops the old world's notices, shown or waiting" {
   var visit = Visit(width: width, height: height, seed: 79)
   visit.skip(19s)
   expect not in_sight(visit).is_empty()
-  visit.tab.click("Start over")
-  visit.tab.click("Forget it all")
+  start_over(visit.tab)
   for _ in 0..12 {
     expect visit.tab.count(css(".toast")) == 0
     wait(1s)
@@ -177,7 +177,7 @@ test "in any window, whatever the viewer opens or looks away from, all news is s
   }
 
   for seconds in 12..=84 by 3 {
-    if seconds == 63 { toggle_bridges(edit reader.visit, every_crossing) }
+    if seconds == 63 { reader.visit.toggle_bridges(every_crossing) }
     reader.read_to(seconds)
     reader.fidget(edit whim)
   }

@@ -2,13 +2,11 @@
 import random { Rng }
 import shading { vec2 }
 import test_tabs { BoundingBox, BrowserTab, css, role, wait }
-import ./land/valley { Valley }
+import ./helpers/sights { chart, followed, is_within, send_home, view_of }
+import ./helpers/steps { follow_by_keys, tap }
+import ./helpers/visit { Visit, every_crossing }
 import ./life/poses
 import ./page/words
-import ./steps {
-  chest, every_crossing, is_within, middle_of, run_to, send_home, toggle_bridges, tour_ibex,
-}
-import ./visit { Visit }
 
 with test_tabs
 
@@ -33,34 +31,26 @@ fn expect_controls_in_sight(tab: BrowserTab) {
   if tab.count(css(".send-home")) == 1 { expect_in_sight(tab, send_home, ".notebook") }
 }
 
-// This works out where the followed hiker is in the window from where two of the signs are.
 fn expect_hiker_in_sight(visit: Visit) {
-  name = visit.tab.texts(css(".notebook h2"))[0]
+  name = followed(visit.tab)[0]
   hiker = poses.of_crowd(visit.twin.crowd).first_where(pose => words.name_of(pose.hiker.id) == name)
     else panic("the twin has them too")
-  signs = visit.tab.bounding_boxes(css(".pin")).map(middle_of)
-  (first, second) = (Valley.all[0].sign_place(), Valley.all[1].sign_place())
-  scale = (signs[1] - signs[0]).length() / (second - first).length()
-  corner = (signs[0] + (hiker.at - vec2(0.35, 1.7) - first) * scale).to_f64()
+  shown = view_of(visit.tab)
+  (corner, scale) = (shown.to_window(hiker.at - vec2(0.35, 1.7)).to_f64(), shown.scale)
   body = BoundingBox { x: corner.x, y: corner.y, width: F64(0.7 * scale), height: F64(1.8 * scale) }
   expect scale > 29 and is_within(body, visit.tab.bounding_box(css("main")))
   expect not boxes(visit.tab, ".panel, .toast").any(panel => panel.overlaps(body))
-}
-
-fn follow(tab: BrowserTab, words_on_notebook: Str) {
-  tab.press_in(css("canvas"), "enter")
-  while not tab.has_text(css(".notebook"), words_on_notebook) { tab.press("enter") }
 }
 
 test "the smallest windows show a guide, the controls for time, her button and all her meetings" {
   set_time_limit(480s)
   (width, height) = each((640, 360), (360, 640))
   var visit = Visit(width: width, height: height, seed: 2, has_touch_screen: true)
-  tour_ibex(edit visit)
-  run_to(edit visit, 60, is_hurrying: true)
+  visit.send_tour_at(30, :ibex, :left)
+  visit.run_to(60, is_hurrying: true)
   visit.tab.tap("Pause")
-  follow(visit.tab, "A tour guide")
-  expect visit.tab.texts(css(".notebook h2")) == ["Esme A."]
+  follow_by_keys(visit.tab, "A tour guide")
+  expect followed(visit.tab) == ["Esme A."]
   wait(3s)
   expect_controls_in_sight(visit.tab)
   expect_hiker_in_sight(visit)
@@ -85,7 +75,7 @@ test "on a phone that's held sideways, Pause takes a tap while the chart is open
   expect_controls_in_sight(tab)
   tab.tap("Pause")
   expect tab.attribute(role(:button, "Pause"), "aria-pressed") == "true"
-  expect tab.texts(css(".customs li b")).size == 7
+  expect chart(tab).size == 7
 }
 
 test "on an upright phone, news covers neither a notebook nor the controls for time" {
@@ -117,16 +107,14 @@ test "in any window that's large enough, nothing that's open hides the controls 
   set_time_limit(960s)
   var visit = Visit(seed: 71, has_touch_screen: each(true, false)), whim = random.new(1)
   tab = visit.tab
-  run_to(edit visit, 75, is_hurrying: true)
-  toggle_bridges(edit visit, every_crossing)
-  run_to(edit visit, 95, is_hurrying: true)
-  tab.press_in("Send a tour that keeps left to Ibex Ledge", "enter")
-  visit.twin.send_tour(:ibex, :left)
-  run_to(edit visit, 102)
+  visit.run_to(75, is_hurrying: true)
+  visit.toggle_bridges(every_crossing)
+  visit.send_tour_at(95, :ibex, :left)
+  visit.run_to(102)
   tab.click("Pause")
 
   // A tourist's notebook is the longest, and so is the news of a fall.
-  follow(tab, "A tourist")
+  follow_by_keys(tab, "A tourist")
   wait(3s)
   while not tab.texts(css(".toast")).all(text => text.contains("fell after")) { wait(1s) }
   for has_notebook in [true, false] {
@@ -163,7 +151,7 @@ test "no panel covers a hiker who is followed at the edge of the map, however fa
   visit.skip(1s)
   outermost =
     poses.of_crowd(visit.twin.crowd).max_by(pose => east * pose.at.x) else panic("there are hikers")
-  visit.click_at(outermost.at + chest)
+  tap(visit.tab, :mouse, visit.pixel_of(outermost))
   for (width, height) in [(700, 480), (640, 360), (360, 640)] {
     visit.tab.resize(width, height)
     visit.tab.press_in("Pause", "enter")

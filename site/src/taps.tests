@@ -3,32 +3,25 @@ import random
 import shading { Vec2, direction, floor, vec2 }
 import test_tabs { BoundingBox, BrowserTab, css, wait }
 import ./draw/balloons
+import ./helpers/sights {
+  followed, home_button, is_inside, middle_of, send_home, tour_button, view_of,
+}
+import ./helpers/steps { Pointer, drag, hold, lift, move_to, tap }
+import ./helpers/visit { Visit, every_crossing }
 import ./land/valley { Valley }
 import ./life/poses { Pose }
 import ./page/words
-import ./steps {
-  Pointer, chest, every_crossing, home_button, is_inside, middle_of, open_notebook_of, run_to,
-  send_home, stroke, toggle_bridges, tour_ibex,
-}
-import ./visit { Visit }
 
 with test_tabs
-
-// Runs on to 30 s, and sends a left tour.
-fn tour(edit visit: Visit, valley: Valley) {
-  run_to(edit visit, 30, is_hurrying: true)
-  visit.tab.press_in("Send a tour that keeps left to {valley.title}", "enter")
-  visit.twin.send_tour(valley, :left)
-}
 
 test "a finger on a tourist only opens her notebook, and it takes a second tap to send her home" {
   set_time_limit(480s)
   var visit = Visit(width: 1024, height: 768, seed: 2, has_touch_screen: true)
-  tour(edit visit, :echo)
+  visit.send_tour_at(30, :echo, :left)
   visit.skip(15s)
-  stroke(visit.tab, :finger, vec2(786, 377), vec2(786, 377))
+  tap(visit.tab, :finger, vec2(786, 377))
   for _ in 0..2 {
-    expect visit.tab.texts(css(".notebook h2")) == ["Chiara L."]
+    expect followed(visit.tab) == ["Chiara L."]
     expect home_button(visit.tab) == (send_home, true)
     visit.skip(5s)
   }
@@ -39,18 +32,14 @@ test "a finger on a tourist only opens her notebook, and it takes a second tap t
   expect visit.tab.count(css(".notebook")) == 0
 }
 
-fn followed(tab: BrowserTab) -> List<Text> { tab.texts(css(".notebook h2")) }
-
 // Moves the map by two drags from the middle, each of which first goes far enough not to be a tap.
 fn drag_by(visit: Visit, offset: Vec2) {
   middle = visit.viewport.window / 2
   for _ in 0..2 {
-    for step, pixel in [middle, middle + vec2(30, 0), middle + offset / 2] {
-      visit.tab.point_at(css("main"), F64(pixel.x), F64(pixel.y))
-      if step == 0 { visit.tab.pointer_down() }
-    }
-
-    visit.tab.pointer_up()
+    hold(visit.tab, :mouse, middle)
+    move_to(visit.tab, :mouse, middle + vec2(30, 0))
+    move_to(visit.tab, :mouse, middle + offset / 2)
+    lift(visit.tab, :mouse)
   }
 }
 
@@ -58,8 +47,8 @@ test "a tap that opens a notebook presses none of the buttons that come up under
   set_time_limit(480s)
   (width, height) = each((390, 780), (844, 390))
   var visit = Visit(width: width, height: height, seed: 2, has_touch_screen: true)
-  tour(edit visit, :cirque)
-  run_to(edit visit, 45, is_hurrying: true)
+  visit.send_tour_at(30, :cirque, :left)
+  visit.run_to(45, is_hurrying: true)
   visit.tab.click("Pause")
   while visit.tab.count(css(".toast")) > 0 { wait(1s) }
   for _ in 0..2 { visit.tab.click("Zoom in") }
@@ -70,8 +59,8 @@ test "a tap that opens a notebook presses none of the buttons that come up under
 
   // No frame passes, so the view moves only when it's dragged.
   var pixel = visit.viewport.window / 2, taps = 0
-  drag_by(visit, pixel - visit.viewport.to_window(tourist.at + chest))
-  stroke(visit.tab, :mouse, pixel, pixel)
+  drag_by(visit, pixel - visit.pixel_of(tourist))
+  tap(visit.tab, :mouse, pixel)
   buttons = visit.tab.bounding_boxes(css(".notebook button"))
   visit.tab.click("Stop following")
   panels = visit.tab.bounding_boxes(css(".panel"))
@@ -83,7 +72,7 @@ test "a tap that opens a notebook presses none of the buttons that come up under
         drag_by(visit, goal - pixel)
         pixel = goal
         for pointer in Pointer.all {
-          stroke(visit.tab, pointer, pixel, pixel)
+          tap(visit.tab, pointer, pixel)
           expect followed(visit.tab) == [name] and home_button(visit.tab) == (send_home, true)
           visit.tab.click("Stop following")
           taps += 1
@@ -95,20 +84,18 @@ test "a tap that opens a notebook presses none of the buttons that come up under
   expect taps >= 12
 }
 
-fn hold(tab: BrowserTab, pixel: Vec2) { tab.finger_down(css("main"), F64(pixel.x), F64(pixel.y)) }
-
 test "a tap presses nothing that was uncovered while the finger was down" {
   set_time_limit(480s)
   var visit = Visit(width: 390, height: 780, seed: 2, has_touch_screen: true)
-  tour_ibex(edit visit)
-  run_to(edit visit, 60, is_hurrying: true)
+  visit.send_tour_at(30, :ibex, :left)
+  visit.run_to(60, is_hurrying: true)
   visit.tab.click("Pause")
   for covered in [css(".borders summary"), css(".customs summary"), "Zoom in"] {
     pixel = middle_of(visit.tab.bounding_box(covered)) + vec2(0, -8)
-    open_notebook_of(edit visit, :tourist(0))
+    visit.open_notebook_of(:tourist(0))
     before = visit.tab.bounding_boxes(css(".pin"))
     expect is_inside(visit.tab.bounding_box(css(".notebook")), pixel, 0)
-    hold(visit.tab, pixel)
+    hold(visit.tab, :finger, pixel)
     visit.tab.press_in("Stop following", "enter")
     visit.tab.finger_up()
     expect visit.tab.count(css(".borders[open], .customs[open], .notebook")) == 0
@@ -119,12 +106,12 @@ test "a tap presses nothing that was uncovered while the finger was down" {
 test "a tap that begins on a button that's off does nothing, though it's on when the finger lifts" {
   set_time_limit(480s)
   var visit = Visit(seed: 2, has_touch_screen: true)
-  tour_ibex(edit visit)
+  visit.send_tour_at(30, :ibex, :left)
   visit.skip(8s)
-  open_notebook_of(edit visit, :guide(0))
+  visit.open_notebook_of(:guide(0))
   visit.tab.press_in(css("canvas"), "0")
   expect home_button(visit.tab) == (send_home, false)
-  hold(visit.tab, middle_of(visit.tab.bounding_box(send_home)))
+  hold(visit.tab, :finger, middle_of(visit.tab.bounding_box(send_home)))
   while not visit.twin.can_send_home(0) { visit.skip(250ms) }
   visit.tab.finger_up()
   expect home_button(visit.tab) == (send_home, true)
@@ -139,7 +126,7 @@ test "a tap follows the hiker who was there when it began, though they have walk
         .filter(pose => pose.doing == :walking)
         .min_by(pose => pose.at.length())
       else panic("somebody is walking")
-    hold(visit.tab, visit.viewport.to_window(chosen.at + chest))
+    hold(visit.tab, :finger, visit.pixel_of(chosen))
     visit.skip(2s)
     visit.tab.finger_up()
     expect followed(visit.tab) == [words.name_of(chosen.hiker.id)]
@@ -160,7 +147,7 @@ test "a tap beside a panel reaches no button and no hiker that the panel hides" 
   panel = visit.tab.bounding_box(css(".title"))
   (right, bottom) = (F32(panel.x + panel.width) + 1, F32(panel.y + panel.height) + 1)
   hidden_hikers = poses.of_crowd(visit.twin.crowd)
-    .filter(pose => is_under(panel, visit.viewport.to_window(pose.at + chest), 5))
+    .filter(pose => is_under(panel, visit.pixel_of(pose), 5))
     .map(pose => words.name_of(pose.hiker.id))
   is_hidden = visit.tab.bounding_boxes(css(".pin button"))
     .map(box => is_under(panel, middle_of(box), F32(box.width / 2)))
@@ -170,7 +157,7 @@ test "a tap beside a panel reaches no button and no hiker that the panel hides" 
     + List.filled_by(16, k => vec2(right - 12 * F32(k), bottom))
   var notebooks = 0
   for pixel in along_the_edge {
-    stroke(visit.tab, :mouse, pixel, pixel)
+    tap(visit.tab, :mouse, pixel)
     for name in followed(visit.tab) {
       expect not hidden_hikers.has(name)
       visit.tab.click("Stop following")
@@ -185,7 +172,7 @@ test "a tap beside a panel reaches no button and no hiker that the panel hides" 
 
     for index, valley in Valley.all {
       if is_hidden[2 * index] and is_hidden[2 * index + 1] {
-        expect visit.tab.is_enabled("Send a tour that keeps left to {valley.title}")
+        expect visit.tab.is_enabled(tour_button(valley, :left))
       }
     }
   }
@@ -196,7 +183,7 @@ test "a tap beside a panel reaches no button and no hiker that the panel hides" 
 test "a click on a tourist who is coming down from the balloon opens that tourist's notebook" {
   set_time_limit(480s)
   var visit = Visit(seed: 2)
-  tour(edit visit, :cirque)
+  visit.send_tour_at(30, :cirque, :left)
   for (time, pixel, name) in [
     (4s, vec2(559, 413), "Femi H."),
     (1500ms, vec2(578, 417), "Juno J."),
@@ -204,7 +191,7 @@ test "a click on a tourist who is coming down from the balloon opens that touris
   ] {
     visit.skip(time)
     visit.tab.click("Pause")
-    stroke(visit.tab, :mouse, pixel, pixel)
+    tap(visit.tab, :mouse, pixel)
     expect followed(visit.tab) == [name]
     visit.tab.click("Stop following")
     visit.tab.click("Walk")
@@ -224,17 +211,17 @@ fn as_drawn(visit: Visit) -> List<Pose> {
 test "all through a landing, a tap near a visitor finds whoever is drawn nearest, if they're in reach" {
   set_time_limit(480s)
   var visit = Visit(seed: 2), whim = random.new(1), in_the_air = 0
-  tour(edit visit, :cirque)
+  visit.send_tour_at(30, :cirque, :left)
   while not visit.twin.can_send_home(0) {
     visit.skip(250ms)
     everyone = as_drawn(visit)
     for visitor in everyone.filter(pose => pose.doing == :arriving) {
       miss = direction(F32(whim.float() * 6.28)) * F32(whim.between(0, 45))
-      pixel = (visit.viewport.to_window(visitor.at + chest) + miss).map(floor)
-      gaps = everyone.map(pose => (visit.viewport.to_window(pose.at + chest) - pixel).length())
+      pixel = (visit.pixel_of(visitor) + miss).map(floor)
+      gaps = everyone.map(pose => (visit.pixel_of(pose) - pixel).length())
       gap = gaps.min() else panic("there are hikers")
       nearest = everyone[gaps.find(gap) else panic("it's one of them")]
-      stroke(visit.tab, Pointer.all[whim.below(2)], pixel, pixel)
+      tap(visit.tab, Pointer.all[whim.below(2)], pixel)
       expect followed(visit.tab) == if gap < 36 { [words.name_of(nearest.hiker.id)] } else { [] }
       if gap < 36 { visit.tab.click("Stop following") }
       if nearest.doing == :arriving { in_the_air += 1 }
@@ -247,7 +234,7 @@ test "all through a landing, a tap near a visitor finds whoever is drawn nearest
 test "the view closes in on a visitor who is in the air, and not on the planks below" {
   set_time_limit(480s)
   var visit = Visit(seed: 2)
-  tour(edit visit, :cirque)
+  visit.send_tour_at(30, :cirque, :left)
   visit.skip(4s)
   visit.tab.click("Pause")
   for _ in 0..poses.of_crowd(visit.twin.crowd).size {
@@ -255,11 +242,10 @@ test "the view closes in on a visitor who is in the air, and not on the planks b
   }
 
   wait(3s)
-  visit.find_viewport()
   femi = as_drawn(visit).first_where(pose => words.name_of(pose.hiker.id) == "Femi H.")
     else panic("Femi is landing")
   expect femi.doing == :arriving
-  expect (visit.viewport.to_window(femi.at) - visit.viewport.window / 2).length() < 2
+  expect (view_of(visit.tab).to_window(femi.at) - visit.viewport.window / 2).length() < 2
 }
 
 fn first_pin(tab: BrowserTab) -> Vec2 { middle_of(tab.bounding_boxes(css(".pin"))[0]) }
@@ -267,7 +253,7 @@ fn first_pin(tab: BrowserTab) -> Vec2 { middle_of(tab.bounding_boxes(css(".pin")
 // Expects a drag from this pixel to move the map by just that much, and to change nothing else.
 fn expect_drag(tab: BrowserTab, pointer: Pointer, from: Vec2, offset: Vec2) {
   (pin, screen) = (first_pin(tab), tab.screen())
-  stroke(tab, pointer, from, from + offset)
+  drag(tab, pointer, from, from + offset)
   expect (first_pin(tab) - pin - offset).length() < 0.1
   expect tab.screen() == screen
 }
@@ -309,8 +295,8 @@ test "a drag from a sign or a bridge's button moves the map, and a pinch on a si
 test "a drag or a pinch from anything that's pinned to the map moves the map, and presses nothing" {
   set_time_limit(480s)
   var visit = Visit(width: 390, height: 780, has_touch_screen: true)
-  toggle_bridges(edit visit, every_crossing.filter(crossing => crossing % 2 == 0))
-  visit.tab.click("Send a tour that keeps left to Grand Cirque")
+  visit.toggle_bridges(every_crossing.filter(crossing => crossing % 2 == 0))
+  visit.tab.click(tour_button(:cirque, :left))
   visit.skip(2s)
   visit.tab.click("Pause")
   panels = visit.tab.bounding_boxes(css(".panel"))
@@ -338,9 +324,9 @@ test "a pinch that has one finger on a panel presses nothing under the other" {
   tab = Visit(width: 390, height: 780, has_touch_screen: true).tab
   tab.click("Pause")
   screen = tab.screen()
-  button = middle_of(tab.bounding_box("Send a tour that keeps left to Grand Cirque"))
+  button = middle_of(tab.bounding_box(tour_button(:cirque, :left)))
   for (first, second) in [(button, vec2(200, 90)), (vec2(200, 90), button)] {
-    hold(tab, first)
+    hold(tab, :finger, first)
     tab.finger_down(css("main"), F64(second.x), F64(second.y), finger: 2)
     tab.finger_move(css("main"), 200, 40, finger: if first == button { 2 } else { 1 })
     tab.finger_up()
