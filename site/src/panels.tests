@@ -2,9 +2,12 @@
 import random { Rng }
 import shading { vec2 }
 import test_tabs { BoundingBox, BrowserTab, css, role, wait }
-import ./helpers/sights { chart, followed, is_within, send_home, view_of }
+import ./helpers/sights {
+  chart, followed, home_button, is_inside, is_within, middle_of, send_home, view_of,
+}
 import ./helpers/steps { follow_by_keys, tap }
 import ./helpers/visit { Visit, every_crossing }
+import ./land/trails
 import ./life/poses
 import ./page/words
 
@@ -161,6 +164,93 @@ test "no panel covers a hiker who is followed at the edge of the map, however fa
       expect_hiker_in_sight(visit)
       wait(250ms)
       visit.twin.run(1250)
+    }
+  }
+}
+
+test "on a phone, the button that sends a tour home is in sight, covers nothing, and takes a tap" {
+  set_time_limit(480s)
+  var visit = Visit(width: 390, height: 780, seed: 2, has_touch_screen: true)
+  visit.send_tour_at(30, :ibex, :left)
+  visit.run_to(60, is_hurrying: true)
+  visit.tab.click("Pause")
+  visit.tab.click(css(".borders summary"))
+  visit.open_notebook_of(:tourist(0))
+  visit.tab.press_in(css("canvas"), "0")
+  for (width, height) in [(667, 300), (844, 390), (932, 430), (932, 461), (390, 780)] {
+    visit.tab.resize(width, height)
+    wait(250ms)
+    (button, card) = (visit.tab.bounding_box(send_home), visit.tab.bounding_box(css(".notebook")))
+    expect button.x >= 0 and button.x + button.width <= F64(width)
+    expect button.y >= 0 and button.y + button.height <= F64(height)
+    if height == 461 {
+      expect not visit.tab.bounding_box(css(".borders")).overlaps(card)
+    }
+
+    expect visit.tab.is_visible(css(".borders")) == (height == 461)
+    if width > 390 {
+      expect not visit.tab.bounding_box("Show all").overlaps(card)
+      continue
+    }
+
+    others = visit.tab.bounding_boxes(css("button:not(.send-home), summary, .toast"))
+    expect others.size > 30 and not others.any(other => other.overlaps(button))
+    expect not visit.tab.bounding_boxes(css(".pin")).any(pin => pin.overlaps(card))
+  }
+
+  visit.tab.tap(send_home)
+  expect home_button(visit.tab) == ("Going home", false)
+}
+
+fn expect_list_clear_of_controls(tab: BrowserTab, width: Int, height: Int) {
+  list = tab.bounding_box(css(".borders"))
+  expect list.x >= 0 and list.x + list.width <= F64(width)
+  expect list.y >= 0 and list.y + list.height <= F64(height)
+  for control in [css(".map button"), css(".panel:not(.borders)")] {
+    for box in tab.bounding_boxes(control) { expect not box.overlaps(list) }
+  }
+}
+
+test "a long list covers no control, and each of its rows brings that border into view" {
+  set_time_limit(480s)
+  (width, height) = each((1366, 768), (390, 780))
+  var visit = Visit(width: width, height: height, seed: 19)
+  visit.run_to(150, is_hurrying: true)
+  visit.toggle_bridges(every_crossing)
+  visit.run_to(153)
+  visit.tab.click("Pause")
+  visit.tab.press_in(css("canvas"), "0")
+  expect_list_clear_of_controls(visit.tab, width, height)
+  if width == 390 { visit.tab.click(css(".borders summary")) }
+  others = if width == 390 {
+    [(320, 568), (430, 930), (360, 640)]
+  } else {
+    [(667, 375), (768, 1024), (1120, 760)]
+  }
+
+  for (across, down) in others[..] + [(width, height)] {
+    visit.tab.resize(across, down)
+    wait(250ms)
+    expect_list_clear_of_controls(visit.tab, across, down)
+  }
+
+  if width > 390 {
+    visit.tab.press_in(css("canvas"), "enter")
+    expect_list_clear_of_controls(visit.tab, width, height)
+  }
+
+  rows = visit.tab.texts(css(".borders li b"))
+  expect rows.size == 9
+  panels = visit.tab.bounding_boxes(css(".panel"))
+  for row in rows {
+    visit.tab.click(css(".borders li b", text: row))
+    wait(500ms)
+    buttons = visit.tab.bounding_boxes(css(".bridge-button"))
+    for index, crossing in trails.crossings {
+      if words.name_pair(crossing.pair()) != row { continue }
+      pixel = middle_of(buttons[index])
+      expect (pixel / visit.viewport.window - vec2(0.5, 0.5)).abs().max_abs_component() < 0.25
+      expect not panels.any(panel => is_inside(panel, pixel, 20))
     }
   }
 }

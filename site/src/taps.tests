@@ -1,16 +1,17 @@
-// What a tap, a drag or a pinch does, and all that it mustn't.
+// What a tap does, and all that it mustn't.
 import random
 import shading { Vec2, direction, floor, vec2 }
-import test_tabs { BoundingBox, BrowserTab, css, wait }
-import ./draw/balloons
+import test_tabs { BoundingBox, css, wait }
 import ./helpers/sights {
-  followed, home_button, is_inside, middle_of, send_home, tour_button, view_of,
+  followed, home_button, is_inside, middle_of, send_home, tour_button, tour_buttons_off,
 }
 import ./helpers/steps { Pointer, drag, hold, lift, move_to, tap }
 import ./helpers/visit { Visit, every_crossing }
+import ./land/trails { places }
 import ./land/valley { Valley }
-import ./life/poses { Pose }
+import ./life/poses
 import ./page/words
+import ./rules/notebook { Side }
 
 with test_tabs
 
@@ -198,23 +199,13 @@ test "a click on a tourist who is coming down from the balloon opens that touris
   }
 }
 
-// Everyone, where the picture has them.
-fn as_drawn(visit: Visit) -> List<Pose> {
-  var everyone = poses.of_crowd(visit.twin.crowd)
-  for edit pose in everyone {
-    balloons.lift_if_landing(edit pose, visit.twin.tours, F32(visit.twin.crowd.now) / 1000)
-  }
-
-  everyone
-}
-
 test "all through a landing, a tap near a visitor finds whoever is drawn nearest, if they're in reach" {
   set_time_limit(480s)
   var visit = Visit(seed: 2), whim = random.new(1), in_the_air = 0
   visit.send_tour_at(30, :cirque, :left)
   while not visit.twin.can_send_home(0) {
     visit.skip(250ms)
-    everyone = as_drawn(visit)
+    everyone = visit.as_drawn()
     for visitor in everyone.filter(pose => pose.doing == :arriving) {
       miss = direction(F32(whim.float() * 6.28)) * F32(whim.between(0, 45))
       pixel = (visit.pixel_of(visitor) + miss).map(floor)
@@ -231,106 +222,126 @@ test "all through a landing, a tap near a visitor finds whoever is drawn nearest
   expect in_the_air >= 10
 }
 
-test "the view closes in on a visitor who is in the air, and not on the planks below" {
+// ## Small buttons
+
+test "with the whole map on a phone, a tap on a valley's R sends a tour and builds no bridge" {
   set_time_limit(480s)
-  var visit = Visit(seed: 2)
-  visit.send_tour_at(30, :cirque, :left)
-  visit.skip(4s)
-  visit.tab.click("Pause")
-  for _ in 0..poses.of_crowd(visit.twin.crowd).size {
-    if followed(visit.tab) != ["Femi H."] { visit.tab.press_in(css("canvas"), "enter") }
+  tab = Visit(width: 390, height: 700).tab
+  tab.click("Show all")
+  label = tour_button(:marmot, :right)
+  button = tab.bounding_box(label)
+  tab.point_at(label, button.width / 2, button.height / 2)
+  tab.pointer_down()
+  tab.pointer_up()
+  expect tab.count(css(".bridge-button.built")) == 0
+  expect tour_buttons_off(tab) == 2
+}
+
+test "with the whole map on a phone, a tap just above a valley's R sends one tour, and no more" {
+  set_time_limit(480s)
+  pointer = each(Pointer.all)
+  var visit = Visit.of_whole_map(390)
+  label = tour_button(:marmot, :right)
+  above = middle_of(visit.tab.bounding_box(label)) - vec2(0, 8)
+  drag(visit.tab, pointer, above, above + vec2(0, -30))
+  expect tour_buttons_off(visit.tab) == 0
+
+  visit.tab.click("Walk")
+  for _ in 0..2 {
+    tap(visit.tab, pointer, above)
+    expect visit.tab.is_disabled(label) and tour_buttons_off(visit.tab) == 2
+    expect visit.tab.count(css(".bridge-button.built")) == 0
+    expect visit.tab.count(css(".notebook")) == 0
+    if visit.twin.tours.is_empty() { visit.twin.send_tour(:marmot, :right) }
+    visit.skip(1s)
   }
 
-  wait(3s)
-  femi = as_drawn(visit).first_where(pose => words.name_of(pose.hiker.id) == "Femi H.")
-    else panic("Femi is landing")
-  expect femi.doing == :arriving
-  expect (view_of(visit.tab).to_window(femi.at) - visit.viewport.window / 2).length() < 2
+  visit.watch(2s)
+  expect visit.hue_at(places[visit.twin.tours[0].landing()[5]].at + vec2(0, -11)) == :blue
+
+  // A second tour would have left the valley with no room.
+  visit.skip(10s)
+  expect not visit.tab.is_disabled(label)
 }
 
-fn first_pin(tab: BrowserTab) -> Vec2 { middle_of(tab.bounding_boxes(css(".pin"))[0]) }
-
-// Expects a drag from this pixel to move the map by just that much, and to change nothing else.
-fn expect_drag(tab: BrowserTab, pointer: Pointer, from: Vec2, offset: Vec2) {
-  (pin, screen) = (first_pin(tab), tab.screen())
-  drag(tab, pointer, from, from + offset)
-  expect (first_pin(tab) - pin - offset).length() < 0.1
-  expect tab.screen() == screen
-}
-
-// Expects two fingers that spread from either side of this pixel to enlarge the map and not the
-// page, and to press nothing. They then close again.
-fn expect_pinch(tab: BrowserTab, middle: Vec2) {
-  (pin, screen, panels) = (first_pin(tab), tab.screen(), tab.bounding_boxes(css(".panel")))
-  (x, y) = (F64(middle.x), F64(middle.y))
-  tab.finger_down(css("main"), x - 4, y)
-  tab.finger_down(css("main"), x + 4, y, finger: 2)
-  for gap in [16.0, 4.0] {
-    tab.finger_move(css("main"), x - gap, y)
-    tab.finger_move(css("main"), x + gap, y, finger: 2)
-    expect (first_pin(tab) - middle - (pin - middle) * F32(gap / 4)).length() < 1
-    expect tab.bounding_boxes(css(".panel")) == panels
+// Does to the twin what the map's nth button does. Each valley's L and R come before the bridges.
+fn press_in_twin(edit visit: Visit, index: Size) {
+  if index < 2 * Valley.all.size {
+    visit.twin.send_tour(Valley.all[index / 2], Side.all[index % 2])
+  } else {
+    visit.twin.toggle_bridge(index - 2 * Valley.all.size)
   }
-
-  tab.finger_up()
-  tab.finger_up(finger: 2)
-  expect tab.screen() == screen
 }
 
-test "a drag from a sign or a bridge's button moves the map, and a pinch on a sign zooms it" {
-  set_time_limit(480s)
-  var visit = Visit(width: 390, height: 780, has_touch_screen: true)
-  visit.skip(5s)
-  visit.tab.click("Pause")
-  name = css(".signpost span", text: "Grand Cirque")
-  for start in [name, "Build the bridge from Larch Hollow to Ibex Ledge"] {
-    from = middle_of(visit.tab.bounding_box(start))
-    expect_drag(visit.tab, :finger, from, vec2(60, 40))
-    expect_drag(visit.tab, :finger, from + vec2(60, 40), vec2(-60, -40))
-  }
-
-  expect_pinch(visit.tab, middle_of(visit.tab.bounding_box(name)))
+fn expect_buttons_as_in_twin(visit: Visit) {
+  labels = visit.tab.screen().split('[').list()
+  expect labels.filter(label => label.contains("keeps left to")).map(l => l.contains("disabled"))
+    == Valley.all.map(valley => not visit.twin.has_room_for_tour(valley))
+  expect labels.filter(label => label.contains("bridge from")).map(l => l.starts_with("Close"))
+    == visit.twin.bridges.map(bridge => bridge.is_wanted)
 }
 
-test "a drag or a pinch from anything that's pinned to the map moves the map, and presses nothing" {
+// L and R are 7.7, 15.9 and 16.1 pixels wide in these three windows.
+test "a tap does one thing, and presses the nearest button in reach only while they're small" {
   set_time_limit(480s)
-  var visit = Visit(width: 390, height: 780, has_touch_screen: true)
-  visit.toggle_bridges(every_crossing.filter(crossing => crossing % 2 == 0))
-  visit.tab.click(tour_button(:cirque, :left))
-  visit.skip(2s)
-  visit.tab.click("Pause")
+  (width, pointer) = each((390, Pointer.finger), (810, Pointer.mouse), (820, Pointer.finger))
+  var visit = Visit.of_whole_map(width), whim = random.new(width), presses = 0, misses = 0
+  middles = visit.tab.bounding_boxes(css(".pin button")).map(middle_of)
+  pins = visit.tab.bounding_boxes(css(".pin"))
   panels = visit.tab.bounding_boxes(css(".panel"))
-  for kind in [
-    ".signpost span", ".tour-button:enabled", ".tour-button:disabled", ".bridge-button.built",
-    ".bridge-button:not(.built)", ".gate-button",
-  ] {
-    from = visit.tab.bounding_boxes(css(kind))
-        .map(box => middle_of(box).map(floor))
-        .first_where(pixel => 40 < pixel.x < 350 and not panels.any(p => is_inside(p, pixel, 40)))
-      else panic("one of each kind is in sight")
 
-    // The shorter drag would end on the button where it began, even if the map stuck.
-    for (pointer, offset) in [(Pointer.finger, vec2(30, 20)), (Pointer.mouse, vec2(0, 7))] {
-      expect_drag(visit.tab, pointer, from, offset)
-      expect_drag(visit.tab, pointer, from + offset, -offset)
+  // Anything that's within a pixel of a limit, or at the edge of a button, could go either way.
+  (reach, doubt) = if width < 820 { (F32(22), F32(1)) } else { (F32(8.5), F32(3)) }
+  for turn in 0..90 {
+    // Some fall on a button, some level with it and so on a valley's name, and some all around.
+    spread = [vec2(6, 6), vec2(30, 4), vec2(30, 30)][turn % 3]
+    offset = spread * vec2(F32(2 * whim.float() - 1), F32(2 * whim.float() - 1))
+    pixel = (middles[whim.below(middles.size)] + offset).map(floor)
+    gaps = middles.map(middle => (middle - pixel).length())
+    gap = gaps.min() else panic("there are buttons")
+    if (gap - reach).abs() < doubt or gaps.count(other => other < gap + 1) > 1 { continue }
+    if pixel.x >= F32(width) or panels.any(panel => is_inside(panel, pixel, 15)) { continue }
+
+    tap(visit.tab, pointer, pixel)
+    is_following = visit.tab.count(css(".notebook")) == 1
+    if gap < reach {
+      press_in_twin(edit visit, gaps.find(gap) else panic("it's one of them"))
+      expect not is_following
+      presses += 1
+    } else if not pins.any(pin => is_inside(pin, pixel, 1)) {
+      feet = visit.viewport.to_map(pixel) + vec2(0, 0.8)
+      expect is_following == poses.of_crowd(visit.twin.crowd)
+        .any(pose => (pose.at - feet).length() * visit.viewport.scale() < 36)
+      misses += 1
     }
 
-    expect_pinch(visit.tab, from)
+    expect_buttons_as_in_twin(visit)
+    if is_following { visit.tab.click("Stop following") }
   }
+
+  expect presses >= 5 and misses >= 5
 }
 
-test "a pinch that has one finger on a panel presses nothing under the other" {
+test "on a phone, a tap that just misses a gate's button puts up that gate and does nothing else" {
   set_time_limit(480s)
-  tab = Visit(width: 390, height: 780, has_touch_screen: true).tab
-  tab.click("Pause")
-  screen = tab.screen()
-  button = middle_of(tab.bounding_box(tour_button(:cirque, :left)))
-  for (first, second) in [(button, vec2(200, 90)), (vec2(200, 90), button)] {
-    hold(tab, :finger, first)
-    tab.finger_down(css("main"), F64(second.x), F64(second.y), finger: 2)
-    tab.finger_move(css("main"), 200, 40, finger: if first == button { 2 } else { 1 })
-    tab.finger_up()
-    tab.finger_up(finger: 2)
-    expect tab.screen() == screen
+  var visit = Visit.of_whole_map(390)
+  visit.toggle_bridges(every_crossing)
+  visit.run_to(2)
+  visit.tab.click("Pause")
+  middles = visit.tab.bounding_boxes(css(".pin button")).map(middle_of)
+  for index, box in visit.tab.bounding_boxes(css(".gate-button")) {
+    // Of eight taps round it, this is the one that's farthest from any other button.
+    middle = middle_of(box)
+    others = middles.filter(other => other != middle)
+    miss = List
+        .filled_by(8, k => middle + direction(F32(k) * 0.785) * 7)
+        .max_by(at => others.map(other => (other - at).length()).min() else 0)
+      else panic("there are eight")
+    tap(visit.tab, Pointer.all[index % 2], miss)
+    expect visit.tab.count(css(".gate-button.up")) == index + 1
+    expect visit.tab.count(css(".gate-button.up[data-control=gate-{index}]")) == 1
   }
+
+  expect visit.tab.count(css(".bridge-button.built")) == 17
+  expect visit.tab.count(css(".tour-button:disabled, .notebook")) == 0
 }

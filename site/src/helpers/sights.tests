@@ -8,6 +8,9 @@ import ../rules/notebook { Side }
 
 pub const send_home = "Send this tour home"
 
+pub const how_to_make_one =
+  "To make a border, build a bridge between a valley that keeps left and one that keeps right."
+
 pub fn bridge_button(crossing: Size) -> Text { css("[data-control=bridge-{crossing}]") }
 
 pub fn gate_button(crossing: Size) -> Text { css("[data-control=gate-{crossing}]") }

@@ -2,6 +2,8 @@
 // tells a test where everything ought to be. Every helper that needs the twin is here.
 import shading { Vec2, vec2 }
 import test_tabs { BrowserTab, TestColor, css, open_blank_tab, wait }
+import ../draw/balloons
+import ../draw/flags
 import ../land/trails
 import ../land/valley { Valley }
 import ../life/poses { Pose }
@@ -19,6 +21,11 @@ const frame_time = 250ms
 pub const chest = vec2(0, -0.8)
 
 pub const every_crossing = List.filled_by(trails.crossings.size, index => Size(index))
+
+// What the chart reads for seed 4, if nobody meddles.
+pub const customs_after_a_minute: List<Text> = [
+  "left", "right", "divided", "left", "right", "left", "right",
+]
 
 // `viewport` is what the window ought to show, so a test that moves the view has to move it too.
 pub data Visit { tab: BrowserTab, twin: World, viewport: Viewport }
@@ -105,6 +112,16 @@ pub fn Visit.send_tour_at(edit self, seconds: Int, valley: Valley, side: Side) {
 
 // ## Going by where the twin has things
 
+// Everyone, where the picture has them. This is the tests' own model of that.
+pub fn Visit.as_drawn(self) -> List<Pose> {
+  var everyone = poses.of_crowd(@twin.crowd)
+  for edit pose in everyone {
+    balloons.lift_if_landing(edit pose, @twin.tours, F32(@twin.crowd.now) / 1000)
+  }
+
+  everyone
+}
+
 pub fn Visit.pixel_of(self, pose: Pose) -> Vec2 { @viewport.to_window(pose.at + chest) }
 
 // Shows the whole map, and clicks whoever has this role and is farthest from the panels.
@@ -134,3 +151,14 @@ pub fn Visit.color_at(self, place: Vec2) -> TestColor {
 }
 
 pub fn Visit.hue_at(self, place: Vec2) -> Hue { hue_of_pixel(@tab, @viewport.to_window(place)) }
+
+// The crossings where the picture has a flag in both colors.
+pub fn Visit.flags_seen(self) -> List<Size> {
+  every_crossing.filter(index => {
+    middle = flags.middle_of(trails.crossings[index])
+    window = @viewport.window
+    margin = window / 2 - (@viewport.to_window(middle) - window / 2).abs()
+    if min(margin.x, margin.y) < 20 { return false }
+    @hue_at(middle - vec2(0.5, 0)) == :red and @hue_at(middle + vec2(0.5, 0)) == :blue
+  })
+}
