@@ -1,7 +1,7 @@
 // The page as a whole: its GPU, its time, its seed and Start over. Each other subject has a file of
 // its own beside this one.
 import test_tabs { BrowserTab, css, open_tab, wait }
-import ./helpers/sights { chart, hue_of, tour_buttons_off }
+import ./helpers/sights { chart, hue_of, tour_buttons_off, view_of }
 import ./helpers/steps { start_over }
 import ./helpers/visit { Visit, chest, customs_after_a_minute }
 
@@ -45,6 +45,28 @@ test "time can be paused and hurried, a tour comes unasked, and it can all start
   start_over(tab)
   expect chart(tab) == List.filled(7, "unsure")
   expect tour_buttons_off(tab) == 0
+}
+
+test "Start over changes nothing if it's canceled, and otherwise keeps the view and the pause" {
+  set_time_limit(480s)
+  tab = Visit().tab
+  name = "bridge from Grand Cirque to Cowbell Alp"
+  tab.click("Build the {name}")
+  wait(60s)
+  tab.click("Pause")
+  tab.click("Zoom in")
+  zoomed_in = view_of(tab)
+  customs: List<Text> = ["right", "right", "left", "left", "right", "divided", "divided"]
+  expect chart(tab) == customs and zoomed_in.scale > 19
+
+  tab.click("Start over")
+  tab.click("Cancel")
+  expect chart(tab) == customs and tab.is_visible("Close the {name}")
+
+  start_over(tab)
+  wait(20s)
+  expect chart(tab) == List.filled(7, "unsure") and tab.is_visible("Build the {name}")
+  expect view_of(tab) == zoomed_in
 }
 
 // The names and first meetings of a few hikers, which tell one world from another.

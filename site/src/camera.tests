@@ -92,3 +92,35 @@ test "the view closes in on a visitor who is in the air, and not on the planks b
   expect femi.doing == :arriving
   expect (view_of(visit.tab).to_window(femi.at) - visit.viewport.window / 2).length() < 2
 }
+
+test "a drag stops the view from following a hiker, and leaves their notebook open" {
+  set_time_limit(480s)
+  tab = Visit().tab
+  wait(20s)
+  tab.press_in(css("canvas"), "enter")
+  wait(3s)
+  following = view_of(tab)
+  drag(tab, :mouse, vec2(560, 600), vec2(640, 600))
+  dragged = view_of(tab)
+  expect following.scale > 29 and (dragged.origin - following.origin - vec2(80, 0)).length() < 0.1
+
+  wait(5s)
+  expect view_of(tab) == dragged and followed(tab) == ["Hiro W."]
+}
+
+test "choosing a border keeps the view on it, and leaves the notebook open" {
+  set_time_limit(480s)
+  var visit = Visit(width: 1366, height: 768, seed: 17)
+  visit.run_to(75, is_hurrying: true)
+  visit.toggle_bridges([1])
+  visit.skip(3s)
+  visit.tab.press_in(css("canvas"), "enter")
+  visit.skip(3s)
+  visit.tab.click(css(".borders li b", text: "Larch Hollow and Grand Cirque"))
+  chosen = view_of(visit.tab)
+  expect (chosen.to_window(trails.crossings[1].pair().middle()) - vec2(683, 384)).length() < 1
+  for _ in 0..5 {
+    visit.skip(1s)
+    expect view_of(visit.tab) == chosen and followed(visit.tab) == ["Rosa O."]
+  }
+}

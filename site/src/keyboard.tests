@@ -7,6 +7,7 @@ import ./helpers/steps { tab_to, use_by_keys }
 import ./helpers/visit { Visit }
 import ./land/trails
 import ./page/words
+import ./rules/notebook { Side }
 
 with test_tabs
 
@@ -84,4 +85,19 @@ test "the keyboard alone can send a tour home, which closes the notebook and put
   expect tour_buttons_off(visit.tab) == 0
   wait(250ms)
   expect tour_buttons_off(visit.tab) == 2
+}
+
+test "Space builds a bridge, puts up a gate and sends a tour" {
+  set_time_limit(480s)
+  tab = Visit().tab
+  name = "bridge from Grand Cirque to Cowbell Alp"
+  tab.press_in("Build the {name}", "space")
+  expect tab.is_visible("Close the {name}")
+
+  wait(2s)
+  tab.press_in("Put up a gate on the {name}", "space")
+  expect tab.is_visible("Take away the gate on the {name}")
+  tab.press_in(tour_button(:echo, :right), "space")
+  expect Side.all.all(side => tab.is_disabled(tour_button(:echo, side)))
+  expect tour_buttons_off(tab) == 2
 }

@@ -229,3 +229,20 @@ test "a notice's time doesn't run behind a question, under the mouse, or in a wi
     wait(5s)
   }
 }
+
+test "a notice's time stops while its × has the focus, and it then has the rest" {
+  set_time_limit(480s)
+  visit = four_notices(390, 780).visit
+  marmot: List<Text> = ["Marmot Meadow has settled on keeping right."]
+  expect in_sight(visit) == marmot
+  wait(2s)
+  visit.tab.focus("Dismiss")
+  wait(20s)
+  expect in_sight(visit) == marmot
+
+  visit.tab.focus("Pause")
+  wait(2950ms)
+  expect in_sight(visit) == marmot
+  wait(50ms)
+  expect in_sight(visit) == ["Echo Corrie has settled on keeping right."]
+}

@@ -222,6 +222,37 @@ test "all through a landing, a tap near a visitor finds whoever is drawn nearest
   expect in_the_air >= 10
 }
 
+test "a right click builds no bridge, sends no tour and opens no notebook" {
+  set_time_limit(480s)
+  var visit = Visit(seed: 2)
+  visit.send_tour_at(30, :cirque, :left)
+  visit.skip(5500ms)
+  tab = visit.tab
+  tab.click("Pause")
+  tab.right_click("Build the bridge from Grand Cirque to Cowbell Alp")
+  tab.right_click(tour_button(:echo, :left))
+  tab.point_at(css("canvas"), 592, 411)
+  tab.right_click(css("canvas"))
+  expect tab.count(css(".bridge-button.built")) == 0 and followed(tab) == []
+  expect tab.is_enabled(tour_button(:echo, :left))
+
+  tap(tab, :mouse, vec2(592, 411))
+  expect followed(tab) == ["Oona T."]
+}
+
+test "a click on the clouds closes the notebook" {
+  set_time_limit(480s)
+  tab = Visit().tab
+  wait(20s)
+  tab.click("Pause")
+  tab.press_in(css("canvas"), "enter")
+  wait(1s)
+  tab.click("Show all")
+  expect followed(tab) == ["Hiro W."]
+  tap(tab, :mouse, vec2(560, 720))
+  expect followed(tab) == []
+}
+
 // ## Small buttons
 
 test "with the whole map on a phone, a tap on a valley's R sends a tour and builds no bridge" {

@@ -33,6 +33,21 @@ test "a tour comes in a balloon of its color, and lands behind a guide with a fl
   }
 }
 
+test "sending a tour puts off the surprise tour for 80 seconds" {
+  set_time_limit(480s)
+  tab = Visit().tab
+  wait(50s)
+  tab.click(tour_button(:echo, :left))
+  wait(30s)
+  for _ in 80..129 {
+    wait(1s)
+    expect tour_buttons_off(tab) == 0
+  }
+
+  wait(1s)
+  expect tour_buttons_off(tab) == 2
+}
+
 test "only a visitor's notebook can send a tour home, and only once the balloon is empty" {
   set_time_limit(480s)
   var visit = Visit(seed: 2)
