@@ -6,6 +6,7 @@ import ./helpers/steps { start_over }
 import ./helpers/visit { Visit, every_crossing }
 import ./life/borders { Borders }
 import ./life/chronicle { Chronicle }
+import ./life/watch { count_if_due }
 import ./page/words
 
 with test_tabs
@@ -56,11 +57,8 @@ fn Reader.read_to(edit self, seconds: Int) {
   while @visit.twin.crowd.now < 1000 * seconds {
     @glance(1s)
     @visit.twin.run(1000)
-    twin = @visit.twin
-    if twin.crowd.now % chronicle.interval != 0 { continue }
-    @told += @history.record(twin.censuses()).map(words.describe_news)
-    @told += @borders.judge(twin.censuses(), twin.bridges, twin.traffic, twin.crowd.now)
-      .map(words.describe_fall)
+    count = count_if_due(@visit.twin, edit @history, edit @borders) else continue
+    @told += count.news.map(words.describe_news) + count.falls.map(words.describe_fall)
   }
 }
 

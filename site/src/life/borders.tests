@@ -1,33 +1,17 @@
 import random
-import ./chronicle { Chronicle, News }
+import ./census { divided, lefts, rights, too_few }
 import ./traffic { fumble, walk }
+import ./watch { Watch }
 import ./world { World }
 
 const larch_cirque = Pair { from: :larch, to: :cirque }
 const ibex_echo = Pair { from: :ibex, to: :echo }
 
-// A world that's counted as the page counts it, with the news of its latest count.
-pub data Watch {
-  world: World,
-  borders: Borders = Borders(),
-  history: Chronicle = Chronicle(),
-  news: List<News> = [],
-  falls: List<Fall> = [],
-}
-
-pub fn Watch.run_to(edit self, seconds: Int) {
-  while @world.crowd.now < 1000 * seconds {
-    @world.run(1000)
-    if @world.crowd.now % chronicle.interval != 0 { continue }
-    @news = @history.record(@world.censuses())
-    @falls = @borders.judge(@world.censuses(), @world.bridges, @world.traffic, @world.crowd.now)
-  }
-}
-
 // Each border's age, whether it's wavering, and its crossings.
-fn Watch.rows(self) -> List<(Int, Bool, Int)> {
-  @borders.standing.map(
-    border => (border.age(@world.crowd.now), border.is_wavering, border.crossings(@world.traffic))
+fn rows(watch: Watch) -> List<(Int, Bool, Int)> {
+  world = watch.world
+  watch.borders.standing.map(
+    border => (border.age(world.crowd.now), border.is_wavering, border.crossings(world.traffic))
   )
 }
 
@@ -36,26 +20,26 @@ fn bridged_at_150() -> Watch {
   watch.run_to(150)
   watch.world.toggle_bridge(1)
   watch.run_to(152)
-  expect watch.rows() == [] and watch.borders.longest(152_000) is none
+  expect rows(watch) == [] and watch.borders.longest(152_000) is none
   watch.run_to(153)
   watch
 }
 
 test "a border begins, wavers and falls" {
   var watch = bridged_at_150()
-  expect watch.rows() == [(0, false, 0)] and watch.borders.flags(watch.world.bridges) == [1]
+  expect rows(watch) == [(0, false, 0)] and watch.borders.flags(watch.world.bridges) == [1]
   watch.run_to(228)
-  expect watch.rows() == [(75, true, 18)]
+  expect rows(watch) == [(75, true, 18)]
 
   [border] = copy watch.borders.standing else panic("there's one")
   watch.run_to(258)
   expect border.crossings(watch.world.traffic) == 34
-  expect watch.news == [:gave_way(:larch, :left)]
-  expect watch.falls == [Fall { pair: larch_cirque, age: 105, side: :left }]
-  expect watch.rows() == [] and watch.borders.flags(watch.world.bridges) == []
+  expect watch.latest.news == [:gave_way(:larch, :left)]
+  expect watch.latest.falls == [Fall { pair: larch_cirque, age: 105, side: :left }]
+  expect rows(watch) == [] and watch.borders.flags(watch.world.bridges) == []
 
   watch.run_to(261)
-  expect watch.falls == []
+  expect watch.latest.falls == []
   expect watch.borders.longest(261_000) == Record { pair: larch_cirque, age: 105 }
 }
 
@@ -63,24 +47,19 @@ test "closing its bridge ends a border without news, and the next starts from no
   var watch = bridged_at_150()
   watch.run_to(181)
   watch.world.toggle_bridge(1)
-  expect watch.rows().size == 1 and watch.borders.flags(watch.world.bridges) == []
+  expect rows(watch).size == 1 and watch.borders.flags(watch.world.bridges) == []
   watch.run_to(183)
-  expect watch.rows() == [] and watch.falls == []
+  expect rows(watch) == [] and watch.latest.falls == []
   expect watch.borders.longest(183_000) == Record { pair: larch_cirque, age: 30 }
 
   watch.run_to(240)
   expect watch.world.bridges[1].work_done == 0
   watch.world.toggle_bridge(1)
   watch.run_to(243)
-  expect watch.rows() == [(0, false, 0)]
+  expect rows(watch) == [(0, false, 0)]
   expect watch.borders.standing[0].seconds_lost(watch.world.traffic) == 0
   expect watch.borders.longest(243_000) == Record { pair: larch_cirque, age: 30 }
 }
-
-const lefts = Census { left: 10 }
-const rights = Census { right: 10 }
-const divided = Census { left: 5, right: 5 }
-const too_few = Census { left: 3 }
 
 fn bridges_at(open: [Size]) -> List<Bridge> {
   var bridges = List.filled(crossings.size, Bridge())

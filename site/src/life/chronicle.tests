@@ -1,6 +1,4 @@
-const lefts = Census { left: 10 }
-const rights = Census { right: 10 }
-const divided = Census { left: 5, right: 5 }
+import ./census { divided, lefts, rights }
 
 fn with_larch(larch: Census, others: Census) -> List<Census> { [larch] + List.filled(6, others) }
 

@@ -1,16 +1,125 @@
-// How the gates work in a running world.
+// How the gates work in a world. rules/gate.stet has the tests of a gate by itself.
 import random
 import ../land/trails { crossings, places }
-import ../rules/hiker { Spot }
+import ../rules/hiker { Hiker, Role, Spot }
 import ../rules/walker { Walker }
-import ./borders { Watch }
 import ./viewer
-import ./world { World }
+import ./watch { Watch }
+import ./world { World, ask_the_way, with_new_dice, with_nobody_about }
 
 fn bridge_at(spot: Spot) -> Size? {
   :bridge(crossing) = places[spot].ground else return none
   crossing
 }
+
+test "a bridge can't have a gate until it's open" {
+  var world = World(1)
+  world.toggle_bridge(0)
+  world.run(1950)
+  world.toggle_gate(0)
+  world.run(50)
+  expect world.bridges[0].is_open() and world.bridges[0].gate is none
+}
+
+test "closing a bridge takes its gate away, and reopening it doesn't bring that back" {
+  var world = World(1)
+  world.toggle_bridge(0)
+  world.run(2000)
+  world.toggle_gate(0)
+  expect world.bridges[0].gate is not none
+  for _ in 0..2 { world.toggle_bridge(0) }
+  expect world.bridges[0].is_open() and world.bridges[0].gate is none
+}
+
+// ## One choice at a time
+
+// A world at 199.55 s, in which the first bridge is open and nobody is about.
+fn deserted() -> World {
+  var world = with_nobody_about()
+  world.toggle_bridge(0)
+  world.run(199_550)
+  world
+}
+
+// Someone who has come along the rim to one end of the first bridge, and is choosing.
+fn at_the_foot(id: Int, role: Role, end: Size) -> Walker {
+  spots = crossings[0].spots
+  at = [spots[0], spots[spots.size - 1]][end]
+  Walker {
+    hiker: Hiker { id, role },
+    from: places[at].neighbors[0],
+    at,
+    toward: at,
+    gait: :choosing,
+  }
+}
+
+// Where they might go next, whatever they roll. This leaves the world as it is.
+fn choices(world: World, walker: Walker) -> Set<Spot> {
+  Set.of(List.filled_by(20, seed => {
+    var trial = with_new_dice(world, seed)
+    ask_the_way(edit trial, walker)
+  }))
+}
+
+fn may_turn_on(world: World, walker: Walker) -> Bool {
+  choices(world, walker).keys().any(spot => bridge_at(spot) == 0)
+}
+
+// Has a local turn onto the first bridge now, and returns them as they'll be once they're on it.
+fn turn_on(edit world: World, id: Int) -> Walker {
+  walker = at_the_foot(id, :local, 0)
+  plank = crossings[0].spots[1]
+  expect may_turn_on(world, walker)
+  while ask_the_way(edit world, walker) != plank { continue }
+  Walker { ..walker, from: walker.at, at: plank, toward: plank }
+}
+
+test "a gate refuses a local at either end for ten seconds, but no visitor and nobody leaving" {
+  var world = deserted()
+  world.toggle_gate(0)
+  first = turn_on(edit world, 1)
+  world.run(450)
+  _ = ask_the_way(edit world, first)
+
+  world.run(3000)
+  var unguarded = copy world
+  unguarded.toggle_gate(0)
+  unguarded.run(1000)
+  world.run(1000)
+  second = at_the_foot(2, :local, 1)
+  expect choices(world, second) == Set.of([places[second.at].neighbors[1]])
+  expect may_turn_on(unguarded, second)
+  leaving = Walker { ..first, from: crossings[0].spots[2] }
+  expect choices(world, leaving) == Set.of([first.from])
+
+  world.run(1000)
+  var toured = copy world
+  toured.send_tour(:cirque, :left)
+  for role in [Role.guide(0), :tourist(0)] {
+    visitor = at_the_foot(3, role, 0)
+    expect may_turn_on(toured, visitor)
+    while ask_the_way(edit toured, visitor) != first.at { continue }
+    _ = ask_the_way(edit toured, Walker { ..first, hiker: visitor.hiker })
+  }
+
+  expect toured.bridges == world.bridges
+  world.run(4950)
+  expect not may_turn_on(world, second)
+  world.run(550)
+  expect world.crowd.now == 210_500 and may_turn_on(world, second)
+}
+
+test "a local who had turned before the gate went up uses up nobody's turn" {
+  var world = deserted()
+  early = turn_on(edit world, 1)
+  world.toggle_gate(0)
+  world.run(450)
+  _ = ask_the_way(edit world, early)
+  expect may_turn_on(world, at_the_foot(2, :local, 1))
+}
+
+// ## In a running world
 
 // The locals who are in a valley and have turned toward a bridge, with its crossing.
 fn turned(world: World) -> List<(Int, Size)> {

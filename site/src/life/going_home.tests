@@ -1,18 +1,13 @@
 import random
 import ../land/trails { crossings, places }
-import ../land/valley { Valley }
-import ../rules/hiker { Hiker, Role, Spot }
+import ../rules/bridge
+import ../rules/hiker { Role }
+import ../rules/notebook { Side }
+import ./tour { members }
 import ./viewer
 import ./world { World }
-import ../rules/notebook { Side }
-import ../rules/bridge
 
 fn run_to(edit world: World, seconds: Int) { world.run(1000 * seconds - world.crowd.now) }
-
-fn members(world: World, tour: Int) -> List<(Hiker, Spot)> {
-  world.crowd.whereabouts()
-    .filter(((hiker, _)) => hiker.role == :guide(tour) or hiker.role == :tourist(tour))
-}
 
 // Seed 2 at 30 s, when a left tour sets out for Ibex Ledge.
 fn toured() -> World {
@@ -31,7 +26,7 @@ test "a tour can't be sent home until its balloon is empty" {
   }
 
   run_to(edit world, 44)
-  expect world.can_send_home(0) and members(world, 0).size == 10
+  expect world.can_send_home(0) and members(world.crowd, 0).size == 10
 }
 
 test "all ten go within five seconds, but not while time stands still, and every local stays" {
@@ -39,7 +34,7 @@ test "all ten go within five seconds, but not while time stands still, and every
   run_to(edit world, 60)
   world.send_home(0)
   world.run(0)
-  expect world.is_sent_home(0) and not world.can_send_home(0) and members(world, 0).size == 10
+  expect world.is_sent_home(0) and not world.can_send_home(0) and members(world.crowd, 0).size == 10
 
   expect world.puffs.is_empty()
 
@@ -74,14 +69,14 @@ test "another group in the valley carries on, and there's room again once the la
   world.send_tour(:cirque, each(Side.right, Side.left))
   run_to(edit world, 84)
   world.send_home(0)
-  while not members(world, 0).is_empty() {
+  while not members(world.crowd, 0).is_empty() {
     expect not world.has_room_for_tour(:cirque) and world.crowd.now < 89_000
     world.run(50)
   }
 
   expect world.has_room_for_tour(:cirque)
   run_to(edit world, 89)
-  expect members(world, 1).size == 10 and world.can_send_home(1)
+  expect members(world.crowd, 1).size == 10 and world.can_send_home(1)
 }
 
 test "those who vanish from a bridge haven't crossed it, and if it's closed it comes down" {
@@ -92,13 +87,13 @@ test "those who vanish from a bridge haven't crossed it, and if it's closed it c
   run_to(edit world, 182)
   world.send_tour(:larch, :right)
   run_to(edit world, 212)
-  expect members(world, 0).count(((_, spot)) => places[spot].ground == :bridge(1)) == 2
+  expect members(world.crowd, 0).count(((_, spot)) => places[spot].ground == :bridge(1)) == 2
 
   world.send_home(0)
   if is_closed { world.toggle_bridge(1) }
   before = world.traffic.between(crossings[1].pair()).crossings
   run_to(edit world, 217)
-  expect members(world, 0).is_empty()
+  expect members(world.crowd, 0).is_empty()
   expect world.traffic.between(crossings[1].pair()).crossings == before
 
   run_to(edit world, 240)
@@ -108,11 +103,13 @@ test "those who vanish from a bridge haven't crossed it, and if it's closed it c
 test "a group can be sent home while it's making for the inn, down to its last member" {
   var world = toured()
   run_to(edit world, 60)
-  while members(world, 0).size > 1 { world.run(50) }
+  while members(world.crowd, 0).size > 1 { world.run(50) }
   expect world.can_send_home(0)
   world.send_home(0)
   world.run(5000)
-  expect members(world, 0).is_empty() and world.tours.is_empty() and world.detouring.is_empty()
+  expect members(world.crowd, 0).is_empty()
+    and world.tours.is_empty()
+    and world.detouring.is_empty()
 }
 
 test "whatever the viewer does, a group that's sent home goes in five seconds, and goes alone" {

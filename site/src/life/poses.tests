@@ -49,7 +49,7 @@ fn expect_no_touch_or_jump(world: World, edit last_seen: Map<Int, Vec2>) {
 test "on the real map, no two hikers ever touch, and nobody jumps" {
   set_time_limit(120s)
   var world = World(4), last_seen = Map<Int, Vec2>()
-  for crossing in 0..trails.crossings.size { world.toggle_bridge(crossing) }
+  viewer.toggle_every_bridge(edit world)
   tick = each(17, 50)
   for _ in 0..6000 {
     for valley in Valley.all { world.send_tour(valley, :left) }

@@ -46,7 +46,7 @@ test "a tour against the custom is down within ten seconds, and in the end they 
 }
 
 // Whoever has come down from this tour's balloon and is still about, in the order that they jumped.
-fn members(crowd: Crowd, tour: Int) -> List<(Hiker, Spot)> {
+pub fn members(crowd: Crowd, tour: Int) -> List<(Hiker, Spot)> {
   crowd.whereabouts()
     .filter(((hiker, _)) => hiker.role == :guide(tour) or hiker.role == :tourist(tour))
     .sorted_by(((hiker, _)) => hiker.id)
@@ -193,7 +193,7 @@ test "a valley has room just when no balloon is there, and fewer than two of its
 test "after a crush of tours, every visitor finds an inn and every local is still there" {
   var world = World(each(1, 2, 3))
   locals = world.crowd.hikers().size
-  for crossing in 0..trails.crossings.size { world.toggle_bridge(crossing) }
+  viewer.toggle_every_bridge(edit world)
   for second in 0..240 {
     if second >= 120 and visitors(world).size > 80 { break }
     for valley in Valley.all { world.send_tour(valley, Side.all[second % 2]) }
@@ -201,7 +201,7 @@ test "after a crush of tours, every visitor finds an inn and every local is stil
   }
 
   expect visitors(world).size > 80
-  for crossing in 0..trails.crossings.size { world.toggle_bridge(crossing) }
+  viewer.toggle_every_bridge(edit world)
   world.run(240_000)
   expect world.crowd.hikers().map(hiker => hiker.id).sorted()
     == List.filled_by(locals, id => Int(id))
@@ -265,7 +265,7 @@ test "a custom never turns by itself, sometimes turns for one group, and usually
 
 test "beyond the landing, tourists only go where their guide has been" {
   var world = World(each(1, 2, 3)), guided = Set.of(trails.landings[Int(Valley.cirque)])
-  for crossing in 0..trails.crossings.size { world.toggle_bridge(crossing) }
+  viewer.toggle_every_bridge(edit world)
   world.send_tour(:cirque, :left)
   for _ in 0..400 {
     world.run(100)
@@ -291,7 +291,7 @@ test "a tourist who lands out of line finds the guide's track, and then keeps to
     world.send_tour(valley, side)
     while not world.has_room_for_tour(valley) { world.run(50) }
     world.send_tour(valley, side)
-    for crossing in 0..trails.crossings.size { world.toggle_bridge(crossing) }
+    viewer.toggle_every_bridge(edit world)
     while world.tours.first_where(tour => tour.id == 1) is some(tour) and not tour.is_over() {
       for walker in world.crowd.walkers {
         if walker.clock >= 24_900 { impatient.add(walker.hiker.id) }

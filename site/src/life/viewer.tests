@@ -1,9 +1,14 @@
-// Stands in for a restless viewer, in the tests of rules that have to hold whatever is clicked.
+// Stands in for the viewer in the world's tests, above all for a restless one, where a rule has to
+// hold whatever is clicked.
 import random { Rng }
 import ../land/trails
 import ../land/valley { Valley }
 import ../rules/notebook { Side }
 import ./world { World }
+
+pub fn toggle_every_bridge(edit world: World) {
+  for crossing in 0..trails.crossings.size { world.toggle_bridge(crossing) }
+}
 
 // Runs one tick of any length. Before it, the viewer may toggle a bridge or send a tour, which
 // happen about every two seconds and every five.

@@ -223,11 +223,17 @@ fn swamp(edit world: World, valleys: [Valley], minutes: Int) -> Int {
 
 test "with every bridge up and every valley swamped, nobody is stuck, and the visitors all leave" {
   set_time_limit(240s)
-  var world = World(each(1, 2, 3))
+  (seed, has_gates) = (each(1, 2, 3), each(false, true))
+  var world = World(seed)
   locals = world.crowd.hikers().size
-  for crossing in 0..trails.crossings.size { world.toggle_bridge(crossing) }
+  viewer.toggle_every_bridge(edit world)
+  if has_gates {
+    world.run(2000)
+    for crossing in 0..trails.crossings.size { world.toggle_gate(crossing) }
+  }
+
   longest = swamp(edit world, Valley.all, 10)
-  expect longest < 60
+  expect longest < 60 and world.bridges.all(bridge => (bridge.gate is not none) == has_gates)
 
   world.run(600_000)
   expect world.crowd.hikers().map(hiker => hiker.role) == List.filled(locals, Role.local)
@@ -241,7 +247,7 @@ test "nobody is stuck in the smallest valley when it's swamped, and has no bridg
   expect longest < 60
 }
 
-// These figures were taken before there were gates or borders. They change with any draw or step.
+// These figures change with any draw or step, so they show that a link still tells its old story.
 test "with no gate, a seed runs as it always has" {
   set_time_limit(120s)
   (seed, expected) = each((0, (4832, 5_873_530)), (4, (4369, 6_028_726)), (17, (4059, 5_109_566)))
@@ -251,113 +257,15 @@ test "with no gate, a seed runs as it always has" {
   expect (world.crowd.meetings_finished, places_summed) == expected
 }
 
-test "with every bridge gated and every valley swamped, nobody is stuck, and the visitors all leave" {
-  set_time_limit(240s)
-  var world = World(each(1, 2, 3))
-  locals = world.crowd.hikers().size
-  for crossing in 0..trails.crossings.size { world.toggle_bridge(crossing) }
-  world.run(2000)
-  for crossing in 0..trails.crossings.size { world.toggle_gate(crossing) }
-  longest = swamp(edit world, Valley.all, 10)
-  expect longest < 60 and world.bridges.all(bridge => bridge.gate is not none)
+// ## What gates.tests needs of the world's private parts
 
-  world.run(600_000)
-  expect world.crowd.hikers().map(hiker => hiker.role) == List.filled(locals, Role.local)
-  for _ in 0..2 { world.toggle_bridge(0) }
-  expect world.bridges[0].is_open() and world.bridges[0].gate is none
+pub fn with_nobody_about() -> World {
+  World { crowd: Crowd(trails.all_paths()), rng: random.new(1) }
 }
 
-test "a bridge can't have a gate until it's open" {
-  var world = World(1)
-  world.toggle_bridge(0)
-  world.run(1950)
-  world.toggle_gate(0)
-  world.run(50)
-  expect world.bridges[0].is_open() and world.bridges[0].gate is none
-}
+pub fn with_new_dice(world: World, seed: Int) -> World { World { ..world, rng: random.new(seed) } }
 
-// A world at 199.55 s, in which the first bridge is open and nobody is about.
-fn deserted() -> World {
-  var world = World { crowd: Crowd(trails.all_paths()), rng: random.new(1) }
-  world.toggle_bridge(0)
-  world.run(199_550)
-  world
-}
-
-// Someone who has come along the rim to one end of the first bridge, and is choosing.
-fn at_the_foot(id: Int, role: Role, end: Size) -> Walker {
-  spots = trails.crossings[0].spots
-  at = [spots[0], spots[spots.size - 1]][end]
-  Walker {
-    hiker: Hiker { id, role },
-    from: places[at].neighbors[0],
-    at,
-    toward: at,
-    gait: :choosing,
-  }
-}
-
-// Where they might go next, whatever they roll. This leaves the world as it is.
-fn choices(world: World, walker: Walker) -> Set<Spot> {
-  Set.of(List.filled_by(20, seed => {
-    var trial = World { ..world, rng: random.new(seed) }
-    trial.next_spot(walker) else panic("nobody here is going to bed")
-  }))
-}
-
-fn may_turn_on(world: World, walker: Walker) -> Bool {
-  choices(world, walker).keys().any(spot => is_on(0, spot))
-}
-
-// Has a local turn onto the first bridge now, and returns them as they'll be once they're on it.
-fn turn_on(edit world: World, id: Int) -> Walker {
-  walker = at_the_foot(id, :local, 0)
-  plank = trails.crossings[0].spots[1]
-  expect may_turn_on(world, walker)
-  while world.next_spot(walker) != plank { continue }
-  Walker { ..walker, from: walker.at, at: plank, toward: plank }
-}
-
-test "a gate refuses a local at either end for ten seconds, but no visitor and nobody leaving" {
-  var world = deserted()
-  world.toggle_gate(0)
-  first = turn_on(edit world, 1)
-  world.run(450)
-  _ = world.next_spot(first)
-
-  world.run(3000)
-  var unguarded = copy world
-  unguarded.toggle_gate(0)
-  unguarded.run(1000)
-  world.run(1000)
-  second = at_the_foot(2, :local, 1)
-  expect choices(world, second) == Set.of([places[second.at].neighbors[1]])
-  expect may_turn_on(unguarded, second)
-  leaving = Walker { ..first, from: trails.crossings[0].spots[2] }
-  expect choices(world, leaving) == Set.of([first.from])
-
-  world.run(1000)
-  var toured = copy world
-  toured.send_tour(:cirque, :left)
-  for role in [Role.guide(0), :tourist(0)] {
-    visitor = at_the_foot(3, role, 0)
-    expect may_turn_on(toured, visitor)
-    while toured.next_spot(visitor) != first.at { continue }
-    _ = toured.next_spot(Walker { ..first, hiker: visitor.hiker })
-  }
-
-  expect toured.bridges == world.bridges
-  world.run(4950)
-  expect not may_turn_on(world, second)
-  world.run(550)
-  expect world.crowd.now == 210_500 and may_turn_on(world, second)
-}
-
-test "a local who had turned before the gate went up uses up nobody's turn" {
-  var world = deserted()
-  early = turn_on(edit world, 1)
-  world.toggle_gate(0)
-  world.run(450)
-  _ = world.next_spot(early)
-  expect may_turn_on(world, at_the_foot(2, :local, 1))
+// Has this walker choose, though they needn't be in the crowd.
+pub fn ask_the_way(edit world: World, walker: Walker) -> Spot {
+  world.next_spot(walker) else panic("nobody who is asked is going to bed")
 }
