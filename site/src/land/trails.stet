@@ -60,6 +60,8 @@ pub fn Pair.middle(self) -> Vec2 {
 
 pub fn all_paths() -> Paths { Paths(places.map(place => place.neighbors)) }
 
+pub fn is_on(crossing: Size, spot: Spot) -> Bool { places[spot].ground == :bridge(crossing) }
+
 pub spec fn is_in(spot: Spot, valley: Valley) -> Bool {
   spot < places.size and places[spot].ground == :valley(valley)
 }

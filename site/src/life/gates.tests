@@ -5,7 +5,7 @@ import ../rules/hiker { Hiker, Role, Spot }
 import ../rules/walker { Walker }
 import ./viewer
 import ./watch { Watch }
-import ./world { World, ask_the_way, with_new_dice, with_nobody_about }
+import ./world { World, way_chosen, with_new_dice, with_nobody_about }
 
 fn bridge_at(spot: Spot) -> Size? {
   :bridge(crossing) = places[spot].ground else return none
@@ -58,7 +58,7 @@ fn at_the_foot(id: Int, role: Role, end: Size) -> Walker {
 fn choices(world: World, walker: Walker) -> Set<Spot> {
   Set.of(List.filled_by(20, seed => {
     var trial = with_new_dice(world, seed)
-    ask_the_way(edit trial, walker)
+    way_chosen(edit trial, walker)
   }))
 }
 
@@ -71,7 +71,7 @@ fn turn_on(edit world: World, id: Int) -> Walker {
   walker = at_the_foot(id, :local, 0)
   plank = crossings[0].spots[1]
   expect may_turn_on(world, walker)
-  while ask_the_way(edit world, walker) != plank { continue }
+  while way_chosen(edit world, walker) != plank { continue }
   Walker { ..walker, from: walker.at, at: plank, toward: plank }
 }
 
@@ -80,7 +80,7 @@ test "a gate refuses a local at either end for ten seconds, but no visitor and n
   world.toggle_gate(0)
   first = turn_on(edit world, 1)
   world.run(450)
-  _ = ask_the_way(edit world, first)
+  _ = way_chosen(edit world, first)
 
   world.run(3000)
   var unguarded = copy world
@@ -99,8 +99,8 @@ test "a gate refuses a local at either end for ten seconds, but no visitor and n
   for role in [Role.guide(0), :tourist(0)] {
     visitor = at_the_foot(3, role, 0)
     expect may_turn_on(toured, visitor)
-    while ask_the_way(edit toured, visitor) != first.at { continue }
-    _ = ask_the_way(edit toured, Walker { ..first, hiker: visitor.hiker })
+    while way_chosen(edit toured, visitor) != first.at { continue }
+    _ = way_chosen(edit toured, Walker { ..first, hiker: visitor.hiker })
   }
 
   expect toured.bridges == world.bridges
@@ -115,7 +115,7 @@ test "a local who had turned before the gate went up uses up nobody's turn" {
   early = turn_on(edit world, 1)
   world.toggle_gate(0)
   world.run(450)
-  _ = ask_the_way(edit world, early)
+  _ = way_chosen(edit world, early)
   expect may_turn_on(world, at_the_foot(2, :local, 1))
 }
 

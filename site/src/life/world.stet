@@ -1,10 +1,9 @@
 // Everything that changes as time passes. None of it is on the GPU, so it outlasts the loss of one.
 import random { Rng }
-import ../land/trails { places }
+import ../land/trails { is_on, places }
 import ../land/valley { Valley }
 import ../rules/bridge { Bridge }
 import ../rules/crowd { Crowd }
-import ../rules/gate { Pass }
 import ../rules/hiker { Hiker, Spot }
 import ../rules/meeting { Tick, sidestep_time }
 import ../rules/notebook { Notebook, Side }
@@ -223,8 +222,6 @@ fn is_in_use(crossing: Size, crowd: Crowd) -> Bool {
     )
 }
 
-fn is_on(crossing: Size, spot: Spot) -> Bool { places[spot].ground == :bridge(crossing) }
-
 // A choice leaves its mark at the moment when the hiker's sidestep lands.
 fn World.stain_planks(edit self, tick: Tick) {
   @stains.weather(tick)
@@ -243,7 +240,7 @@ fn World.direct(edit self, index: Size) {
 
   // They stay where they are, so as not to begin another meeting.
   if @is_going_home(walker.hiker) { return }
-  if @next_spot(walker) is some(spot) {
+  if @ask_the_way(walker) is some(spot) {
     prove @crowd.uses(@crowd.walkers[index].at)
     prove routes.is_firm(spot, @bridges)
     @crowd.steer(index, spot)
@@ -252,52 +249,6 @@ fn World.direct(edit self, index: Size) {
   }
 }
 
-// Returns none for a visitor who has reached an inn at the end of their tour.
-fn World.next_spot(edit self, walker: Walker) -> Spot? {
-  claim if result is some(way) { routes.is_way_from(walker.at, way, @bridges) }
-
-  // Guides and tourists use up nobody's turn at a gate.
-  claim if walker.hiker.role != :local { identical(@bridges, old @bridges) }
-
-  (:guide(id) | :tourist(id)) = walker.hiker.role else return @locals_way(walker)
-  index = @tours.find_where(tour => tour.id == id) else panic("a tour outlasts its members")
-  if @tours[index].is_over() { return @way_to_bed(walker) }
-
-  edit tour = @tours[index]
-  if walker.hiker.role is :tourist(_) {
-    return routes.keep_up(edit tour, walker, @bridges, edit @rng)
-  }
-
-  spot = if walker.has_just_landed() {
-    routes.follow(tour, walker, @bridges, edit @rng)
-  } else {
-    routes.wander(walker, @bridges, edit @rng)
-  }
-
-  tour.lead(walker.from, walker.at, spot)
-  spot
-}
-
-// Only locals heed the gates, and only to step onto a bridge.
-fn World.locals_way(edit self, walker: Walker) -> Spot {
-  // A local who turns onto a gated bridge has its only pass.
-  claim if places[walker.at].ground is :valley(_)
-      and places[result].ground is :bridge(crossing)
-      and @bridges[crossing].gate is some(gate) {
-    gate.pass == Pass { local: walker.hiker.id, given: @crowd.now }
-  }
-
-  (id, now) = (walker.hiker.id, @crowd.now)
-  for crossing, edit bridge in @bridges { bridge.watch(id, is_on(crossing, walker.at), now) }
-
-  way = routes.wander(walker, @bridges, edit @rng)
-  (:valley(_), :bridge(crossing)) = (places[walker.at].ground, places[way].ground) else return way
-  if @bridges[crossing].admit(id, now) { way } else { routes.along_the_rim(walker, @bridges) }
-}
-
-fn World.way_to_bed(edit self, walker: Walker) -> Spot? {
-  if trails.inns.has(walker.at) { return none }
-  if walker.has_given_up() { @detouring.add(walker.hiker.id) }
-  if @detouring.has(walker.hiker.id) { return routes.detour_to_inn(walker, @bridges) }
-  routes.toward_inn(walker.at, @bridges)
+fn World.ask_the_way(edit self, walker: Walker) -> Spot? {
+  routes.next_spot(walker, @crowd.now, edit @bridges, edit @tours, edit @detouring, edit @rng)
 }

@@ -266,6 +266,6 @@ pub fn with_nobody_about() -> World {
 pub fn with_new_dice(world: World, seed: Int) -> World { World { ..world, rng: random.new(seed) } }
 
 // Has this walker choose, though they needn't be in the crowd.
-pub fn ask_the_way(edit world: World, walker: Walker) -> Spot {
-  world.next_spot(walker) else panic("nobody who is asked is going to bed")
+pub fn way_chosen(edit world: World, walker: Walker) -> Spot {
+  world.ask_the_way(walker) else panic("nobody who is asked is going to bed")
 }
