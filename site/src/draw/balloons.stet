@@ -25,7 +25,7 @@ pub fn Balloon.of(tour: Tour, seconds: F32) -> Balloon {
     :sightseeing => vec2(5, -8) * time * time
   }
 
-  landing = places[tour.landing()[tour.landing().size / 2]].at
+  landing = places[tour.spot_under_balloon()].at
 
   // One that's kept waiting climbs above the far rim, so that it's over every spot in the valley.
   kept_waiting = smoothstep(last_call - 3500, last_call - 1000, F32(tour.time_unloading))

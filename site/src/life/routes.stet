@@ -6,6 +6,7 @@ import ../rules/gate { Pass }
 import ../rules/hiker { Spot }
 import ../rules/walker { Walker }
 import ./tour { Tour }
+import ./track { Track }
 
 // Returns none for a visitor who has reached an inn at the end of their tour. `detouring` has the
 // ids of those who have given up on the shortest way there.
@@ -62,27 +63,45 @@ fn along_the_rim(walker: Walker, bridges: [Bridge]) -> Spot {
 // A guide sets off along the landing, and then wanders, leaving a track for the others.
 fn guides_way(edit tour: Tour, walker: Walker, bridges: [Bridge], edit rng: Rng) -> Spot {
   way = if walker.has_just_landed() {
-    follow(tour, walker, bridges, edit rng)
+    follow(tour.track, walker, bridges, edit rng)
   } else {
     wander(walker, bridges, edit rng)
   }
 
-  tour.lead(walker.from, walker.at, way)
+  tour.track.extend(walker.from, walker.at, way)
   way
 }
 
 // A straggler has to find the guide's track before they can follow it.
 fn tourists_way(edit tour: Tour, walker: Walker, bridges: [Bridge], edit rng: Rng) -> Spot {
-  if tour.stragglers_way(walker) is some(way) and ways_from(walker.at, bridges).has(way) {
+  if stragglers_way(edit tour, walker) is some(way) and ways_from(walker.at, bridges).has(way) {
     return way
   }
 
-  follow(tour, walker, bridges, edit rng)
+  follow(tour.track, walker, bridges, edit rng)
+}
+
+// A tourist who landed out of line makes for the spot where the guide came down. At the first of
+// the guide's footprints they fall in, and turn round if need be. Returns none for any other
+// tourist.
+fn stragglers_way(edit tour: Tour, walker: Walker) -> Spot? {
+  id = walker.hiker.id
+  if walker.has_just_landed() and not tour.line().has(walker.at) { tour.track.stragglers.add(id) }
+  if walker.has_given_up() { _ = tour.track.stragglers.swap_remove(id) }
+  if not tour.track.stragglers.has(id) { return none }
+
+  if tour.track.footprint(walker.at) is some(way) {
+    _ = tour.track.stragglers.swap_remove(id)
+    return way
+  }
+
+  strides = tour.strides_to_guides_spot()
+  places[walker.at].neighbors.min_by(spot => strides[spot])
 }
 
 // A tourist goes the way that the guide went, unless that bridge has closed since.
-fn follow(tour: Tour, walker: Walker, bridges: [Bridge], edit rng: Rng) -> Spot {
-  if tour.guides_way(walker.from, walker.at) is some(way) and ways_on(walker, bridges).has(way) {
+fn follow(track: Track, walker: Walker, bridges: [Bridge], edit rng: Rng) -> Spot {
+  if track.turning(walker.from, walker.at) is some(way) and ways_on(walker, bridges).has(way) {
     return way
   }
 

@@ -1,12 +1,13 @@
 // A tour group, which comes by balloon from a country where everybody keeps to one side. Its
-// members follow their guide for a while, and then go to bed at the nearest inn.
+// members follow their guide for a while, and then go to bed at the nearest inn. This file
+// brings them and sets them down. From then on, routes.stet says where they go.
 import ../land/trails
 import ../land/valley { Valley }
 import ../rules/crowd { Crowd }
 import ../rules/hiker { Role, Spot }
 import ../rules/meeting { Tick }
 import ../rules/notebook { Notebook, Side }
-import ../rules/walker { Walker }
+import ./track { Track }
 
 pub const group_size = 10
 pub const flight_time = 3500
@@ -19,9 +20,9 @@ const hurried_interval = 100
 
 pub type Stage = flying_in | unloading | sightseeing
 
-// `clock` is the time spent in this stage. `turnings` has the way that the guide last went from a
-// spot, by the spot before it and that spot itself, and `footprints` has it by that spot alone.
-// `stragglers` has the ids of those who landed out of line, until they find the footprints.
+// `clock` is the time spent in this stage, so it starts again when the balloon leaves.
+// `time_unloading` stops there instead: a balloon climbs while it's kept waiting, and the picture
+// needs to know how high it had got. `guides_spot` is where the guide came down.
 pub type Tour {
   pub readonly id: Int,
   pub readonly valley: Valley,
@@ -31,9 +32,7 @@ pub type Tour {
   pub readonly time_unloading: Int = 0,
   pub readonly aboard: Int = group_size,
   guides_spot: Spot? = none,
-  turnings: Map<(Spot, Spot), Spot> = Map(),
-  footprints: Map<Spot, Spot> = Map(),
-  stragglers: Set<Int> = Set(),
+  pub track: Track,
 }
   // The balloon leaves when it's empty, and not before.
   claim 0 <= @aboard <= 10 and (@stage == :sightseeing) == (@aboard == 0)
@@ -41,14 +40,7 @@ pub type Tour {
 pub fn Tour.new(id: Int, valley: Valley, side: Side) -> Tour {
   claim result.aboard == 10 and result.valley == valley
 
-  // Wherever they come down on the landing, they all set off toward its far end.
-  var tour = Tour { id, valley, side }
-  for spot in tour.landing() {
-    tour.turnings[(spot, spot)] = spot + 1
-    tour.turnings[(spot - 1, spot)] = spot + 1
-  }
-
-  tour
+  Tour { id, valley, side, track: Track(trails.landings[Int(valley)]) }
 }
 
 pub fn Tour.landing(self) -> List<Spot> {
@@ -56,6 +48,8 @@ pub fn Tour.landing(self) -> List<Spot> {
 
   trails.landings[Int(@valley)]
 }
+
+pub fn Tour.spot_under_balloon(self) -> Spot { @landing()[@landing().size / 2] }
 
 // Once it's over, its members make for the inns.
 pub fn Tour.is_over(self) -> Bool { @stage == :sightseeing and @clock >= sightseeing_time }
@@ -109,7 +103,7 @@ pub fn Tour.advance(edit self, tick: Tick, edit crowd: Crowd) {
 
 // Where they line up. The guide goes first, as far forward on the landing as there's room, and the
 // others behind that. There's no line behind a guide who had to come down somewhere else.
-fn Tour.line(self) -> List<Spot> {
+pub fn Tour.line(self) -> List<Spot> {
   front = @guides_spot else return @landing()
   if @landing().has(front) { @landing().filter(spot => spot <= front) } else { [] }
 }
@@ -128,8 +122,8 @@ fn Tour.nearest_room(self, crowd: Crowd) -> Spot? {
 }
 
 // Until the guide is down, this counts to the spot under the balloon.
-fn Tour.strides_to_guides_spot(self) -> List<Int> {
-  trails.count_strides_to([@guides_spot else @landing()[@landing().size / 2]])
+pub fn Tour.strides_to_guides_spot(self) -> List<Int> {
+  trails.count_strides_to([@guides_spot else @spot_under_balloon()])
 }
 
 fn Tour.set_one_down(edit self, spot: Spot, edit crowd: Crowd) {
@@ -140,29 +134,4 @@ fn Tour.set_one_down(edit self, spot: Spot, edit crowd: Crowd) {
   @guides_spot = @guides_spot else spot
   @aboard -= 1
   if @aboard == 0 { (@stage, @clock) = (:sightseeing, 0) }
-}
-
-pub fn Tour.lead(edit self, from: Spot, at: Spot, toward: Spot) {
-  @turnings[(from, at)] = toward
-  @footprints[at] = toward
-}
-
-pub fn Tour.guides_way(self, from: Spot, at: Spot) -> Spot? { @turnings.get((from, at)) }
-
-// A tourist who landed out of line makes for the spot where the guide came down. At the first of
-// the guide's footprints they fall in, and turn round if need be. Returns none for any other
-// tourist.
-pub fn Tour.stragglers_way(edit self, walker: Walker) -> Spot? {
-  id = walker.hiker.id
-  if walker.has_just_landed() and not @line().has(walker.at) { @stragglers.add(id) }
-  if walker.has_given_up() { _ = @stragglers.swap_remove(id) }
-  if not @stragglers.has(id) { return none }
-
-  if @footprints.get(walker.at) is some(way) {
-    _ = @stragglers.swap_remove(id)
-    return way
-  }
-
-  strides = @strides_to_guides_spot()
-  trails.places[walker.at].neighbors.min_by(spot => strides[spot])
 }
