@@ -5,9 +5,7 @@ import math { pi }
 import shading { Quad, Rgb, Rgba, Vec2, rgb, saturate, sin, smoothstep, sqrt, srgb, vec2 }
 import ../land/trails { places }
 import ../land/valley { Valley, sign_reach }
-import ../life/poses { Pose }
 import ../life/tour { Tour, flight_time, last_call }
-import ../life/world { World }
 import ./light { color_of, ink, paper }
 import ./strokes { Stroke, dot, line }
 
@@ -44,25 +42,6 @@ pub fn Balloon.of(tour: Tour, seconds: F32) -> Balloon {
 fn clear_of_sign(place: Vec2, valley: Valley) -> Vec2 {
   corner = valley.sign_place() + sign_reach + vec2(1.2, 1.7)
   vec2(place.x, max(place.y, corner.y - 1.6 * max(0, place.x - corner.x)))
-}
-
-// Everyone, where the picture has them. The viewer's taps and the view go by this too.
-pub fn poses_as_drawn(world: World) -> List<Pose> {
-  var everyone = poses.of_crowd(world.crowd)
-  for edit pose in everyone {
-    lift_if_landing(edit pose, world.tours, F32(world.crowd.now) / 1000)
-  }
-
-  everyone
-}
-
-// Moves a visitor who is still arriving to somewhere between the basket and the walkway.
-pub fn lift_if_landing(edit pose: Pose, tours: [Tour], seconds: F32) {
-  if pose.doing != :arriving { return }
-  (:guide(id) | :tourist(id)) = pose.hiker.role else return
-  own_tour = tours.first_where(tour => tour.id == id) else return
-  basket = Balloon.of(own_tour, seconds).basket
-  pose.at = basket + (pose.at - basket) * vec2(sqrt(pose.progress), pose.progress)
 }
 
 // The ropes, the basket, and the heads of those who are still in it.

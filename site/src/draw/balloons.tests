@@ -3,6 +3,7 @@ import ../life/poses
 import ../life/world { World }
 import ../rules/crowd { Crowd }
 import ../rules/notebook { Notebook }
+import ./placement
 
 // A spot that's far up the shortcut is higher on the screen than the basket's usual place.
 test "wherever visitors land, they leave from the basket and only go down, and no balloon jumps" {
@@ -25,7 +26,7 @@ test "wherever visitors land, they leave from the basket and only go down, and n
     for pose in poses.of_crowd(world.crowd).filter(pose => pose.doing == :arriving) {
       (:guide(id) | :tourist(id)) = pose.hiker.role else panic("only visitors arrive")
       var shown = copy pose
-      lift_if_landing(edit shown, world.tours, 0)
+      placement.lift_if_landing(edit shown, world.tours, 0)
       if heights.get(pose.hiker.id) is some(before) {
         expect before < shown.at.y < pose.at.y
       } else {

@@ -4,7 +4,7 @@ import shading { Vec2, direction, smoothstep, srgb, vec2, white }
 import ../life/poses
 import ../life/puff { Puff, puff_time }
 import ../life/tour { Tour }
-import ./balloons
+import ./placement
 import ./strokes { Stroke, dot }
 
 const billows = 7
@@ -13,7 +13,7 @@ const shade = srgb(0x8f9cc4)
 // It's where the hiker's chest was, even if they were still on their way down from the balloon.
 pub fn middle_of(puff: Puff, tours: [Tour], seconds: F32) -> Vec2 {
   var pose = poses.of_walker(puff.walker)
-  balloons.lift_if_landing(edit pose, tours, seconds)
+  placement.lift_if_landing(edit pose, tours, seconds)
   pose.at + vec2(0, -0.85)
 }
 

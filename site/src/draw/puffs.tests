@@ -10,7 +10,7 @@ test "one who is sent home on the way down vanishes in the air, and the balloon 
   var last =
     copy poses.of_crowd(world.crowd).max_by(pose => pose.hiker.id) else panic("there are hikers")
   ground = last.at
-  balloons.lift_if_landing(edit last, world.tours, 0)
+  placement.lift_if_landing(edit last, world.tours, 0)
   expect last.at.y < ground.y - 1
 
   var staying = copy world

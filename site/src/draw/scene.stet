@@ -16,6 +16,7 @@ import ./flags
 import ./gates
 import ./lamps { Lamp }
 import ./light { Light }
+import ./placement
 import ./puffs
 import ./spans { Spans }
 import ./strokes { Stroke }
@@ -115,7 +116,7 @@ fn draw_gates_and_flags(edit pass: RenderPass, world: World, borders: Borders, s
 
 fn draw_people(edit pass: RenderPass, world: World, followed: Int?, shot: Shot) {
   flights = world.tours.map(tour => Balloon.of(tour, shot.seconds))
-  lines = figures.strokes_for(balloons.poses_as_drawn(world), followed)
+  lines = figures.strokes_for(placement.poses_as_drawn(world), followed)
     + flights.flat_map(balloon => balloon.rigging())
     + world.puffs.flat_map(puff => puffs.strokes_for(puff, world.tours, shot.seconds))
   strokes.draw(edit pass, gpu.Buffer.of(lines), shot.light.people, shot.blur)

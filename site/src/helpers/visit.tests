@@ -2,8 +2,8 @@
 // tells a test where everything ought to be. Every helper that needs the twin is here.
 import shading { Vec2, vec2 }
 import test_tabs { BrowserTab, TestColor, css, open_blank_tab, wait }
-import ../draw/balloons
 import ../draw/flags
+import ../draw/placement
 import ../land/trails
 import ../land/valley { Valley }
 import ../life/poses { Pose }
@@ -116,7 +116,7 @@ pub fn Visit.send_tour_at(edit self, seconds: Int, valley: Valley, side: Side) {
 pub fn Visit.as_drawn(self) -> List<Pose> {
   var everyone = poses.of_crowd(@twin.crowd)
   for edit pose in everyone {
-    balloons.lift_if_landing(edit pose, @twin.tours, F32(@twin.crowd.now) / 1000)
+    placement.lift_if_landing(edit pose, @twin.tours, F32(@twin.crowd.now) / 1000)
   }
 
   everyone

@@ -1,7 +1,7 @@
 // The page's state, and all that the viewer can do to it.
 import shading { Vec2, exp, vec2 }
 import extra/gestures { Motion }
-import ../draw/balloons
+import ../draw/placement
 import ../land/trails { Pair }
 import ../land/valley { Valley }
 import ../life/borders { Borders }
@@ -51,7 +51,7 @@ pub live followed = pose_of(@world, @followed_id)
 
 fn pose_of(world: World, id: Int?) -> Pose? {
   wanted = try id
-  balloons.poses_as_drawn(world).first_where(pose => pose.hiker.id == wanted)
+  placement.poses_as_drawn(world).first_where(pose => pose.hiker.id == wanted)
 }
 
 fn seed() -> Int { link.seed_in(Window.address()) else Random.below(1_000_000) }
@@ -149,7 +149,7 @@ pub fn magnify(factor: F64) {
 pub fn hiker_at(pixel: Vec2) -> Int? {
   feet = @viewport.to_map(pixel) - chest
   reach = max(1, tap_reach / @viewport.scale())
-  balloons.poses_as_drawn(@world)
+  placement.poses_as_drawn(@world)
     .filter(pose => (pose.at - feet).length() < reach and is_in_sight(pose))
     .min_by(pose => (pose.at - feet).length())?.hiker.id
 }
@@ -166,7 +166,7 @@ pub fn follow(id: Int?) {
 // Follows the hiker who is nearest to the middle of the window. If the view is already following
 // someone, it moves on to the next by id, so that everyone has a turn.
 pub fn follow_another() {
-  everyone = balloons.poses_as_drawn(@world)
+  everyone = placement.poses_as_drawn(@world)
   middle = @viewport.to_map(@viewport.window / 2)
   next = if @tracking != :off and @followed is some(current) {
     everyone.min_by(pose => (pose.hiker.id <= current.hiker.id, pose.hiker.id))?.hiker.id
