@@ -11,6 +11,7 @@ import ./draw/scene { Scene }
 import ./land/trails
 import ./land/valley { Valley }
 import ./page/borders_panel { BordersPanel }
+import ./page/camera
 import ./page/customs_panel { CustomsPanel }
 import ./page/game
 import ./page/markers { BridgeButton, Control, GateButton, Signpost }
@@ -45,10 +46,18 @@ task play {
   var last_frame = (await Window.next_frame()).round()
   loop {
     now = (await Window.next_frame()).round()
-    game.pass_time((now - last_frame).to_int_clamped(0, longest_frame))
+    milliseconds = (now - last_frame).to_int_clamped(0, longest_frame)
+    game.pass_time(milliseconds)
+    camera.pass_time(milliseconds)
     last_frame = now
     graphics.resize_to_display(canvas)
-    scene.draw(canvas, game.world, game.borders, game.viewport.camera(), game.followed?.hiker.id)
+    scene.draw(
+      canvas,
+      game.world,
+      game.borders,
+      camera.viewport.camera(),
+      camera.followed?.hiker.id,
+    )
   }
 }
 
@@ -61,8 +70,8 @@ view Page() {
       <TitlePanel/>
       <CustomsPanel record={game.history}/>
       <BordersPanel/>
-      if game.followed is some(pose) {
-        <NotebookCard hiker={pose.hiker} on.close={game.stop_following()}/>
+      if camera.followed is some(pose) {
+        <NotebookCard hiker={pose.hiker} on.close={camera.stop_following()}/>
       }
     }
     <NewsList is_covered={title_panel.ask_to_start_over.running}/>
@@ -79,7 +88,7 @@ fn aim_of(event: PointerEvent) -> Aim {
   target = browser.event_of(event.handle)?.target_element else panic("a press is on an element")
   match markers.button_for(target, pixel) {
     some(button) => if button.is_on() { :button(button) } else { :nothing }
-    none => if target.matches("canvas") { :hiker(game.hiker_at(pixel)) } else { :nothing }
+    none => if target.matches("canvas") { :hiker(presses.hiker_at(pixel)) } else { :nothing }
   }
 }
 
@@ -97,17 +106,17 @@ view Mountains() {
     if not @pointers.lift(event) or presses.is_pinch() { return }
     match @aim {
       :button(control) => control.press()
-      :hiker(id) => game.follow(id)
+      :hiker(id) => camera.follow(id)
       :nothing => {}
     }
   }
 
-  <div class="map" on.wheel.prevent={game.move_view(gestures.wheel(event, always_zooms: true))}>
+  <div class="map" on.wheel.prevent={camera.move_view(gestures.wheel(event, always_zooms: true))}>
     <div
       class="ground"
       role="presentation"
       on.pointerdown={handle_press(event)}
-      on.pointermove={if @pointers.move(event) is some(motion) { game.move_view(motion) }}
+      on.pointermove={if @pointers.move(event) is some(motion) { camera.move_view(motion) }}
       on.pointerup={handle_lift(event)}
       on.pointercancel={@pointers.cancel(event)}
     >
@@ -124,15 +133,15 @@ view Mountains() {
       for index in 0..trails.crossings.size { <GateButton index={index}/> }
     </div>
     <buttons.Buttons
-      can_zoom_in={game.viewport.can_zoom_in()}
-      can_zoom_out={game.viewport.can_zoom_out()}
-      on.zoom={game.magnify(value)}
+      can_zoom_in={camera.viewport.can_zoom_in()}
+      can_zoom_out={camera.viewport.can_zoom_out()}
+      on.zoom={camera.magnify(value)}
     />
   </div>
 }
 
 fn handle_key(event: KeyEvent) {
-  if event.key == "Enter" { game.follow_another() }
-  window = game.viewport.window.to_f64()
-  if gestures.key(event, window.x, window.y) is some(motion) { game.move_view(motion) }
+  if event.key == "Enter" { camera.follow_another() }
+  window = camera.viewport.window.to_f64()
+  if gestures.key(event, window.x, window.y) is some(motion) { camera.move_view(motion) }
 }

@@ -3,7 +3,7 @@ import shading { vec2 }
 import test_tabs { css, wait }
 import extra/gestures { Motion }
 import ./helpers/sights { followed, hue_of_pixel, middle_of, view_of }
-import ./helpers/steps { drag, tap }
+import ./helpers/steps { drag, start_over, tap }
 import ./helpers/visit { Visit }
 import ./land/trails { places }
 import ./life/poses
@@ -123,4 +123,13 @@ test "choosing a border keeps the view on it, and leaves the notebook open" {
     visit.skip(1s)
     expect view_of(visit.tab) == chosen and followed(visit.tab) == ["Rosa O."]
   }
+}
+
+test "Start over closes the notebook, though the new world has a hiker of that name" {
+  set_time_limit(480s)
+  tab = Visit().tab
+  tab.press_in(css("canvas"), "enter")
+  expect followed(tab).size == 1
+  start_over(tab)
+  expect followed(tab) == []
 }

@@ -1,4 +1,5 @@
 import ../life/borders { Border }
+import ./camera
 import ./game
 import ./words
 
@@ -36,7 +37,7 @@ view BorderRow(border: Border) {
   <button
     class="plain"
     class.wavering={border.is_wavering}
-    on.click={game.show_border(border.pair)}
+    on.click={camera.show_border(border.pair)}
   >
     <b>{words.name_pair(border.pair)}</b>
     <span>{words.describe_age(border.age(game.world.crowd.now))}</span>

@@ -6,6 +6,7 @@ import shading { Vec2, vec2 }
 import ../land/trails { crossings, places }
 import ../land/valley { Valley }
 import ../rules/notebook { Side }
+import ./camera
 import ./game
 import ./presses
 
@@ -74,8 +75,8 @@ pub fn button_for(target: Element, pixel: Vec2) -> Control? {
 // A pin shrinks with the map, however small that gets, or it would cover its neighbors. The map
 // answers a pointer's press on it, so its buttons get only the clicks that keys make.
 view Pin(at: Vec2, children: view()) {
-  live pixel = game.viewport.to_window(at)
-  live size = min(game.viewport.scale() / 10, 1.15)
+  live pixel = camera.viewport.to_window(at)
+  live size = min(camera.viewport.scale() / 10, 1.15)
 
   <div
     class="pin"

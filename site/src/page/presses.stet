@@ -1,8 +1,18 @@
 // Keeps a press to what the viewer could see when it began.
 import browser
 import shading { Vec2, vec2 }
+import ../draw/placement
+import ./camera
+import ./game
 
 const on_the_map = ".ground"
+
+// How far from a hiker a tap may land, in pixels.
+const tap_reach: F32 = 36
+
+// Where a hiker's middle is from their feet, and how far they reach from there, in strides.
+const chest = vec2(0, -0.8)
+const body_reach = vec2(0.3, 0.8)
 
 // `found` is what was at that pixel of the window when the pointer went down. A press on a button
 // that's off may not click, and nor may one on the map, which answers for itself.
@@ -56,4 +66,15 @@ pub fn is_in_sight(middle: Vec2, reach: Vec2) -> Bool {
   [vec2(0, 0), vec2(-1, 0), vec2(1, 0), vec2(0, -1), vec2(0, 1)].any(
     way => element_at(middle + way * reach)?.closest(on_the_map) is not none
   )
+}
+
+// Of the hikers who are in sight, finds the nearest to this pixel, or nobody if none is near.
+pub fn hiker_at(pixel: Vec2) -> Int? {
+  viewport = camera.viewport
+  feet = viewport.to_map(pixel) - chest
+  reach = max(1, tap_reach / viewport.scale())
+  placement.poses_as_drawn(game.world)
+    .filter(pose => (pose.at - feet).length() < reach)
+    .filter(pose => is_in_sight(viewport.to_window(pose.at + chest), body_reach * viewport.scale()))
+    .min_by(pose => (pose.at - feet).length())?.hiker.id
 }

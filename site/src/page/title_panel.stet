@@ -1,5 +1,6 @@
 import icons { Icon }
 import widgets/dialog
+import ./camera
 import ./game { Pace }
 
 // The title, what there is to do, and the controls for time.
@@ -48,5 +49,6 @@ pub action ask_to_start_over() {
   detail = "The bridges will come down, and everyone will forget what they have learned."
   if await dialog.confirm("Start over?", detail: detail, accept: "Forget it all") {
     game.start_over()
+    camera.stop_following()
   }
 }
