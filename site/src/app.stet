@@ -2,7 +2,6 @@
 import browser
 import gpu
 import graphics
-import shading { vec2 }
 import extra/gestures
 import extra/zoomable/buttons
 import widgets/dialog { ConfirmDialog }
@@ -14,10 +13,10 @@ import ./page/borders_panel { BordersPanel }
 import ./page/camera
 import ./page/customs_panel { CustomsPanel }
 import ./page/game
-import ./page/markers { BridgeButton, Control, GateButton, Signpost }
+import ./page/markers { BridgeButton, GateButton, Signpost }
 import ./page/news_list { NewsList }
 import ./page/notebook_card { NotebookCard }
-import ./page/presses
+import ./page/taps { Ground }
 import ./page/title_panel { TitlePanel }
 
 // A hidden tab gets no frames, so a longer gap than this isn't made up for.
@@ -62,7 +61,7 @@ task play {
 }
 
 view Page() {
-  <main class="light" on.mount={presses.stop_stray_clicks()}>
+  <main class="light" on.mount={taps.stop_stray_clicks()}>
     if @has_gpu == false {
       <p class="alert no-gpu">"This page needs a browser that has WebGPU."</p>
     } else {
@@ -80,46 +79,9 @@ view Page() {
   </main>
 }
 
-// What a press on the map will do if it turns out to be a tap. That's settled as it begins.
-type Aim = button(Control) | hiker(Int?) | nothing
-
-fn aim_of(event: PointerEvent) -> Aim {
-  pixel = vec2(F32(event.client_x), F32(event.client_y))
-  target = browser.event_of(event.handle)?.target_element else panic("a press is on an element")
-  match markers.button_for(target, pixel) {
-    some(button) => if button.is_on() { :button(button) } else { :nothing }
-    none => if target.matches("canvas") { :hiker(presses.hiker_at(pixel)) } else { :nothing }
-  }
-}
-
 view Mountains() {
-  var pointers = gestures.Pointers()
-  var aim = Aim.nothing
-
-  fn handle_press(event: PointerEvent) {
-    if event.button != 0 { return }
-    @pointers.press(event)
-    @aim = aim_of(event)
-  }
-
-  fn handle_lift(event: PointerEvent) {
-    if not @pointers.lift(event) or presses.is_pinch() { return }
-    match @aim {
-      :button(control) => control.press()
-      :hiker(id) => camera.follow(id)
-      :nothing => {}
-    }
-  }
-
   <div class="map" on.wheel.prevent={camera.move_view(gestures.wheel(event, always_zooms: true))}>
-    <div
-      class="ground"
-      role="presentation"
-      on.pointerdown={handle_press(event)}
-      on.pointermove={if @pointers.move(event) is some(motion) { camera.move_view(motion) }}
-      on.pointerup={handle_lift(event)}
-      on.pointercancel={@pointers.cancel(event)}
-    >
+    <Ground>
       <canvas
         role="img"
         aria-label="Seven mountain valleys above the clouds, where hikers meet on narrow walkways."
@@ -131,7 +93,7 @@ view Mountains() {
       for valley in Valley.all { <Signpost valley={valley}/> }
       for index in 0..trails.crossings.size { <BridgeButton index={index}/> }
       for index in 0..trails.crossings.size { <GateButton index={index}/> }
-    </div>
+    </Ground>
     <buttons.Buttons
       can_zoom_in={camera.viewport.can_zoom_in()}
       can_zoom_out={camera.viewport.can_zoom_out()}

@@ -1,42 +1,21 @@
 // The controls that are pinned to places on the map.
-import browser
 import icons { Icon }
-import page
-import shading { Vec2, vec2 }
-import ../land/trails { crossings, places }
+import shading { Vec2 }
+import ../land/trails { crossings }
 import ../land/valley { Valley }
 import ../rules/notebook { Side }
 import ./camera
 import ./game
-import ./presses
 
-// While L and R are narrower than this, a tap may miss a button's middle by `reach`. Both are in
-// pixels.
-const least_easy_width = 16.0
-const reach: F32 = 22
-
+// What a button on the map does, whether a pointer or a key presses it.
 pub type Control = tour(Valley, Side) | bridge(Size) | gate(Size)
 
-fn Control.id(self) -> Text {
+pub fn Control.id(self) -> Text {
   match self {
     :tour(valley, side) => "tour-{valley.name}-{side.name}"
     :bridge(index) => "bridge-{index}"
     :gate(index) => "gate-{index}"
   }
-}
-
-// Where a button is depends on the length of its valley's name, so this has to be measured.
-fn Control.box(self) -> page.Rect {
-  page.rect("[data-control={@id()}]") else panic("only buttons on the map are measured")
-}
-
-fn Control.middle(self) -> Vec2 {
-  box = @box()
-  vec2(F32(box.x + box.width / 2), F32(box.y + box.height / 2))
-}
-
-fn Control.is_in_sight(self) -> Bool {
-  presses.is_in_sight(@middle(), vec2(1, 1) * F32(@box().width / 2))
 }
 
 pub fn Control.is_on(self) -> Bool {
@@ -51,29 +30,32 @@ pub fn Control.press(self) {
   }
 }
 
-// The button that a press on this element, at this pixel, is meant for. It may be one that's off.
-pub fn button_for(target: Element, pixel: Vec2) -> Control? {
+// A gate's button is only there while its bridge is open.
+pub fn controls_on_the_map() -> List<Control> {
   tours = Valley.all.flat_map(valley => Side.all.map(side => Control.tour(valley, side)))
   bridges = List.filled_by(crossings.size, index => Control.bridge(index))
   gates = List
     .filled_by(crossings.size, index => Size(index))
     .filter(index => game.world.bridges[index].is_open())
     .map(index => Control.gate(index))
-  controls = tours + bridges + gates
-  if target.closest("button") is some(button) {
-    return controls.first_where(control => button.get_attribute("data-control") == control.id())
-  }
-
-  // One that's under the mouse, or has the focus, is wider than the rest.
-  if tours.all(control => control.box().width >= least_easy_width) { return none }
-
-  controls
-    .filter(control => (control.middle() - pixel).length() <= reach and control.is_in_sight())
-    .min_by(control => (control.middle() - pixel).length())
+  tours + bridges + gates
 }
 
-// A pin shrinks with the map, however small that gets, or it would cover its neighbors. The map
-// answers a pointer's press on it, so its buttons get only the clicks that keys make.
+// taps.stet answers a pointer's press, so this gets only the clicks that keys make.
+view MapButton(control: Control, label: Str, children: view(), ...button) {
+  <button
+    aria-label={label}
+    data-tip={label}
+    data-control={control.id()}
+    disabled={not control.is_on()}
+    on.click={control.press()}
+    ...
+  >
+    children()
+  </button>
+}
+
+// A pin shrinks with the map, however small that gets, or it would cover its neighbors.
 view Pin(at: Vec2, children: view()) {
   live pixel = camera.viewport.to_window(at)
   live size = min(camera.viewport.scale() / 10, 1.15)
@@ -95,20 +77,18 @@ pub view BridgeButton(index: Size) {
   live label = "{@verb} the {name_of(index)}"
 
   <Pin at={button_place(index, @is_standing)}>
-    <button
+    <MapButton
+      control={:bridge(index)}
+      label={@label}
       class="plain bridge-button"
       class.built={@is_wanted}
-      aria-label={@label}
-      data-tip={@label}
-      data-control={Control.bridge(index).id()}
-      on.click={game.toggle_bridge(index)}
     >
       <Icon
         name={
           if @is_wanted { icons.x } else if @is_standing { icons.hourglass } else { icons.plus }
         }
       />
-    </button>
+    </MapButton>
   </Pin>
 }
 
@@ -123,16 +103,9 @@ pub view GateButton(index: Size) {
 
   if @is_open {
     <Pin at={place + aside * 2.1}>
-      <button
-        class="plain gate-button"
-        class.up={@is_up}
-        aria-label={@label}
-        data-tip={@label}
-        data-control={Control.gate(index).id()}
-        on.click={game.toggle_gate(index)}
-      >
+      <MapButton control={:gate(index)} label={@label} class="plain gate-button" class.up={@is_up}>
         <Icon name={icons.fence}/>
-      </button>
+      </MapButton>
     </Pin>
   }
 }
@@ -164,14 +137,7 @@ pub view Signpost(valley: Valley) {
 view TourButton(valley: Valley, side: Side) {
   label = "Send a tour that keeps {side.name} to {valley.title}"
 
-  <button
-    class="plain tour-button side-{side.name}"
-    aria-label={label}
-    data-tip={label}
-    disabled={not game.world.has_room_for_tour(valley)}
-    data-control={Control.tour(valley, side).id()}
-    on.click={game.send_tour(valley, side)}
-  >
+  <MapButton control={:tour(valley, side)} label={label} class="plain tour-button side-{side.name}">
     if side == :left { "L" } else { "R" }
-  </button>
+  </MapButton>
 }
