@@ -42,10 +42,9 @@ canvas { position: absolute; width: 100%; height: 100%; }
 .tour-button:enabled:is(:hover, :focus-visible) { scale: 1.25; }
 .tour-button:disabled { opacity: 0.3; cursor: default; }
 
-/* Panels keep to a column at each side, which leaves the middle to a hiker who is being followed. */
-main { --column: clamp(236px, 50vw - 84px, 270px); }
+/* How the panels and the news look. Where they go is under "The layout", below. */
 .panel {
-  position: absolute; width: var(--column); padding: 10px 14px; border: 0; border-radius: 12px;
+  padding: 10px 14px; border: 0; border-radius: 12px;
   background: var(--paper); box-shadow: 0 2px 12px #2b223833;
 }
 .panel :where(h1, h2, p, ol, ul) { margin: 0; padding: 0; list-style: none; }
@@ -53,28 +52,29 @@ main { --column: clamp(236px, 50vw - 84px, 270px); }
 .panel summary { display: flex; gap: 0.5rem; align-items: center; min-height: 0; padding: 0; }
 .panel header { display: flex; justify-content: space-between; align-items: start; }
 
-/* The meetings scroll if they have to, so that the button below them stays in sight, and the
-   notebook stays clear of the list and the zoom buttons. */
-.notebook { top: 12px; right: 12px; display: flex; flex-direction: column; max-height: calc(100dvh - 200px); }
+.title details { margin: 0 0 0.5rem; padding: 0; border: 0; }
+.title h1 { font: 700 22px var(--font-heading); }
+.title p { margin-top: 0.3rem; font-size: 13px; line-height: 1.35; }
+.title p svg { display: inline; vertical-align: -0.15em; }
+.title b { color: var(--side); }
+.title footer { display: flex; justify-content: space-between; align-items: center; margin: 0; }
+main:not(:has(canvas:focus-visible)) #keys { display: none; }
+
+/* The meetings scroll if they have to, so that the button below them stays in sight. */
+.notebook { display: flex; flex-direction: column; }
 .notebook ol { display: grid; gap: 3px; margin: 0.5rem 0; overflow-y: auto; }
 .notebook li { display: flex; gap: 0.5rem; align-items: center; }
 .notebook .odds { font-style: italic; }
 .notebook .send-home { flex: none; align-self: start; margin-top: 0.5rem; }
 .side-tag { width: 3.2em; border-radius: 1em; text-align: center; font-size: 12px; color: white; background: var(--side); }
 
-.customs { bottom: 12px; left: 12px; }
 .customs ul { display: grid; gap: 3px; margin-top: 0.4rem; }
 .customs li { display: grid; grid-template-columns: 92px 1fr 46px; gap: 6px; align-items: center; font-size: 12px; white-space: nowrap; }
 .customs svg { width: 100%; height: 16px; border-radius: 3px; background: #2b22381a; }
 .customs polygon { fill: var(--side); }
 
-/* The list narrows and scrolls to stay clear of the map's buttons when the whole map shows. */
-.borders {
-  --stride: min(100vw / 112, 100dvh / 76); --room: calc(30dvh - 56px);
-  top: 12px; right: 12px; width: clamp(170px, 50vw - 28.6 * var(--stride) - 12px, 270px);
-}
-.borders:not([open]) { width: auto; }
-.borders > div { max-height: max(var(--room), 60px); margin: 0 -6px; overflow-y: auto; font-size: 12px; }
+/* The rows scroll in the room that the layout gives them, which is never too little for one. */
+.borders > div { max-height: max(var(--room-for-rows), 60px); margin: 0 -6px; overflow-y: auto; font-size: 12px; }
 .borders p { padding: 4px 6px 0; line-height: 1.3; }
 .borders .longest { font-style: italic; }
 .borders li { margin: 4px 0 0; }
@@ -87,61 +87,110 @@ main { --column: clamp(236px, 50vw - 84px, 270px); }
 .borders li button:hover { box-shadow: inset 0 0 0 1px #2b223866; }
 .borders li button > :nth-child(even) { text-align: right; }
 
-/* The news has the same room whatever is open, so that a notice never has to go and come back. Its
-   oldest shows even if there's no room. notices.stet has the same gap. */
-.news {
-  position: absolute; right: 12px; bottom: 56px; width: var(--column); height: calc(50dvh - 112px); outline: 0;
-  display: flex; flex-direction: column; justify-content: flex-end; gap: 8px; pointer-events: none;
-}
+/* notices.stet has the same gap. */
+.news { display: flex; flex-direction: column; gap: 8px; outline: 0; pointer-events: none; }
 .toast { flex: none; width: 100%; margin: 0; background: var(--paper); pointer-events: auto; }
 .toast button { font-size: 18px; }
 .toast.waiting { position: absolute; visibility: hidden; }
 
-.title { top: 12px; left: 12px; }
-.title details { margin: 0; padding: 0; border: 0; }
-.title h1 { font: 700 22px var(--font-heading); }
-.title p { margin-top: 0.3rem; font-size: 13px; line-height: 1.35; }
-.title p svg { display: inline; vertical-align: -0.15em; }
-.title b { color: var(--side); }
-main:not(:has(canvas:focus-visible)) #keys { display: none; }
-.title footer { display: flex; justify-content: space-between; align-items: center; margin-top: 0.5rem; }
-
-/* A notebook takes the list's corner, so the list takes that of the news. */
-@media (min-width: 640px) {
-  main:has(.notebook) .borders { top: auto; bottom: 56px; --room: calc(30dvh - 100px); }
-  main:has(.notebook) .news { right: calc(var(--column) + 24px); }
-}
-
-/* Where a column is narrow, so is the print. */
-@media (max-width: 707px) {
+/* A column only reaches its full 270px in a window of 708px (see --column). Short of that, the
+   print is smaller too. */
+@media (width <= 707px) {
   .notebook, .toast { font-size: 14px; line-height: 1.35; }
   .customs small { display: none; }
 }
 
-/* In a low window or on a phone, the title makes way for an open panel, all but its controls for
-   time. The news then goes below those. */
-@media (max-height: 559px), (max-width: 639px) {
-  main:has(.notebook, .customs[open]) .title :is(details, #keys) { display: none; }
-  main:has(.notebook, .customs[open]) .title footer { margin: 0; }
-  main:has(.notebook) .news { inset: 76px auto auto 12px; justify-content: flex-start; }
+/* The layout
+
+   There are two, "Columns" and "A phone", and a window gets just one. Each places every panel, and
+   leaves the middle of the window to a hiker who is being followed. This part is what they share. */
+main {
+  /* The gap around a panel. */
+  --edge: 12px;
+  /* Distances from the bottom that clear the zoom buttons, and a folded panel above those. */
+  --above-zoom: 56px;
+  --above-folded-list: 100px;
+  /* The distance from the top that clears a title which has only its controls for time. */
+  --below-controls: 76px;
+  /* A stride while the whole map shows. 112 by 76 is `map_size` in viewport.stet. */
+  --stride: min(100vw / 112, 100dvh / 76);
+
+  /* Where room is short, a layout sets these. With `none`, the title makes way, all but its controls
+     for time. With `start`, the news leaves the bottom right for the top left, below those. */
+  --title-text: block;
+  --news-corner: end;
+  display: grid;
 }
-@media (max-height: 460px) {
-  .notebook { max-height: calc(100dvh - 64px); }
-  main:has(.notebook) .borders { display: none; }
+.panel, .news { position: absolute; }
+.title :is(details, #keys) { display: var(--title-text); }
+
+/* The news is as tall whatever is open, so that a notice never has to go and come back. Its oldest
+   shows even if there's no room. */
+.news { place-self: var(--news-corner); justify-content: var(--news-corner); }
+
+/* Columns: the title and the chart are on the left, and the rest on the right. */
+@media (width > 639px) {
+  /* A column leaves 72px beside the middle for a hiker, unless that would make it too narrow. */
+  main { --column: clamp(236px, 50vw - 72px - var(--edge), 270px); }
+
+  .title { top: var(--edge); left: var(--edge); width: var(--column); }
+  .customs { bottom: var(--edge); left: var(--edge); width: var(--column); }
+
+  /* It leaves 200px for the list and the zoom buttons below it. */
+  .notebook { top: var(--edge); right: var(--edge); width: var(--column); max-height: calc(100dvh - 200px); }
+
+  /* The list keeps clear of the buttons while the whole map shows. Ibex Ledge's R ends 27.6 strides
+     east of the middle, so 28.6 leaves it a stride. Those farther east are all below the top 30% of
+     the window, of which the list's heading and edges take 56px. */
+  .borders { top: var(--edge); right: var(--edge); --room-for-rows: calc(30dvh - 56px); }
+  .borders[open] { width: clamp(170px, 50vw - 28.6 * var(--stride) - var(--edge), 270px); }
+
+  /* The news stops 56px short of the middle of the window, which is more than a hiker's height. */
+  .news {
+    margin: var(--below-controls) var(--edge) var(--above-zoom);
+    width: var(--column); height: calc(50dvh - var(--above-zoom) - 56px);
+  }
+
+  /* A notebook takes the list's corner, so the list takes that of the news, which moves inward. */
+  main:has(.notebook) .borders { top: auto; bottom: var(--above-zoom); --room-for-rows: calc(30dvh - 100px); }
+  main:has(.notebook) .news { margin-right: calc(var(--column) + 2 * var(--edge)); }
+
+  /* In a low window, the left column can't hold the whole title and anything else. */
+  @media (height <= 559px) {
+    main:has(.notebook, .customs[open]) { --title-text: none; }
+    main:has(.notebook) { --news-corner: start; }
+  }
+
+  /* In a lower one, a notebook needs the whole of the right column, down to the zoom buttons. */
+  @media (height <= 460px) {
+    .notebook { max-height: calc(100dvh - 64px); }
+    main:has(.notebook) .borders { display: none; }
+  }
 }
 
-/* A phone has room for only one open panel, in its lower half, and for one notice. */
-@media (max-width: 639px) {
-  .title { width: calc(100% - 24px); }
-  .customs { width: calc(100% - 170px); }
-  .customs[open], .notebook { inset: auto 12px 12px; width: auto; }
-  .notebook { max-height: max(50dvh - 64px, 220px); }
-  main:has(.notebook) .customs { display: none; }
-  .borders { inset: auto 12px 56px; --room: calc(50dvh - 28vw - 100px); width: auto; }
-  .borders:not([open]) { width: calc(100% - 170px); }
-  main:has(.notebook, .customs[open]) .borders { display: none; }
-  main:has(.borders[open]) .title :is(details, #keys) { display: none; }
-  main:has(.borders[open]) .title footer { margin: 0; }
-  .news { bottom: 100px; width: calc(100% - 24px); height: 0; }
-  main:has(.customs[open], .borders[open]) .news { inset: 76px auto auto 12px; justify-content: flex-start; }
+/* A phone: the title is across the top, one open panel has the lower half, and one notice shows. */
+@media (width <= 639px) {
+  /* A folded panel leaves 170px for the zoom buttons and the gaps. */
+  main { --across: calc(100% - 2 * var(--edge)); --folded: calc(100% - 170px); }
+
+  .title { top: var(--edge); left: var(--edge); width: var(--across); }
+  .customs { bottom: var(--edge); left: var(--edge); width: var(--folded); }
+  .customs[open] { width: var(--across); }
+
+  /* It stops short of the hiker in the middle, so long as that leaves it tall enough to read. */
+  .notebook { bottom: var(--edge); left: var(--edge); width: var(--across); max-height: max(50dvh - 64px, 220px); }
+
+  /* The list stays below the whole map's walkways, which end 31 strides, or 28vw, below the middle.
+     Its heading and what's below it take 100px. */
+  .borders {
+    bottom: var(--above-zoom); left: var(--edge); width: var(--folded);
+    --room-for-rows: calc(50dvh - 28vw - 100px);
+  }
+  .borders[open] { width: var(--across); }
+
+  .news { margin: var(--below-controls) var(--edge) var(--above-folded-list); width: var(--across); height: 0; }
+
+  /* A notebook comes before the chart, and the chart before the list. */
+  main:has(.notebook) .customs, main:has(.notebook, .customs[open]) .borders { display: none; }
+  main:has(.notebook, .customs[open], .borders[open]) { --title-text: none; --news-corner: start; }
 }

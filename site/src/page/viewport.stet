@@ -2,7 +2,7 @@
 import shading { Camera2d, Vec2, saturate, vec2 }
 import extra/gestures { Motion }
 
-// The valleys and their peaks all fit in a rectangle of this size.
+// The valleys and their peaks all fit in a rectangle of this size. style.css has it too.
 const map_size = vec2(112, 76)
 const map_center = vec2(-2, -0.5)
 
