@@ -1,6 +1,6 @@
 // A gate has an arch at each end of its bridge. While it's shut they're barred in yellow, and while
 // it's open they have a green lamp.
-import shading { Vec2, sign, srgb, vec2 }
+import shading { Vec2, srgb, vec2 }
 import ../land/trails { Crossing, places }
 import ./light { ink }
 import ./strokes { Stroke, dot, line }

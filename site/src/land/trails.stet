@@ -15,7 +15,8 @@ pub data Place { at: Vec2, ground: Ground, neighbors: List<Spot> = [] }
 // A spot on the rim of a valley.
 pub data Ledge { valley: Valley, spot: Spot, at: Vec2, outward: Vec2 }
 
-// A place for a bridge. `spots` runs from one ledge to the other, and includes both.
+// A place for a bridge. `spots` runs from one ledge to the other, and includes both. What the page
+// calls a border's crossings is `times_crossed` in the code.
 pub data Crossing { from: Valley, to: Valley, spots: List<Spot> }
 
 // Two neighboring valleys, which have one crossing or two. `from` is the earlier in the table.
@@ -130,9 +131,10 @@ fn Trails.add_shortcut(edit self, valley: Valley) {
 }
 
 fn Trails.add_inn(edit self, valley: Valley) {
-  gate = @ledge_near(valley.rim(pi / 2 - 0.5 * valley.inn_side()))
-  spots = @add_spots(List.filled_by(3, k => gate.at - gate.outward * F32(k + 1)), :valley(valley))
-  @join([gate.spot] + spots)
+  turnoff = @ledge_near(valley.rim(pi / 2 - 0.5 * valley.inn_side()))
+  spots =
+    @add_spots(List.filled_by(3, k => turnoff.at - turnoff.outward * F32(k + 1)), :valley(valley))
+  @join([turnoff.spot] + spots)
   @inns.push(spots[2])
 }
 

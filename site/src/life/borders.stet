@@ -18,8 +18,8 @@ pub data Fall { pair: Pair, age: Int, side: Side }
 
 pub fn Border.age(self, now: Int) -> Int { (now - @began) / 1000 }
 
-pub fn Border.crossings(self, traffic: Traffic) -> Int {
-  traffic.between(@pair).crossings - @at_first.crossings
+pub fn Border.times_crossed(self, traffic: Traffic) -> Int {
+  traffic.between(@pair).times_crossed - @at_first.times_crossed
 }
 
 pub fn Border.seconds_lost(self, traffic: Traffic) -> Int {

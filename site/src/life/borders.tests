@@ -7,11 +7,11 @@ import ./world { World }
 const larch_cirque = Pair { from: :larch, to: :cirque }
 const ibex_echo = Pair { from: :ibex, to: :echo }
 
-// Each border's age, whether it's wavering, and its crossings.
+// Each border's age, whether it's wavering, and how often it has been crossed.
 fn rows(watch: Watch) -> List<(Int, Bool, Int)> {
   world = watch.world
   watch.borders.standing.map(
-    border => (border.age(world.crowd.now), border.is_wavering, border.crossings(world.traffic))
+    border => (border.age(world.crowd.now), border.is_wavering, border.times_crossed(world.traffic))
   )
 }
 
@@ -33,7 +33,7 @@ test "a border begins, wavers and falls" {
 
   [border] = copy watch.borders.standing else panic("there's one")
   watch.run_to(258)
-  expect border.crossings(watch.world.traffic) == 34
+  expect border.times_crossed(watch.world.traffic) == 34
   expect watch.latest.news == [:gave_way(:larch, :left)]
   expect watch.latest.falls == [Fall { pair: larch_cirque, age: 105, side: :left }]
   expect rows(watch) == [] and watch.borders.flags(watch.world.bridges) == []
@@ -112,7 +112,8 @@ test "two bridges make one border, which counts what happens on both and in its 
   expect borders.judge(counted(lefts, rights), bridges_at([15]), traffic, 6000) == []
   expect borders.flags(bridges_at([15])) == [15]
   [border] = borders.standing else panic("there's one")
-  expect (border.age(6000), border.crossings(traffic), border.seconds_lost(traffic)) == (3, 2, 8)
+  expect (border.age(6000), border.times_crossed(traffic), border.seconds_lost(traffic))
+    == (3, 2, 8)
 }
 
 test "valleys that are parted as they come to agree make no news" {

@@ -167,7 +167,7 @@ test "whatever the viewer does, no two locals whom a gate lets through step on w
 
 test "a guarded border usually outlasts a quarter of an hour, while locals still cross" {
   set_time_limit(480s)
-  var crossings_of_survivors = List<Int>()
+  var times_survivors_were_crossed = List<Int>()
   for seed in 0..20 {
     var watch = Watch { world: World(seed) }
     watch.run_to(150)
@@ -183,9 +183,10 @@ test "a guarded border usually outlasts a quarter of an hour, while locals still
     watch.world.toggle_gate(crossing)
     watch.run_to(153 + 900)
     if watch.borders.standing is [border] and border.age(watch.world.crowd.now) >= 900 {
-      crossings_of_survivors.push(border.crossings(watch.world.traffic))
+      times_survivors_were_crossed.push(border.times_crossed(watch.world.traffic))
     }
   }
 
-  expect crossings_of_survivors.size >= 15 and crossings_of_survivors.all(count => count >= 20)
+  expect times_survivors_were_crossed.size >= 15
+    and times_survivors_were_crossed.all(count => count >= 20)
 }

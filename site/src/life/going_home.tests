@@ -91,10 +91,10 @@ test "those who vanish from a bridge haven't crossed it, and if it's closed it c
 
   world.send_home(0)
   if is_closed { world.toggle_bridge(1) }
-  before = world.traffic.between(crossings[1].pair()).crossings
+  before = world.traffic.between(crossings[1].pair()).times_crossed
   run_to(edit world, 217)
   expect members(world.crowd, 0).is_empty()
-  expect world.traffic.between(crossings[1].pair()).crossings == before
+  expect world.traffic.between(crossings[1].pair()).times_crossed == before
 
   run_to(edit world, 240)
   expect world.bridges[1].work_done == (if is_closed { 0 } else { bridge.building_time })

@@ -1,12 +1,12 @@
-// Running totals of the crossings and the fumbles, for each pair of neighboring valleys. They're
-// only there to be read: no hiker ever looks at them.
+// Running totals for each pair of neighboring valleys, of how often hikers have crossed between
+// them and have fumbled. They're only there to be read: no hiker ever looks at them.
 import ../land/trails { Pair, crossings, places }
 import ../land/valley { Valley }
 import ../rules/hiker { Spot }
 import ../rules/meeting { Meeting }
 import ../rules/walker { Walker }
 
-pub data Tally { crossings: Int = 0, fumbles: Int = 0 }
+pub data Tally { times_crossed: Int = 0, fumbles: Int = 0 }
 
 // The two valleys that a hiker's bridge joins, and the one that they came from.
 data Journey { between: Pair, from: Valley }
@@ -24,7 +24,7 @@ pub fn Traffic.between(self, pair: Pair) -> Tally {
 
 // Has to be told of each walker who gets to a new spot. It does no harm to be told twice.
 pub fn Traffic.note_step(edit self, walker: Walker) {
-  // A journey is a crossing if it ends in the other valley, and then it's forgotten.
+  // A journey counts if it ends in the other valley, and then it's forgotten.
   spec journey = (old @journeys).get(walker.hiker.id)
   spec ground = places[walker.at].ground
   claim every pair, before in old @tallies {
@@ -33,7 +33,7 @@ pub fn Traffic.note_step(edit self, walker: Walker) {
       and ground is :valley(valley)
       and valley != made.from
     @tallies.get(pair) is some(after)
-      and after.crossings == before.crossings + Int(has_crossed)
+      and after.times_crossed == before.times_crossed + Int(has_crossed)
       and after.fumbles == before.fumbles
   }
 
@@ -48,7 +48,7 @@ pub fn Traffic.note_step(edit self, walker: Walker) {
     (:bridge(_), :bridge(_)) => return
     (_, :valley(valley)) => {
       Journey { between, from } = @journeys.swap_remove(walker.hiker.id) else return
-      if valley != from and edit @tallies.get(between) is some(tally) { tally.crossings += 1 }
+      if valley != from and edit @tallies.get(between) is some(tally) { tally.times_crossed += 1 }
     }
   }
 }
@@ -62,7 +62,7 @@ pub fn Traffic.note_fumble(edit self, meeting: Meeting) {
     belongs = is_within(pair, meeting.first.spot) or is_within(pair, meeting.second.spot)
     @tallies.get(pair) is some(after)
       and after.fumbles == before.fumbles + Int(belongs)
-      and after.crossings == before.crossings
+      and after.times_crossed == before.times_crossed
   }
 
   for pair, edit tally in @tallies {

@@ -26,7 +26,7 @@ test "someone who turns back hasn't crossed, even from the far end, but one who 
   expect traffic.between(crossing.pair()) == Tally {}
 
   walk(edit traffic, 0, there + crossing.spots[there.size - 1..])
-  expect traffic.between(crossing.pair()) == Tally { crossings: 1 }
+  expect traffic.between(crossing.pair()) == Tally { times_crossed: 1 }
 }
 
 test "a fumble at the foot of a bridge counts once, and for that valley's other borders too" {
@@ -60,7 +60,7 @@ test "the totals are those of an onlooker who watches every hiker and meeting" {
       before = replace(edit last_valleys.get_or_insert(hiker.id, here), here)
       for pair, edit tally in seen {
         if (pair.from, pair.to) == (before, here) or (pair.to, pair.from) == (before, here) {
-          tally.crossings += 1
+          tally.times_crossed += 1
         }
       }
     }
@@ -80,6 +80,6 @@ test "the totals are those of an onlooker who watches every hiker and meeting" {
     expect world.traffic.tallies == seen
   }
 
-  expect seen.size == 12 and seen.all((_, tally) => tally.crossings > 0 and tally.fumbles > 100)
+  expect seen.size == 12 and seen.all((_, tally) => tally.times_crossed > 0 and tally.fumbles > 100)
   expect world.traffic.journeys.all((id, _) => world.crowd.hikers().any(hiker => hiker.id == id))
 }

@@ -1,4 +1,4 @@
-import ../rules/hiker { Hiker, Role }
+import ../rules/hiker { Role }
 import ../rules/notebook { Side }
 import ./viewer
 

@@ -31,7 +31,7 @@ pub view BordersPanel() {
 }
 
 view BorderRow(border: Border) {
-  live crossings = border.crossings(game.world.traffic).with_noun("crossing", "crossings")
+  live crossed = border.times_crossed(game.world.traffic).with_noun("crossing", "crossings")
   live lost = border.seconds_lost(game.world.traffic).with_commas()
 
   <button
@@ -41,7 +41,7 @@ view BorderRow(border: Border) {
   >
     <b>{words.name_pair(border.pair)}</b>
     <span>{words.describe_age(border.age(game.world.crowd.now))}</span>
-    <span>"{@crossings}, {@lost} seconds lost"</span>
+    <span>"{@crossed}, {@lost} seconds lost"</span>
     <i>
       if border.is_wavering { "wavering" } else { "holding" }
     </i>

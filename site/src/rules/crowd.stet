@@ -7,8 +7,8 @@ import ./notebook { Notebook }
 import ./passing
 import ./paths { Paths }
 import ./roll_call {
-  copies, entries, has_on_spot, holders, is_known_by, leaves_on_spot, lingerers, sightings,
-  sightings_after, users,
+  copies, entries, has_on_spot, holders, is_known_by, leaves_on_spot, lingerers, longest_goodbye,
+  sightings, sightings_after, users,
 }
 import ./walker { Walker }
 
@@ -76,6 +76,10 @@ pub spec fn Crowd.sightings(self, hiker: Hiker, spot: Int) -> Int {
 // Whether anybody is on the spot, or has chosen to go there.
 pub spec fn Crowd.uses(self, spot: Int) -> Bool { users(@walkers, @meetings, spot) > 0 }
 
+// Whether a tour that was sent home at `since` is leaving as it should. None of it has begun a
+// meeting since then, and any who are left are finishing one, or have just done so and are about to
+// vanish. It stays true once they have all gone, and the five seconds for going home follow from
+// it.
 pub spec fn Crowd.is_seeing_off(self, tour: Int, since: Int) -> Bool {
   lingerers(@walkers, @meetings, @now, tour, since) == 0
 }
@@ -314,7 +318,7 @@ fn end_meeting(edit walkers: List<Walker>, edit meetings: List<Meeting>, index: 
   claim every now: Int {
     every tour: Int {
       every since: Int {
-        if now <= ended.began + 4100
+        if now <= ended.began + longest_goodbye
             and lingerers(old walkers, old meetings, now, tour, since) == 0 {
           lingerers(walkers, meetings, now, tour, since) == 0
         }

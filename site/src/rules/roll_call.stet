@@ -66,6 +66,10 @@ pub spec fn is_known_by(meeting: Meeting, id: Int, began: Int) -> Bool {
   meeting.first.hiker.id == id and meeting.began == began
 }
 
+// The longest from the start of a meeting to the tick in which it ends: four seconds of rounds, and
+// at most a tick of 100 ms. So it's also the longest that anyone stays once they're sent home.
+pub const longest_goodbye = 4100
+
 // Counts the members of a tour that was sent home at `since` who have gone on as if it hadn't been:
 // by beginning a meeting, or by doing more than to stand for a tick where their last one ended.
 pub spec fn lingerers(
@@ -80,5 +84,5 @@ pub spec fn lingerers(
 }
 
 spec fn is_late(walker: Walker, now: Int, since: Int) -> Bool {
-  now > since and (walker.gait != :choosing or now > since + 4100)
+  now > since and (walker.gait != :choosing or now > since + longest_goodbye)
 }
