@@ -1,8 +1,10 @@
 // The page as a whole: its GPU, its time, its seed and Start over. Each other subject has a file of
 // its own beside this one.
-import test_tabs { BrowserTab, css, open_tab, wait }
-import ./helpers/sights { chart, hue_of, tour_buttons_off, view_of }
-import ./helpers/steps { start_over }
+import test_tabs { BrowserTab, becomes_true, css, open_tab, wait }
+import ./helpers/sights {
+  chart, followed, home_button, hue_of, send_home, tour_button, tour_buttons_off, view_of,
+}
+import ./helpers/steps { follow_by_keys, start_over }
 import ./helpers/visit { Visit, chest, customs_after_a_minute }
 
 with test_tabs
@@ -99,4 +101,30 @@ test "a link begins as its seed says, whatever else is in it, and so does Start 
     start_over(tab)
     expect first != fourth and beginning(tab) != first
   }
+}
+
+test "README.md's first visit goes as it says, at any frame rate" {
+  set_time_limit(960s)
+  tab = Visit().tab
+  tab.set_frame_rate(each(4, 17, 60))
+  name = "bridge from Grand Cirque to Cowbell Alp"
+  wait(1s)
+  tab.click("Pause")
+  tab.click("Build the {name}")
+  tab.click(tour_button(:echo, :left))
+  expect tour_buttons_off(tab) == 2
+
+  tab.click("Walk")
+  wait(2500ms)
+  tab.click("Put up a gate on the {name}")
+  expect tab.is_visible("Take away the gate on the {name}")
+  expect becomes_true(11s, () => tour_buttons_off(tab) == 0)
+  tab.click("Pause")
+
+  follow_by_keys(tab, "A tour guide")
+  expect followed(tab) == ["Esme A."]
+  tab.click(send_home)
+  expect home_button(tab) == ("Going home", false)
+  tab.click("Walk")
+  expect becomes_true(5s, () => followed(tab) == [])
 }
